@@ -1,0 +1,39 @@
+// An admin adds accounts, and hands out their tokens.
+import error
+import json { Json }
+import server/auth
+import server/db { Tx }
+import server/http { Staff }
+import server/verbs { Verbs }
+import ./access { AccountRole }
+import ./names { Slug }
+
+pub fn add_routes(edit router: http.Router<Text>) {
+  // A token is never stored, so a retry can't be sent the same one.
+  router.change("POST /accounts", add_account, key: :ignored)
+  router.change("POST /accounts/:name/token", replace_token, key: :ignored)
+}
+
+data NewAccount is Json { name: Slug, role: AccountRole }
+
+fn add_account(admin: Staff<Text>, edit tx: Tx, new: NewAccount) -> http.Response {
+  token = auth.new_token()
+  added = tx.execute_and_count("""
+    insert into {access.accounts(admin)} (name, role, token_hash)
+    values ({new.name}, {new.role}, {token.hash}) on conflict (name) do nothing
+    """)
+  if added == 0 {
+    fail error.conflict("That name is taken.", code: "name_taken")
+  }
+
+  http.json_with_token(201, "token", token)
+}
+
+// The account's last token stops working.
+fn replace_token(admin: Staff<Text>, edit tx: Tx, name: Slug) -> http.Response {
+  token = auth.new_token()
+  tx.must_change(
+    "update {access.accounts(admin)} set token_hash = {token.hash} where name = {name}"
+  )
+  http.json_with_token(201, "token", token)
+}

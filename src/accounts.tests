@@ -1,0 +1,26 @@
+import keys
+import server/scenarios { anonymous }
+import ./scenes { new_account, admin, with_server, with_token }
+
+with scenarios
+with Keys, keys.KeyChecks = scenes.fake_keys()
+
+test "only an admin adds accounts, and each name is used once" {
+  with_server(() => {
+    ana = new_account("ana", "consultant")
+    body = `{"name":"ana","role":"admin"}`
+    expect anonymous().post("/accounts", body).status() == 401
+    expect ana.post("/accounts", body).status() == 403
+    expect admin().post("/accounts", body).text_at("code") == "name_taken"
+    expect admin().post("/accounts", `{"name":"Ana","role":"client"}`).status() == 400
+  })
+}
+
+test "a new token ends the last one" {
+  with_server(() => {
+    ana = new_account("ana", "admin")
+    renewed = with_token("ana", admin().post("/accounts/ana/token", "").text_at("token"))
+    expect ana.post("/accounts/nobody/token", "").status() == 401
+    expect renewed.post("/accounts/nobody/token", "").status() == 404
+  })
+}
