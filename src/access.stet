@@ -1,12 +1,17 @@
 // Who is calling, and which rows they may reach. A statement takes each table from one of these
 // functions, and the library adds the owner's condition, so a handler can't forget it.
 
+import error
 import json { Json }
 import keys
 import sql { Row }
 import server/auth
-import server/http { Staff }
-import server/tables
+import server/db { Tx }
+import server/http { SignedIn, Staff }
+import server/owned
+import server/row_ids
+import server/tables { Admits, OfTenant }
+import server/verbs
 
 // ## Accounts
 
@@ -47,3 +52,76 @@ pub fn sign_in(request: http.SignInRequest, admin_token: keys.Key) -> auth.SignI
 pub fn accounts(admin: Staff<Text>) -> sql.Writable<Accounts, sql.Everyone> {
   Accounts.whole().for_staff(admin)
 }
+
+// A lead has to know that an account exists, and whether it's a client's, to add it to an audit.
+pub fn account_role(_: Lead, edit tx: Tx, name: Str) -> AccountRole? {
+  named: sql.Rows<Account> = Accounts.whole().any_owner_read<Account>("name = {name}")
+  tx.one<AccountRole>("select role from {named}")
+}
+
+// ## Audits and their members
+// Each audit is a tenant. Whoever isn't one of its members gets 404, as if it didn't exist.
+
+pub type Role = client | auditor | lead
+pub Role is Json
+pub Role is Row
+
+pub data Membership is Row { role: Role }
+pub type Members = tables.Seats<Membership>
+
+pub type Audits {}
+
+Audits is tables.OfTenant {
+  name = "audit"
+  tenant_column = "id"
+}
+
+pub Audits is row_ids.Table {
+  fn column() -> row_ids.Column { Audits.whole().ids_in("id") }
+}
+
+data InAudit { audit: Text }
+
+pub check Member { audit: owned.Tenant, role: Role }
+
+pub Member is verbs.Caller<Text> {
+  checks = ["member"]
+  fn admit(take by: SignedIn<Text>, given: InAudit, edit tx: Tx) -> Member {
+    admit_member(edit tx, by, given.audit)
+  }
+}
+
+pub check Lead { audit: owned.Tenant }
+
+pub Lead is verbs.Caller<Text> {
+  checks = ["member", "auditor", "lead"]
+  fn admit(take by: SignedIn<Text>, given: InAudit, edit tx: Tx) -> Lead {
+    member = admit_member(edit tx, by, given.audit)
+    if member.role is not :lead { fail error.forbidden("Only a lead may do that.") }
+    Lead { audit: member.audit }
+  }
+}
+
+// In a change, this also locks the audit until the commit.
+fn admit_member(edit tx: Tx, by: SignedIn<Text>, id: Str) -> Member {
+  (audit, membership) = Members.admit_in(edit tx, by.owner(), id)
+  Member { audit, role: membership.role }
+}
+
+// Makes a tenant for a new audit, with the caller as its lead.
+pub fn found_audit(edit tx: Tx, caller: SignedIn<Text>) -> Lead {
+  if caller.role < Int(AccountRole.consultant) {
+    fail error.forbidden("A client can't start an audit.")
+  }
+
+  Lead { audit: owned.create_tenant(edit tx, caller.owner(), Role.lead.name) }
+}
+
+pub fn audits_of(caller: SignedIn<Text>) -> sql.Rows<Audits> {
+  Audits.readable_in(Members.tenants_of(caller.owner()))
+}
+
+pub fn Member.members(self) -> sql.Rows<Members> { Members.readable(@audit) }
+
+pub fn Lead.audits(self) -> sql.Writable<Audits> { Audits.writable(@audit) }
+pub fn Lead.members(self) -> sql.Writable<Members> { Members.writable(@audit) }

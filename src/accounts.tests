@@ -1,9 +1,9 @@
-import keys
+import keys { KeyChecks }
 import server/scenarios { anonymous }
 import ./scenes { new_account, admin, with_server, with_token }
 
 with scenarios
-with Keys, keys.KeyChecks = scenes.fake_keys()
+with Keys, KeyChecks = scenes.fake_keys()
 
 test "only an admin adds accounts, and each name is used once" {
   with_server(() => {

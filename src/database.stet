@@ -1,6 +1,8 @@
 // The tables.
 import server/db
+import server/db_rules
 import server/idempotency_sql
+import server/owned
 
 pub type Migrations {}
 
@@ -19,6 +21,22 @@ pub Migrations is db.Schema {
           token_hash bytea unique);
         insert into account (name, role) values ('admin', 'admin')
         """,
+    ),
+    owned.create_memberships_table,
+    db.step(
+      "create_audit",
+      """
+        create table audit (
+          id text primary key,
+          title text not null,
+          created_at timestamptz not null default now())
+        """,
+    ),
+    db_rules.always(
+      "audit_has_lead",
+      "audit",
+      "exists (select 1 from st_seat where tenant = audit.id and role = 'lead')",
+      message: "An audit needs at least one lead.",
     ),
   ]
 }

@@ -10,5 +10,8 @@ fn is_key(text: Str) -> Bool {
 pub type Slug = Text
   where is_key(it), "must be 1 to 64 of a-z, 0-9, '-', '_' and '.', and can't begin with '.'"
 
+pub type Title = Text
+  where not it.is_blank() and it.char_count() <= 300, "must be 1 to 300 characters"
+
 expect ["1.4.3", "main-menu", "a".repeat(64)].all(text => is_key(text))
 expect not ["", "..", "Menu", "a/b", "plată", "a".repeat(65)].any(text => is_key(text))

@@ -3,7 +3,7 @@
 import json
 import keys { FakeKeys }
 import server/db { Schema }
-import server/scenarios { TestClient, as_user }
+import server/scenarios { Reply, TestClient, as_user }
 import server/test_db
 import ./database
 import ./main as server
@@ -26,4 +26,26 @@ pub fn admin() -> TestClient { with_token("admin", admin_token) }
 pub fn new_account(name: Str, role: Str) -> TestClient {
   body = json.object().put("name", name).put("role", role).finish()
   with_token(name, admin().post("/accounts", body).text_at("token"))
+}
+
+// An audit with someone in each role. `path` is the start of its routes.
+pub data Team { path: Text, lead: TestClient, auditor: TestClient, client: TestClient }
+
+// The accounts are called `name`-lead, `name`-auditor and `name`-client.
+pub fn new_team(name: Str = "bank") -> Team {
+  lead = new_account("{name}-lead", "consultant")
+  id = lead.post("/audits", json.object().put("title", "{name}'s site").finish()).text_at("id")
+  team = Team {
+    path: "/audits/{id}",
+    lead,
+    auditor: new_account("{name}-auditor", "consultant"),
+    client: new_account("{name}-client", "client"),
+  }
+
+  for role in ["auditor", "client"] { expect team.set_role("{name}-{role}", role).status() == 204 }
+  team
+}
+
+pub fn Team.set_role(self, name: Str, role: Str) -> Reply {
+  @lead.put("{@path}/members/{name}", json.object().put("role", role).finish())
 }
