@@ -96,9 +96,7 @@ pub check Lead { audit: owned.Tenant }
 pub Lead is verbs.Caller<Text> {
   checks = ["member", "auditor", "lead"]
   fn admit(take by: SignedIn<Text>, given: InAudit, edit tx: Tx) -> Lead {
-    member = admit_member(edit tx, by, given.audit)
-    if member.role is not :lead { fail error.forbidden("Only a lead may do that.") }
-    Lead { audit: member.audit }
+    admit_member(edit tx, by, given.audit).into_lead()
   }
 }
 
@@ -106,6 +104,11 @@ pub Lead is verbs.Caller<Text> {
 fn admit_member(edit tx: Tx, by: SignedIn<Text>, id: Str) -> Member {
   (audit, membership) = Members.admit_in(edit tx, by.owner(), id)
   Member { audit, role: membership.role }
+}
+
+fn Member.into_lead(take self) -> Lead {
+  if @role is not :lead { fail error.forbidden("Only a lead may do that.") }
+  Lead { audit: @audit }
 }
 
 // Makes a tenant for a new audit, with the caller as its lead.
@@ -122,6 +125,74 @@ pub fn audits_of(caller: SignedIn<Text>) -> sql.Rows<Audits> {
 }
 
 pub fn Member.members(self) -> sql.Rows<Members> { Members.readable(@audit) }
+pub fn Member.rounds(self) -> sql.Rows<Rounds> { Rounds.readable(@audit) }
 
 pub fn Lead.audits(self) -> sql.Writable<Audits> { Audits.writable(@audit) }
 pub fn Lead.members(self) -> sql.Writable<Members> { Members.writable(@audit) }
+pub fn Lead.rounds(self) -> sql.Rows<Rounds> { Rounds.readable(@audit) }
+
+// ## Rounds
+// Only an open round has callers who can write. The audit's lock keeps it open until they commit.
+
+pub type Rounds {}
+
+Rounds is tables.OfTenant {
+  name = "round"
+  tenant_column = "audit_id"
+  fixed = ["number"]
+}
+
+data InRound { audit: Text, round: Int }
+
+// Any member, in one round.
+pub check Reader { audit: owned.Tenant, pub readonly number: Int, pub readonly is_closed: Bool }
+
+pub Reader is verbs.Caller<Text> {
+  checks = ["member"]
+  fn admit(take by: SignedIn<Text>, given: InRound, edit tx: Tx) -> Reader {
+    admit_member(edit tx, by, given.audit).reader(edit tx, given.round)
+  }
+}
+
+// A lead, in the open round.
+pub check Planner { pub readonly reader: Reader }
+
+pub Planner is verbs.Caller<Text> {
+  checks = ["member", "auditor", "lead", "open round"]
+  fn admit(take by: SignedIn<Text>, given: InRound, edit tx: Tx) -> Planner {
+    admit_member(edit tx, by, given.audit).into_lead().planner(edit tx, given.round)
+  }
+}
+
+fn find_round(edit tx: Tx, audit: owned.Tenant, number: Int) -> Reader {
+  is_closed = tx.one<Bool>(
+    "select closed_at is not null from {Rounds.readable(audit)} where number = {number}"
+  ) else fail error.not_found("No round has that number.")
+  Reader { audit, number, is_closed }
+}
+
+fn find_open_round(edit tx: Tx, audit: owned.Tenant, number: Int) -> Reader {
+  reader = find_round(edit tx, audit, number)
+  if reader.is_closed {
+    fail error.conflict("That round is closed.", code: "round_closed")
+  }
+
+  reader
+}
+
+pub fn Member.reader(self, edit tx: Tx, number: Int) -> Reader {
+  find_round(edit tx, @audit, number)
+}
+
+pub fn Lead.planner(self, edit tx: Tx, number: Int) -> Planner {
+  Planner { reader: find_open_round(edit tx, @audit, number) }
+}
+
+// These two are the only writes to a round's own row, so a closed one can't be opened again.
+pub fn Lead.add_round(self, number: Int) -> sql.Statement {
+  "insert into {Rounds.writable(@audit)} (number) values ({number})"
+}
+
+pub fn Planner.close_round(self) -> sql.Statement {
+  "update {Rounds.writable(@reader.audit)} set closed_at = now() where number = {@reader.number}"
+}

@@ -10,6 +10,7 @@ import server/row_ids { Id }
 import server/verbs { Verbs }
 import ./access { Audits, Lead, Member, Role }
 import ./names { Slug, Title }
+import ./rounds
 
 pub fn add_routes(edit router: http.Router<Text>) {
   router.change("POST /audits", start_audit)
@@ -26,11 +27,11 @@ data Audit is Json, Row { id: Id<Audits>, title: Text, created_at: Moment }
 
 fn start_audit(caller: SignedIn<Text>, edit tx: Tx, new: NewAudit) -> Created<Audit> {
   lead = access.found_audit(edit tx, caller)
-  Created(
-    row.required(
-      tx.execute_one<Audit>("insert into {lead.audits()} (title) values ({new.title}) returning *")
-    )
+  audit = row.required(
+    tx.execute_one<Audit>("insert into {lead.audits()} (title) values ({new.title}) returning *")
   )
+  _ = rounds.open_next(lead, edit tx)
+  Created(audit)
 }
 
 fn list_audits(caller: SignedIn<Text>, paging: Paging) -> Page<Audit> {

@@ -38,5 +38,17 @@ pub Migrations is db.Schema {
       "exists (select 1 from st_seat where tenant = audit.id and role = 'lead')",
       message: "An audit needs at least one lead.",
     ),
+    db.step(
+      "create_round",
+      """
+        create table round (
+          audit_id text not null references audit,
+          number bigint not null check (number >= 1),
+          started_at timestamptz not null default now(),
+          closed_at timestamptz,
+          primary key (audit_id, number));
+        create unique index one_open_round on round (audit_id) where closed_at is null
+        """,
+    ),
   ]
 }

@@ -12,10 +12,12 @@ import ./access { AccountRole }
 import ./accounts
 import ./audits
 import ./database
+import ./rounds
 
 fn add_routes(edit router: http.Router<Text>) {
   accounts.add_routes(edit router)
   audits.add_routes(edit router)
+  rounds.add_routes(edit router)
   router.health("/healthz", () => true)
 }
 

@@ -49,3 +49,9 @@ pub fn new_team(name: Str = "bank") -> Team {
 pub fn Team.set_role(self, name: Str, role: Str) -> Reply {
   @lead.put("{@path}/members/{name}", json.object().put("role", role).finish())
 }
+
+pub fn Team.round(self, number: Int = 1) -> Text { "{@path}/rounds/{number}" }
+
+pub fn Team.close(self, number: Int = 1) -> Reply { @lead.post("{@round(number)}/close", "") }
+
+pub fn Team.start_round(self) -> Reply { @lead.post("{@path}/rounds", "") }
