@@ -196,3 +196,51 @@ pub fn Lead.add_round(self, number: Int) -> sql.Statement {
 pub fn Planner.close_round(self) -> sql.Statement {
   "update {Rounds.writable(@reader.audit)} set closed_at = now() where number = {@reader.number}"
 }
+
+// ## A round's scope
+// Each round has rows of its own, so editing one never changes what another reports.
+
+pub type Criteria {}
+
+Criteria is tables.OfTenant {
+  name = "criterion"
+  tenant_column = "audit_id"
+}
+
+pub type Parts {}
+
+Parts is tables.OfTenant {
+  name = "part"
+  tenant_column = "audit_id"
+}
+
+// Which page shows which component.
+pub type Placements {}
+
+Placements is tables.OfTenant {
+  name = "placement"
+  tenant_column = "audit_id"
+  mentions = ["page", "component"]
+}
+
+pub fn Reader.criteria(self) -> sql.Rows<Criteria> {
+  Criteria.readable(@audit).where("round = {@number}")
+}
+
+pub fn Reader.parts(self) -> sql.Rows<Parts> { Parts.readable(@audit).where("round = {@number}") }
+
+pub fn Reader.placements(self) -> sql.Rows<Placements> {
+  Placements.readable(@audit).where("round = {@number}")
+}
+
+pub fn Planner.criteria(self) -> sql.Writable<Criteria> {
+  Criteria.writable(@reader.audit).restrict_to("round = {@reader.number}")
+}
+
+pub fn Planner.parts(self) -> sql.Writable<Parts> {
+  Parts.writable(@reader.audit).restrict_to("round = {@reader.number}")
+}
+
+pub fn Planner.placements(self) -> sql.Writable<Placements> {
+  Placements.writable(@reader.audit).restrict_to("round = {@reader.number}")
+}

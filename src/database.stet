@@ -50,5 +50,38 @@ pub Migrations is db.Schema {
         create unique index one_open_round on round (audit_id) where closed_at is null
         """,
     ),
+    db.step(
+      "create_checklist_and_parts",
+      """
+        create table criterion (
+          audit_id text not null,
+          round bigint not null,
+          key text not null,
+          title text not null,
+          position bigserial,
+          primary key (audit_id, round, key),
+          foreign key (audit_id, round) references round);
+        create table part (
+          audit_id text not null,
+          round bigint not null,
+          kind text not null check (kind in ('page', 'component')),
+          key text not null,
+          title text not null,
+          url text,
+          position bigserial,
+          primary key (audit_id, round, kind, key),
+          foreign key (audit_id, round) references round);
+        create table placement (
+          audit_id text not null,
+          round bigint not null,
+          page text not null,
+          component text not null,
+          page_kind text not null generated always as ('page') stored,
+          component_kind text not null generated always as ('component') stored,
+          primary key (audit_id, round, page, component),
+          foreign key (audit_id, round, page_kind, page) references part on delete cascade,
+          foreign key (audit_id, round, component_kind, component) references part)
+        """,
+    ),
   ]
 }

@@ -13,11 +13,13 @@ import ./accounts
 import ./audits
 import ./database
 import ./rounds
+import ./scope
 
 fn add_routes(edit router: http.Router<Text>) {
   accounts.add_routes(edit router)
   audits.add_routes(edit router)
   rounds.add_routes(edit router)
+  scope.add_routes(edit router)
   router.health("/healthz", () => true)
 }
 

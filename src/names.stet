@@ -13,5 +13,9 @@ pub type Slug = Text
 pub type Title = Text
   where not it.is_blank() and it.char_count() <= 300, "must be 1 to 300 characters"
 
+pub type Address = Text
+  where it.size <= 2000 and (it.starts_with("https://") or it.starts_with("http://")),
+    "must be an http or https address of at most 2000 bytes"
+
 expect ["1.4.3", "main-menu", "a".repeat(64)].all(text => is_key(text))
 expect not ["", "..", "Menu", "a/b", "plată", "a".repeat(65)].any(text => is_key(text))

@@ -55,3 +55,27 @@ pub fn Team.round(self, number: Int = 1) -> Text { "{@path}/rounds/{number}" }
 pub fn Team.close(self, number: Int = 1) -> Reply { @lead.post("{@round(number)}/close", "") }
 
 pub fn Team.start_round(self) -> Reply { @lead.post("{@path}/rounds", "") }
+
+// The lead enters an item of the scope, at a path such as "pages/home".
+pub fn Team.enter(self, item: Str, body: Str = `{"title":"Title"}`, round: Int = 1) -> Reply {
+  @lead.put("{@round(round)}/{item}", body)
+}
+
+pub fn Team.enter_page(self, key: Str, components: [Str], round: Int = 1) -> Reply {
+  body = json.object().put("title", "Page {key}").put("components", components).finish()
+  @enter("pages/{key}", body, round)
+}
+
+// What the client sees at a path such as "scope".
+pub fn Team.show(self, path: Str, round: Int = 1) -> Reply { @client.get("{@round(round)}/{path}") }
+
+// A team whose first round has two criteria, and a menu that both of its pages show.
+pub fn planned_team(name: Str = "bank") -> Team {
+  team = new_team(name)
+  for item in ["criteria/1.1.1", "criteria/2.1.1", "components/menu"] {
+    expect team.enter(item, json.object().put("title", "{name}'s {item}").finish()).status() == 204
+  }
+
+  for page in ["home", "bill"] { expect team.enter_page(page, ["menu"]).status() == 204 }
+  team
+}

@@ -1,0 +1,142 @@
+// What a round is to test. A lead enters each item under a key, and a PUT to a key that's in use
+// replaces that item where it stands in its list.
+import error
+import json { Json }
+import sql { Row }
+import server/db { Tx }
+import server/http
+import server/row
+import server/verbs { Verbs }
+import ./access { Planner, Reader }
+import ./names { Address, Slug, Title }
+import ./round { Kind, Part }
+
+pub fn add_routes(edit router: http.Router<Text>) {
+  router.query("GET /audits/:audit/rounds/:round/scope", show_scope)
+  router.change("PUT /audits/:audit/rounds/:round/criteria/:key", put_criterion)
+  router.change("DELETE /audits/:audit/rounds/:round/criteria/:key", delete_criterion)
+  router.change("PUT /audits/:audit/rounds/:round/components/:key", put_component)
+  router.change("DELETE /audits/:audit/rounds/:round/components/:key", delete_component)
+  router.change("PUT /audits/:audit/rounds/:round/pages/:key", put_page)
+  router.change("DELETE /audits/:audit/rounds/:round/pages/:key", delete_page)
+}
+
+// A report reads a whole round, and these keep that quick.
+pub const max_criteria = 200
+const max_components = 100
+const max_pages = 500
+
+// ## Reading
+
+pub data Item is Json, Row { key: Text, title: Text }
+pub data PageItem is Json, Row { key: Text, title: Text, url: Text?, components: List<Text> }
+
+// Each list is in the order of entry.
+pub data Scope is Json { criteria: List<Item>, components: List<Item>, pages: List<PageItem> }
+
+pub fn show_scope(reader: Reader, edit tx: Tx) -> Scope {
+  Scope {
+    criteria: tx.all<Item>("select key, title from {reader.criteria()} order by position"),
+    components: tx.all<Item>(
+      "select key, title from {reader.parts()} where kind = 'component' order by position"
+    ),
+    pages: tx.all<PageItem>("""
+      select key, title, url, array(
+        select component from {reader.placements()} where page = part.key order by component
+      ) as components
+      from {reader.parts()} where kind = 'page' order by position
+      """),
+  }
+}
+
+// ## Criteria
+
+data Titled is Json { title: Title }
+
+fn put_criterion(planner: Planner, edit tx: Tx, key: Slug, new: Titled) {
+  others = tx.one<Int>("select count(*) from {planner.criteria()} where key <> {key}")
+  check_room(row.required(others), max_criteria)
+  tx.execute("""
+    insert into {planner.criteria()} (round, key, title)
+    values ({planner.reader.number}, {key}, {new.title})
+    on conflict (audit_id, round, key) do update set title = excluded.title
+    """)
+}
+
+fn delete_criterion(planner: Planner, edit tx: Tx, key: Slug) {
+  tx.must_change("delete from {planner.criteria()} where key = {key}")
+}
+
+// ## Components and pages
+
+fn put_component(planner: Planner, edit tx: Tx, key: Slug, new: Titled) {
+  put_part(planner, edit tx, Part { kind: :component, key }, new.title, none)
+}
+
+fn delete_component(planner: Planner, edit tx: Tx, key: Slug) {
+  if tx.one<Int>("select 1 from {planner.placements()} where component = {key} limit 1")
+      is not none {
+    fail error.conflict("A page still shows that component.", code: "in_use")
+  }
+
+  delete_part(planner, edit tx, Part { kind: :component, key })
+}
+
+// `components` is required, since leaving it out by mistake would hide their defects from the page.
+data NewPage is Json { title: Title, url: Address? = none, components: List<Slug> }
+
+fn put_page(planner: Planner, edit tx: Tx, key: Slug, new: NewPage) {
+  check_known("components", new.components, part_keys(planner, edit tx, :component))
+  put_part(planner, edit tx, Part { kind: :page, key }, new.title, new.url)
+  tx.execute("delete from {planner.placements()} where page = {key}")
+  _ = tx.insert_all(
+    planner.placements(),
+    Set.of(new.components)
+      .map(component => Placement { round: planner.reader.number, page: key, component }),
+  )
+}
+
+data Placement is Row { round: Int, page: Text, component: Text }
+
+fn delete_page(planner: Planner, edit tx: Tx, key: Slug) {
+  delete_part(planner, edit tx, Part { kind: :page, key })
+}
+
+fn put_part(planner: Planner, edit tx: Tx, part: Part, title: Str, url: Str?) {
+  others = part_keys(planner, edit tx, part.kind).count(key => key != part.key)
+  check_room(others, match part.kind {
+    :page => max_pages
+    :component => max_components
+  })
+
+  tx.execute("""
+    insert into {planner.parts()} (round, kind, key, title, url)
+    values ({planner.reader.number}, {part.kind}, {part.key}, {title}, {url})
+    on conflict (audit_id, round, kind, key) do update set title = excluded.title, url = excluded.url
+    """)
+}
+
+fn delete_part(planner: Planner, edit tx: Tx, part: Part) {
+  tx.must_change("delete from {planner.parts()} where kind = {part.kind} and key = {part.key}")
+}
+
+fn part_keys(planner: Planner, edit tx: Tx, kind: Kind) -> List<Text> {
+  tx.all<Text>("select key from {planner.parts()} where kind = {kind}")
+}
+
+// ## Refusals
+
+fn check_room(others: Int, limit: Int) {
+  if others >= limit {
+    fail error.conflict("A round can have at most {limit} of these.", code: "full")
+  }
+}
+
+// Fails with 400 at the first of `keys` that isn't `known`, and says where it is in `field`.
+pub fn check_known(field: Str, keys: [Slug], known: [Text]) {
+  at = keys.find_where(key => not known.has(key)) else return
+  fail error.with_field(
+    error.bad_request("The round has nothing with that key.", code: "unknown_key"),
+    "{field}[{at}]",
+  )
+}

@@ -1,0 +1,62 @@
+import keys { KeyChecks }
+import tasks
+import server/scenarios
+import ./scenes { new_team, planned_team, with_server }
+
+with scenarios
+with Keys, KeyChecks = scenes.fake_keys()
+
+test "an item that's entered again is replaced, and keeps its place" {
+  with_server(() => {
+    team = planned_team()
+    home = `{"title":"Acasă și plăți","url":"https://example.ro/","components":[]}`
+    expect team.enter("pages/home", home).status() == 204
+    expect team.enter("criteria/1.1.1", `{"title":"Text"}`).status() == 204
+
+    shown = team.show("scope")
+    expect shown.json_at("criteria.0") == `{"key":"1.1.1","title":"Text"}`
+    expect shown.json_at("pages.0") == home.replace("\{", `{"key":"home",`)
+    expect shown.json_at("pages.1.components") == `["menu"]`
+  })
+}
+
+test "a page shows only components that were entered, and each of them once" {
+  with_server(() => {
+    team = planned_team()
+    expect team.enter_page("home", ["menu", "bill"]).text_at("field") == "components[1]"
+    expect team.enter("pages/home", `{"title":"Home"}`).status() == 400
+    expect team.enter_page("home", ["menu", "menu"]).status() == 204
+    expect team.show("scope").json_at("pages.0.components") == `["menu"]`
+  })
+}
+
+test "a component can't be deleted while a page shows it" {
+  with_server(() => {
+    team = planned_team()
+    expect team.lead.delete("{team.round()}/components/menu").text_at("code") == "in_use"
+    for item in ["pages/home", "pages/bill", "components/menu", "criteria/1.1.1"] {
+      expect team.lead.delete("{team.round()}/{item}").status() == 204
+      expect team.lead.delete("{team.round()}/{item}").status() == 404
+    }
+  })
+}
+
+test "only a lead edits the scope, and only while the round is open" {
+  with_server(() => {
+    team = planned_team()
+    expect team.auditor.put("{team.round()}/criteria/new", `{"title":"New"}`).status() == 403
+    _ = team.close()
+    expect team.enter("criteria/new").text_at("code") == "round_closed"
+    expect team.lead.delete("{team.round()}/pages/home").text_at("code") == "round_closed"
+  })
+}
+
+test "two requests at once can't both take the last place" {
+  set_time_limit(120s)
+  with_server(() => {
+    team = new_team()
+    for n in 1..max_components { _ = team.enter("components/c{n}") }
+    expect tasks.map_index(2, n => team.enter("components/last{n}").status()).sorted() == [204, 409]
+    expect team.enter("components/c1").status() == 204
+  })
+}
