@@ -223,6 +223,22 @@ Placements is tables.OfTenant {
   mentions = ["page", "component"]
 }
 
+pub type Journeys {}
+
+Journeys is tables.OfTenant {
+  name = "journey"
+  tenant_column = "audit_id"
+}
+
+// Each journey's pages.
+pub type Steps {}
+
+Steps is tables.OfTenant {
+  name = "step"
+  tenant_column = "audit_id"
+  mentions = ["journey", "page"]
+}
+
 pub fn Reader.criteria(self) -> sql.Rows<Criteria> {
   Criteria.readable(@audit).where("round = {@number}")
 }
@@ -232,6 +248,12 @@ pub fn Reader.parts(self) -> sql.Rows<Parts> { Parts.readable(@audit).where("rou
 pub fn Reader.placements(self) -> sql.Rows<Placements> {
   Placements.readable(@audit).where("round = {@number}")
 }
+
+pub fn Reader.journeys(self) -> sql.Rows<Journeys> {
+  Journeys.readable(@audit).where("round = {@number}")
+}
+
+pub fn Reader.steps(self) -> sql.Rows<Steps> { Steps.readable(@audit).where("round = {@number}") }
 
 pub fn Planner.criteria(self) -> sql.Writable<Criteria> {
   Criteria.writable(@reader.audit).restrict_to("round = {@reader.number}")
@@ -243,4 +265,12 @@ pub fn Planner.parts(self) -> sql.Writable<Parts> {
 
 pub fn Planner.placements(self) -> sql.Writable<Placements> {
   Placements.writable(@reader.audit).restrict_to("round = {@reader.number}")
+}
+
+pub fn Planner.journeys(self) -> sql.Writable<Journeys> {
+  Journeys.writable(@reader.audit).restrict_to("round = {@reader.number}")
+}
+
+pub fn Planner.steps(self) -> sql.Writable<Steps> {
+  Steps.writable(@reader.audit).restrict_to("round = {@reader.number}")
 }

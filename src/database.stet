@@ -83,5 +83,28 @@ pub Migrations is db.Schema {
           foreign key (audit_id, round, component_kind, component) references part)
         """,
     ),
+    db.step(
+      "create_journey",
+      """
+        create table journey (
+          audit_id text not null,
+          round bigint not null,
+          key text not null,
+          title text not null,
+          position bigserial,
+          primary key (audit_id, round, key),
+          foreign key (audit_id, round) references round);
+        create table step (
+          audit_id text not null,
+          round bigint not null,
+          journey text not null,
+          position bigint not null,
+          page text not null,
+          page_kind text not null generated always as ('page') stored,
+          primary key (audit_id, round, journey, position),
+          foreign key (audit_id, round, journey) references journey on delete cascade,
+          foreign key (audit_id, round, page_kind, page) references part)
+        """,
+    ),
   ]
 }

@@ -66,6 +66,11 @@ pub fn Team.enter_page(self, key: Str, components: [Str], round: Int = 1) -> Rep
   @enter("pages/{key}", body, round)
 }
 
+pub fn Team.enter_journey(self, key: Str, pages: [Str], round: Int = 1) -> Reply {
+  body = json.object().put("title", "Journey {key}").put("pages", pages).finish()
+  @enter("journeys/{key}", body, round)
+}
+
 // What the client sees at a path such as "scope".
 pub fn Team.show(self, path: Str, round: Int = 1) -> Reply { @client.get("{@round(round)}/{path}") }
 

@@ -19,20 +19,30 @@ pub fn add_routes(edit router: http.Router<Text>) {
   router.change("DELETE /audits/:audit/rounds/:round/components/:key", delete_component)
   router.change("PUT /audits/:audit/rounds/:round/pages/:key", put_page)
   router.change("DELETE /audits/:audit/rounds/:round/pages/:key", delete_page)
+  router.change("PUT /audits/:audit/rounds/:round/journeys/:key", put_journey)
+  router.change("DELETE /audits/:audit/rounds/:round/journeys/:key", delete_journey)
 }
 
 // A report reads a whole round, and these keep that quick.
 pub const max_criteria = 200
 const max_components = 100
 const max_pages = 500
+const max_journeys = 200
+const max_steps = 100
 
 // ## Reading
 
 pub data Item is Json, Row { key: Text, title: Text }
 pub data PageItem is Json, Row { key: Text, title: Text, url: Text?, components: List<Text> }
+pub data JourneyItem is Json, Row { key: Text, title: Text, pages: List<Text> }
 
 // Each list is in the order of entry.
-pub data Scope is Json { criteria: List<Item>, components: List<Item>, pages: List<PageItem> }
+pub data Scope is Json {
+  criteria: List<Item>,
+  components: List<Item>,
+  pages: List<PageItem>,
+  journeys: List<JourneyItem>,
+}
 
 pub fn show_scope(reader: Reader, edit tx: Tx) -> Scope {
   Scope {
@@ -45,6 +55,12 @@ pub fn show_scope(reader: Reader, edit tx: Tx) -> Scope {
         select component from {reader.placements()} where page = part.key order by component
       ) as components
       from {reader.parts()} where kind = 'page' order by position
+      """),
+    journeys: tx.all<JourneyItem>("""
+      select key, title, array(
+        select page from {reader.steps()} where step.journey = journey.key order by step.position
+      ) as pages
+      from {reader.journeys()} order by position
       """),
   }
 }
@@ -99,6 +115,10 @@ fn put_page(planner: Planner, edit tx: Tx, key: Slug, new: NewPage) {
 data Placement is Row { round: Int, page: Text, component: Text }
 
 fn delete_page(planner: Planner, edit tx: Tx, key: Slug) {
+  if tx.one<Int>("select 1 from {planner.steps()} where page = {key} limit 1") is not none {
+    fail error.conflict("A journey still goes through that page.", code: "in_use")
+  }
+
   delete_part(planner, edit tx, Part { kind: :page, key })
 }
 
@@ -122,6 +142,35 @@ fn delete_part(planner: Planner, edit tx: Tx, part: Part) {
 
 fn part_keys(planner: Planner, edit tx: Tx, kind: Kind) -> List<Text> {
   tx.all<Text>("select key from {planner.parts()} where kind = {kind}")
+}
+
+// ## Journeys
+
+// A journey may come back to a page.
+type Route = List<Slug> where 1 <= it.size <= max_steps
+data NewJourney is Json { title: Title, pages: Route }
+data Step is Row { round: Int, journey: Text, position: Int, page: Text }
+
+fn put_journey(planner: Planner, edit tx: Tx, key: Slug, new: NewJourney) {
+  check_known("pages", new.pages, part_keys(planner, edit tx, :page))
+  others = tx.one<Int>("select count(*) from {planner.journeys()} where key <> {key}")
+  check_room(row.required(others), max_journeys)
+
+  number = planner.reader.number
+  tx.execute("""
+    insert into {planner.journeys()} (round, key, title) values ({number}, {key}, {new.title})
+    on conflict (audit_id, round, key) do update set title = excluded.title
+    """)
+  tx.execute("delete from {planner.steps()} where step.journey = {key}")
+  steps = List.filled_by(new.pages.size, position => {
+    Step { round: number, journey: key, position, page: new.pages[position] }
+  })
+
+  _ = tx.insert_all(planner.steps(), steps)
+}
+
+fn delete_journey(planner: Planner, edit tx: Tx, key: Slug) {
+  tx.must_change("delete from {planner.journeys()} where key = {key}")
 }
 
 // ## Refusals

@@ -41,6 +41,27 @@ test "a component can't be deleted while a page shows it" {
   })
 }
 
+test "a journey has one or more known pages, in the order given" {
+  with_server(() => {
+    team = planned_team()
+    expect team.enter_journey("pay", []).status() == 400
+    expect team.enter_journey("pay", ["home", "menu"]).text_at("field") == "pages[1]"
+    expect team.enter_journey("pay", ["bill"]).status() == 204
+    expect team.enter_journey("pay", ["home", "bill", "home"]).status() == 204
+    expect team.show("scope").json_at("journeys.0.pages") == `["home","bill","home"]`
+  })
+}
+
+test "a page can't be deleted while a journey goes through it" {
+  with_server(() => {
+    team = planned_team()
+    _ = team.enter_journey("pay", ["home", "bill"])
+    expect team.lead.delete("{team.round()}/pages/bill").text_at("code") == "in_use"
+    expect team.lead.delete("{team.round()}/journeys/pay").status() == 204
+    expect team.lead.delete("{team.round()}/pages/bill").status() == 204
+  })
+}
+
 test "only a lead edits the scope, and only while the round is open" {
   with_server(() => {
     team = planned_team()
