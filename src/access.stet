@@ -184,6 +184,8 @@ pub fn Member.reader(self, edit tx: Tx, number: Int) -> Reader {
   find_round(edit tx, @audit, number)
 }
 
+pub fn Lead.reader(self, edit tx: Tx, number: Int) -> Reader { find_round(edit tx, @audit, number) }
+
 pub fn Lead.planner(self, edit tx: Tx, number: Int) -> Planner {
   Planner { reader: find_open_round(edit tx, @audit, number) }
 }

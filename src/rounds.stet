@@ -7,6 +7,7 @@ import server/http { Created }
 import server/owned
 import server/verbs { Verbs }
 import ./access { Lead, Member, Planner }
+import ./scope
 
 pub fn add_routes(edit router: http.Router<Text>) {
   router.query("GET /audits/:audit/rounds", list_rounds)
@@ -27,7 +28,7 @@ fn start_round(lead: Lead, edit tx: Tx) -> Created<Started> {
   Created(Started { number: open_next(lead, edit tx) })
 }
 
-// Returns the new round's number.
+// The new round begins with the last one's scope, and no findings. Returns its number.
 pub fn open_next(lead: Lead, edit tx: Tx) -> Int {
   latest = tx.one<Dates>("select * from {lead.rounds()} order by number desc limit 1") else {
     tx.execute(lead.add_round(1))
@@ -40,6 +41,7 @@ pub fn open_next(lead: Lead, edit tx: Tx) -> Int {
 
   number = latest.number + 1
   tx.execute(lead.add_round(number))
+  scope.copy_scope(lead.reader(edit tx, latest.number), lead.planner(edit tx, number), edit tx)
   number
 }
 

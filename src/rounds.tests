@@ -1,7 +1,7 @@
 import keys { KeyChecks }
 import tasks
 import server/scenarios
-import ./scenes { new_team, with_server }
+import ./scenes { new_team, planned_team, with_server }
 
 with scenarios
 with Keys, KeyChecks = scenes.fake_keys()
@@ -26,5 +26,24 @@ test "two requests at once start one round" {
     _ = team.close()
     expect tasks.map_index(2, _ => team.start_round().status()).sorted() == [201, 409]
     expect team.lead.get("{team.path}/rounds").int_at("items.size") == 2
+  })
+}
+
+test "a new round begins with the last one's scope, and editing it leaves that alone" {
+  with_server(() => {
+    team = planned_team()
+    _ = team.enter_journey("pay", ["home", "bill"])
+    first = team.show("scope").body
+    _ = team.close()
+    _ = team.start_round()
+    expect team.show("scope", round: 2).body == first
+
+    expect team.enter_page("home", [], round: 2).status() == 204
+    expect team.enter_journey("pay", ["home"], round: 2).status() == 204
+    for item in ["pages/bill", "components/menu", "criteria/1.1.1", "journeys/pay"] {
+      expect team.lead.delete("{team.round(2)}/{item}").status() == 204
+    }
+
+    expect team.show("scope").body == first
   })
 }

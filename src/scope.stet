@@ -173,6 +173,32 @@ fn delete_journey(planner: Planner, edit tx: Tx, key: Slug) {
   tx.must_change("delete from {planner.journeys()} where key = {key}")
 }
 
+// ## A new round
+
+pub fn copy_scope(from: Reader, to: Planner, edit tx: Tx) {
+  number = to.reader.number
+  tx.execute("""
+    insert into {to.criteria()} (round, key, title, position)
+    select {number}, key, title, position from {from.criteria()}
+    """)
+  tx.execute("""
+    insert into {to.parts()} (round, kind, key, title, url, position)
+    select {number}, kind, key, title, url, position from {from.parts()}
+    """)
+  tx.execute("""
+    insert into {to.placements()} (round, page, component)
+    select {number}, page, component from {from.placements()}
+    """)
+  tx.execute("""
+    insert into {to.journeys()} (round, key, title, position)
+    select {number}, key, title, position from {from.journeys()}
+    """)
+  tx.execute("""
+    insert into {to.steps()} (round, journey, position, page)
+    select {number}, step.journey, position, page from {from.steps()}
+    """)
+}
+
 // ## Refusals
 
 fn check_room(others: Int, limit: Int) {
