@@ -164,6 +164,18 @@ pub Planner is verbs.Caller<Text> {
   }
 }
 
+// An auditor or a lead, in the open round.
+pub check Recorder { pub readonly reader: Reader, pub readonly name: Text }
+
+pub Recorder is verbs.Caller<Text> {
+  checks = ["member", "auditor", "open round"]
+  fn admit(take by: SignedIn<Text>, given: InRound, edit tx: Tx) -> Recorder {
+    member = admit_member(edit tx, by, given.audit)
+    if member.role is not (:auditor | :lead) { fail error.forbidden("A client can only read.") }
+    Recorder { reader: find_open_round(edit tx, member.audit, given.round), name: by.id }
+  }
+}
+
 fn find_round(edit tx: Tx, audit: owned.Tenant, number: Int) -> Reader {
   is_closed = tx.one<Bool>(
     "select closed_at is not null from {Rounds.readable(audit)} where number = {number}"
@@ -275,4 +287,22 @@ pub fn Planner.journeys(self) -> sql.Writable<Journeys> {
 
 pub fn Planner.steps(self) -> sql.Writable<Steps> {
   Steps.writable(@reader.audit).restrict_to("round = {@reader.number}")
+}
+
+// ## Findings
+
+pub type Findings {}
+
+Findings is tables.OfTenant {
+  name = "finding"
+  tenant_column = "audit_id"
+  mentions = ["part", "criterion"]
+}
+
+pub fn Reader.findings(self) -> sql.Rows<Findings> {
+  Findings.readable(@audit).where("round = {@number}")
+}
+
+pub fn Recorder.findings(self) -> sql.Writable<Findings> {
+  Findings.writable(@reader.audit).restrict_to("round = {@reader.number}")
 }

@@ -106,5 +106,24 @@ pub Migrations is db.Schema {
           foreign key (audit_id, round, page_kind, page) references part)
         """,
     ),
+    db.step(
+      "create_finding",
+      """
+        create table finding (
+          audit_id text not null,
+          round bigint not null,
+          kind text not null,
+          part text not null,
+          criterion text not null,
+          outcome text not null check (outcome in ('passed', 'failed', 'not_applicable')),
+          note text not null,
+          recorded_by text not null,
+          recorded_at timestamptz not null default now(),
+          primary key (audit_id, round, kind, part, criterion),
+          foreign key (audit_id, round, kind, part) references part,
+          foreign key (audit_id, round, criterion) references criterion);
+        create index finding_by_criterion on finding (audit_id, round, criterion)
+        """,
+    ),
   ]
 }

@@ -12,6 +12,7 @@ import ./access { AccountRole }
 import ./accounts
 import ./audits
 import ./database
+import ./findings
 import ./rounds
 import ./scope
 
@@ -20,6 +21,7 @@ fn add_routes(edit router: http.Router<Text>) {
   audits.add_routes(edit router)
   rounds.add_routes(edit router)
   scope.add_routes(edit router)
+  findings.add_routes(edit router)
   router.health("/healthz", () => true)
 }
 

@@ -17,5 +17,7 @@ pub type Address = Text
   where it.size <= 2000 and (it.starts_with("https://") or it.starts_with("http://")),
     "must be an http or https address of at most 2000 bytes"
 
+pub type Note = Text where it.char_count() <= 2000, "must be at most 2000 characters"
+
 expect ["1.4.3", "main-menu", "a".repeat(64)].all(text => is_key(text))
 expect not ["", "..", "Menu", "a/b", "plată", "a".repeat(65)].any(text => is_key(text))

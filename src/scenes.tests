@@ -84,3 +84,17 @@ pub fn planned_team(name: Str = "bank") -> Team {
   for page in ["home", "bill"] { expect team.enter_page(page, ["menu"]).status() == 204 }
   team
 }
+
+// The body that records each (criterion, outcome).
+pub fn findings_body(outcomes: [(Str, Str)], note: Str = "") -> Text {
+  lines = outcomes.map(((criterion, outcome)) => {
+    json.object().put("criterion", criterion).put("outcome", outcome).put("note", note).finish()
+  })
+
+  `{"findings":[` + lines.join(",") + "]}"
+}
+
+// The auditor records outcomes on a part such as "pages/home".
+pub fn Team.record(self, part: Str, outcomes: [(Str, Str)], round: Int = 1) -> Reply {
+  @auditor.patch("{@round(round)}/{part}/findings", findings_body(outcomes))
+}

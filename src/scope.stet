@@ -7,7 +7,7 @@ import server/db { Tx }
 import server/http
 import server/row
 import server/verbs { Verbs }
-import ./access { Planner, Reader }
+import ./access { Findings, Planner, Reader }
 import ./names { Address, Slug, Title }
 import ./round { Kind, Part }
 
@@ -80,6 +80,7 @@ fn put_criterion(planner: Planner, edit tx: Tx, key: Slug, new: Titled) {
 }
 
 fn delete_criterion(planner: Planner, edit tx: Tx, key: Slug) {
+  check_no_findings(edit tx, planner.reader.findings().where("finding.criterion = {key}"))
   tx.must_change("delete from {planner.criteria()} where key = {key}")
 }
 
@@ -137,6 +138,10 @@ fn put_part(planner: Planner, edit tx: Tx, part: Part, title: Str, url: Str?) {
 }
 
 fn delete_part(planner: Planner, edit tx: Tx, part: Part) {
+  check_no_findings(
+    edit tx,
+    planner.reader.findings().where("kind = {part.kind} and finding.part = {part.key}"),
+  )
   tx.must_change("delete from {planner.parts()} where kind = {part.kind} and key = {part.key}")
 }
 
@@ -204,6 +209,13 @@ pub fn copy_scope(from: Reader, to: Planner, edit tx: Tx) {
 fn check_room(others: Int, limit: Int) {
   if others >= limit {
     fail error.conflict("A round can have at most {limit} of these.", code: "full")
+  }
+}
+
+// An edit to the scope never discards an auditor's work.
+fn check_no_findings(edit tx: Tx, findings: sql.Rows<Findings>) {
+  if tx.one<Int>("select 1 from {findings} limit 1") is not none {
+    fail error.conflict("That has findings. Set them to untested first.", code: "has_findings")
   }
 }
 

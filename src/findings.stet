@@ -1,0 +1,114 @@
+// Auditors record what they find, one page or component at a time.
+import error
+import json { Json }
+import sql { Row }
+import server/db { Tx }
+import server/http
+import server/verbs { Verbs }
+import ./access { Reader, Recorder }
+import ./names { Note, Slug }
+import ./round { Kind, Outcome, Part }
+import ./scope
+
+pub fn add_routes(edit router: http.Router<Text>) {
+  router.query("GET /audits/:audit/rounds/:round/pages/:key/findings", show_page)
+  router.query("GET /audits/:audit/rounds/:round/components/:key/findings", show_component)
+
+  // This fits the longest note on every criterion, with each character escaped.
+  router.with(http.Options { max_body: 5_000_000 }, group => {
+    group.change("PATCH /audits/:audit/rounds/:round/pages/:key/findings", record_page)
+    group.change("PATCH /audits/:audit/rounds/:round/components/:key/findings", record_component)
+  })
+}
+
+fn check_exists(reader: Reader, edit tx: Tx, part: Part) {
+  _ = error.found(
+    tx.one<Int>("select 1 from {reader.parts()} where kind = {part.kind} and key = {part.key}")
+  )
+}
+
+// ## Reading
+
+data Line is Json, Row {
+  criterion: Text,
+  outcome: Outcome,
+  note: Text?,
+  recorded_by: Text?,
+  recorded_at: Moment?,
+}
+
+// A line for each criterion of the checklist, so that it also shows what's left to test.
+data Worksheet is Json { findings: List<Line> }
+
+fn show_page(reader: Reader, edit tx: Tx, key: Slug) -> Worksheet {
+  show(reader, edit tx, Part { kind: :page, key })
+}
+
+fn show_component(reader: Reader, edit tx: Tx, key: Slug) -> Worksheet {
+  show(reader, edit tx, Part { kind: :component, key })
+}
+
+fn show(reader: Reader, edit tx: Tx, part: Part) -> Worksheet {
+  check_exists(reader, edit tx, part)
+  Worksheet {
+    findings: tx.all<Line>("""
+      select criterion.key as criterion, coalesce(outcome, 'untested') as outcome,
+        note, recorded_by, recorded_at
+      from {reader.criteria()} left join {reader.findings()}
+        on finding.criterion = criterion.key and kind = {part.kind} and part = {part.key}
+      order by position
+      """),
+  }
+}
+
+// ## Recording
+
+data NewFinding is Json { criterion: Slug, outcome: Outcome, note: Note = "" }
+type NewFindings = List<NewFinding> where it.size <= scope.max_criteria
+data Changes is Json { findings: NewFindings }
+
+data Finding is Row {
+  round: Int,
+  kind: Kind,
+  part: Text,
+  criterion: Text,
+  outcome: Outcome,
+  note: Text,
+  recorded_by: Text,
+}
+
+fn record_page(recorder: Recorder, edit tx: Tx, key: Slug, changes: Changes) {
+  record(recorder, edit tx, Part { kind: :page, key }, changes.findings)
+}
+
+fn record_component(recorder: Recorder, edit tx: Tx, key: Slug, changes: Changes) {
+  record(recorder, edit tx, Part { kind: :component, key }, changes.findings)
+}
+
+// Replaces the findings on the criteria that are named. An untested check has no row, so recording
+// that withdraws a finding.
+fn record(recorder: Recorder, edit tx: Tx, part: Part, findings: [NewFinding]) {
+  reader = recorder.reader
+  check_exists(reader, edit tx, part)
+  criteria = findings.map(finding => finding.criterion)
+  scope.check_known("findings", criteria, tx.all<Text>("select key from {reader.criteria()}"))
+  if Set.of(criteria).size < criteria.size {
+    fail error.with_field(error.bad_request("A criterion is named twice."), "findings")
+  }
+
+  tx.execute("""
+    delete from {recorder.findings()}
+    where kind = {part.kind} and part = {part.key} and criterion = any({criteria})
+    """)
+  rows = findings.filter(new => new.outcome is not :untested).map(new => Finding {
+    round: reader.number,
+    kind: part.kind,
+    part: part.key,
+    criterion: new.criterion,
+    outcome: new.outcome,
+    note: new.note,
+    recorded_by: recorder.name,
+  })
+
+  _ = tx.insert_all(recorder.findings(), rows)
+}
