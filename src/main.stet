@@ -13,6 +13,7 @@ import ./accounts
 import ./audits
 import ./database
 import ./findings
+import ./reports
 import ./rounds
 import ./scope
 
@@ -22,6 +23,7 @@ fn add_routes(edit router: http.Router<Text>) {
   rounds.add_routes(edit router)
   scope.add_routes(edit router)
   findings.add_routes(edit router)
+  reports.add_routes(edit router)
   router.health("/healthz", () => true)
 }
 

@@ -1,0 +1,60 @@
+// The reports, which any member of an audit may read. Each is worked out from one snapshot.
+import json { Json }
+import server/db { Tx }
+import server/http
+import server/verbs { Verbs }
+import ./access { Reader }
+import ./round { Journey, Page, Part }
+import ./stored
+import ./verdicts { Rollup, Verdict }
+
+pub fn add_routes(edit router: http.Router<Text>) {
+  router.query("GET /audits/:audit/rounds/:round/rollup", show_rollup)
+}
+
+// ## The rollup
+
+data PageLine is Json { key: Text, verdict: Verdict, failed: List<Part>, untested: List<Part> }
+
+data JourneyLine is Json {
+  key: Text,
+  verdict: Verdict,
+  failed_pages: List<Text>,
+  untested_pages: List<Text>,
+}
+
+data RollupReport is Json { journeys: List<JourneyLine>, pages: List<PageLine> }
+
+fn show_rollup(reader: Reader, edit tx: Tx, request: http.Request) -> RollupReport {
+  rows = stored.read(reader, edit tx)
+  request.compute(() => rollup_report(Rollup(rows.round())))
+}
+
+fn rollup_report(rollup: Rollup) -> RollupReport {
+  RollupReport {
+    journeys: rollup.round.journeys.map(journey => journey_line(rollup, journey)),
+    pages: rollup.round.pages.map(page => page_line(rollup, page)),
+  }
+}
+
+fn page_line(rollup: Rollup, page: Page) -> PageLine {
+  PageLine {
+    key: page.key,
+    verdict: rollup.page_verdict(page),
+    failed: page.parts.filter(part => rollup.standing(part).has_defect),
+    untested: page.parts.filter(part => not rollup.standing(part).is_tested),
+  }
+}
+
+fn journey_line(rollup: Rollup, journey: Journey) -> JourneyLine {
+  JourneyLine {
+    key: journey.key,
+    verdict: rollup.journey_verdict(journey),
+    failed_pages: pages_with(:failed, rollup, journey),
+    untested_pages: pages_with(:untested, rollup, journey),
+  }
+}
+
+fn pages_with(verdict: Verdict, rollup: Rollup, journey: Journey) -> List<Text> {
+  journey.pages.filter(page => rollup.page_verdict(page) == verdict).map(page => page.key)
+}

@@ -1,0 +1,44 @@
+import keys { KeyChecks }
+import server/scenarios
+import ./scenes { Team, planned_team, with_server }
+
+with scenarios
+with Keys, KeyChecks = scenes.fake_keys()
+
+// Paying goes through both pages, and browsing through one. Only the menu is still to be tested.
+fn team_with_journeys() -> Team {
+  team = planned_team()
+  _ = team.enter_journey("pay", ["home", "bill", "home"])
+  _ = team.enter_journey("browse", ["home"])
+  for page in ["pages/home", "pages/bill"] {
+    _ = team.record(page, [("1.1.1", "passed"), ("2.1.1", "not_applicable")])
+  }
+
+  team
+}
+
+test "a journey's verdict follows the component on its pages" {
+  with_server(() => {
+    team = team_with_journeys()
+    expect team.show("rollup").json_at("journeys.0")
+      == `{"key":"pay","verdict":"untested","failed_pages":[],"untested_pages":["home","bill"]}`
+
+    _ = team.record("components/menu", [("1.1.1", "passed"), ("2.1.1", "failed")])
+    shown = team.show("rollup")
+    expect shown.json_at("journeys.0.failed_pages") == `["home","bill"]`
+    expect shown.json_at("pages.1")
+      == `{"key":"bill","verdict":"failed","failed":[{"kind":"component","key":"menu"}],"untested":[]}`
+
+    _ = team.record("components/menu", [("2.1.1", "passed")])
+    expect team.show("rollup").text_at("journeys.0.verdict") == "passed"
+  })
+}
+
+test "a criterion that's added late takes a journey's pass away" {
+  with_server(() => {
+    team = team_with_journeys()
+    _ = team.record("components/menu", [("1.1.1", "passed"), ("2.1.1", "passed")])
+    _ = team.enter("criteria/1.4.3")
+    expect team.show("rollup").text_at("journeys.0.verdict") == "untested"
+  })
+}
