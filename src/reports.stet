@@ -4,6 +4,7 @@ import server/db { Tx }
 import server/http
 import server/verbs { Verbs }
 import ./access { Reader }
+import ./criteria { Tally }
 import ./round { Journey, Page, Part }
 import ./stored
 import ./verdicts { Rollup, Verdict }
@@ -23,7 +24,12 @@ data JourneyLine is Json {
   untested_pages: List<Text>,
 }
 
-data RollupReport is Json { journeys: List<JourneyLine>, pages: List<PageLine> }
+data RollupReport is Json {
+  defects: Int,
+  criteria: List<Tally>,
+  journeys: List<JourneyLine>,
+  pages: List<PageLine>,
+}
 
 fn show_rollup(reader: Reader, edit tx: Tx, request: http.Request) -> RollupReport {
   rows = stored.read(reader, edit tx)
@@ -31,7 +37,10 @@ fn show_rollup(reader: Reader, edit tx: Tx, request: http.Request) -> RollupRepo
 }
 
 fn rollup_report(rollup: Rollup) -> RollupReport {
+  tallies = rollup.round.criteria.map(criterion => criteria.tally(rollup.round, criterion))
   RollupReport {
+    defects: tallies.sum(tally => tally.defects.size),
+    criteria: tallies,
     journeys: rollup.round.journeys.map(journey => journey_line(rollup, journey)),
     pages: rollup.round.pages.map(page => page_line(rollup, page)),
   }

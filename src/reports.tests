@@ -42,3 +42,15 @@ test "a criterion that's added late takes a journey's pass away" {
     expect team.show("rollup").text_at("journeys.0.verdict") == "untested"
   })
 }
+
+test "a menu's defect is reported once, with how many pages it affects" {
+  with_server(() => {
+    team = team_with_journeys()
+    _ = team.record("components/menu", [("1.1.1", "passed"), ("2.1.1", "failed")])
+    shown = team.show("rollup")
+    expect shown.int_at("defects") == 1
+    expect shown.text_at("criteria.0.verdict") == "passed"
+    expect shown.json_at("criteria.1.defects") == `[{"kind":"component","key":"menu"}]`
+    expect shown.int_at("criteria.1.pages_affected") == 2
+  })
+}
