@@ -5,12 +5,14 @@ import server/http
 import server/verbs { Verbs }
 import ./access { Reader }
 import ./criteria { Tally }
+import ./repairs { Fix }
 import ./round { Journey, Page, Part }
 import ./stored
 import ./verdicts { Rollup, Verdict }
 
 pub fn add_routes(edit router: http.Router<Text>) {
   router.query("GET /audits/:audit/rounds/:round/rollup", show_rollup)
+  router.query("GET /audits/:audit/rounds/:round/ranking", show_ranking)
 }
 
 // ## The rollup
@@ -66,4 +68,13 @@ fn journey_line(rollup: Rollup, journey: Journey) -> JourneyLine {
 
 fn pages_with(verdict: Verdict, rollup: Rollup, journey: Journey) -> List<Text> {
   journey.pages.filter(page => rollup.page_verdict(page) == verdict).map(page => page.key)
+}
+
+// ## Repairs
+
+data Ranking is Json { components: List<Fix> }
+
+fn show_ranking(reader: Reader, edit tx: Tx, request: http.Request) -> Ranking {
+  rows = stored.read(reader, edit tx)
+  Ranking { components: request.compute(() => repairs.ranking(Rollup(rows.round()))) }
 }

@@ -54,3 +54,15 @@ test "a menu's defect is reported once, with how many pages it affects" {
     expect shown.int_at("criteria.1.pages_affected") == 2
   })
 }
+
+test "the ranking says what a component's repair would unblock" {
+  with_server(() => {
+    team = team_with_journeys()
+    expect team.show("ranking").body == `{"components":[]}`
+    _ = team.record("components/menu", [("1.1.1", "passed"), ("2.1.1", "failed")])
+    _ = team.record("pages/bill", [("1.1.1", "failed")])
+    shown = team.show("ranking")
+    expect shown.json_at("components.0.unblocks") == `["browse"]`
+    expect shown.json_at("components.0.still_blocked") == `["pay"]`
+  })
+}

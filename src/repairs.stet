@@ -1,0 +1,197 @@
+// Works out what each repair would do for the journeys. One repair mends all the defects of one
+// part.
+import json { Json }
+import ./round { Journey, Part, Round }
+import ./verdicts { Rollup }
+
+// Each journey that the part blocks is in one of the last three lists.
+pub data Fix is Json {
+  part: Part,
+  criteria: List<Text>,  // those that the part fails
+  pages_affected: Int,
+  unblocks: List<Text>,         // These would then pass.
+  leaves_untested: List<Text>,  // These would have no known defect, but aren't fully tested.
+  still_blocked: List<Text>,    // These need another repair too.
+}
+
+// ## Terms for claims
+
+// Whether the part has a defect that's in the journey's way, once the fixes in `done` are made.
+pub spec fn blocks(round: Round, done: [Fix], part: Part, journey: Journey) -> Bool {
+  round.has_defect(part)
+    and (any page in journey.pages { page.parts.has(part) })
+    and every fix in done { fix.part != part }
+}
+
+// Whether repairing the part, after `done`, takes the journey from failing to passing.
+pub spec fn unblocks(round: Round, done: [Fix], part: Part, journey: Journey) -> Bool {
+  blocks(round, done, part, journey) and every page in journey.pages {
+    every other in page.parts {
+      round.is_tested(other) and (other == part or not blocks(round, done, other, journey))
+    }
+  }
+}
+
+// The keys of the journeys that it unblocks.
+pub spec fn would_pass(round: Round, done: [Fix], part: Part, journeys: [Journey]) -> [Text] {
+  journeys.filter(journey => unblocks(round, done, part, journey)).map(journey => journey.key)
+}
+
+// ## The ranking
+
+// The broken components, each with what its repair alone would do, and the most useful first.
+pub fn ranking(rollup: Rollup) -> List<Fix> {
+  claim every part in rollup.round.parts {
+    (part.kind == :component and rollup.round.has_defect(part))
+      == any fix in result { fix.part == part }
+  }
+
+  claim every fix in result {
+    fix.unblocks == would_pass(rollup.round, [], fix.part, rollup.round.journeys)
+  }
+
+  claim every at in 1..result.size { result[at - 1].unblocks.size >= result[at].unblocks.size }
+
+  hurdles = all_hurdles(rollup)
+  ranked = all_candidates(rollup, hurdles)
+    .filter(candidate => candidate.part.kind == :component)
+    .sorted_by(candidate => rank(hurdles, candidate))
+  prove every candidate in ranked {
+    unblocked(hurdles, candidate.part)
+      == would_pass(rollup.round, [], candidate.part, rollup.round.journeys)
+  } by {
+    same_journeys(hurdles, rollup.round, [], candidate.part, rollup.round.journeys)
+  }
+
+  ranked.map(candidate => fix_for(hurdles, candidate))
+}
+
+// ## What stands in each journey's way
+
+data Hurdles { journey: Text, is_tested: Bool, blockers: List<Part> }
+
+spec fn Hurdles.describes(self, round: Round, done: [Fix], journey: Journey) -> Bool {
+  @journey == journey.key
+    and @is_tested == (every page in journey.pages {
+      every part in page.parts { round.is_tested(part) }
+    })
+    and every part: Part { @blockers.has(part) == blocks(round, done, part, journey) }
+}
+
+spec fn describe_all(hurdles: [Hurdles], round: Round, done: [Fix], journeys: [Journey]) -> Bool {
+  hurdles.size == journeys.size
+    and every at in 0..hurdles.size { hurdles[at].describes(round, done, journeys[at]) }
+}
+
+fn all_hurdles(rollup: Rollup) -> List<Hurdles> {
+  claim describe_all(result, rollup.round, [], rollup.round.journeys)
+
+  rollup.round.journeys.map(journey => hurdles_of(rollup, journey))
+}
+
+fn hurdles_of(rollup: Rollup, journey: Journey) -> Hurdles {
+  claim result.describes(rollup.round, [], journey)
+
+  var parts = Set<Part>()
+  for at, page in journey.pages {
+    invariant every part: Part {
+      parts.has(part) == any seen in journey.pages[..at] { seen.parts.has(part) }
+    }
+
+    parts.extend(page.parts)
+  }
+
+  Hurdles {
+    journey: journey.key,
+    is_tested: parts.all(part => rollup.standing(part).is_tested),
+    blockers: parts.keys().filter(part => rollup.standing(part).has_defect),
+  }
+}
+
+fn Hurdles.is_cleared_by(self, part: Part) -> Bool {
+  not @blockers.is_empty() and @blockers.all(blocker => blocker == part)
+}
+
+fn Hurdles.is_unblocked_by(self, part: Part) -> Bool { @is_tested and @is_cleared_by(part) }
+
+spec fn unblocked(hurdles: [Hurdles], part: Part) -> [Text] {
+  hurdles.filter(each => each.is_unblocked_by(part)).map(each => each.journey)
+}
+
+proof fn same_journeys(
+  hurdles: [Hurdles],
+  round: Round,
+  done: [Fix],
+  part: Part,
+  journeys: [Journey],
+) {
+  require describe_all(hurdles, round, done, journeys)
+
+  claim unblocked(hurdles, part) == would_pass(round, done, part, journeys)
+
+  if hurdles.size > 0 {
+    last = hurdles.size - 1
+    same_journeys(hurdles[..last], round, done, part, journeys[..last])
+    same_journey(hurdles[last], round, done, part, journeys[last])
+    prove hurdles == hurdles[..last] + [hurdles[last]]
+    prove journeys == journeys[..last] + [journeys[last]]
+  }
+}
+
+proof fn same_journey(hurdles: Hurdles, round: Round, done: [Fix], part: Part, journey: Journey) {
+  require hurdles.describes(round, done, journey)
+
+  claim hurdles.is_unblocked_by(part) == unblocks(round, done, part, journey)
+
+  if hurdles.blockers.size > 0 { prove hurdles.blockers.has(hurdles.blockers[0]) }
+}
+
+// ## Weighing a repair
+
+// A broken part, with what doesn't change as other parts are repaired.
+data Candidate { part: Part, criteria: List<Text>, pages_affected: Size, journeys_blocked: Size }
+
+fn all_candidates(rollup: Rollup, hurdles: [Hurdles]) -> List<Candidate> {
+  claim result.map(candidate => candidate.part)
+    == rollup.round.parts.filter(part => rollup.round.has_defect(part))
+
+  round = rollup.round
+  round.parts.filter(part => rollup.standing(part).has_defect).map(part => Candidate {
+    part,
+    criteria: round.criteria.filter(criterion => round.outcome(part, criterion) is :failed),
+    pages_affected: round.pages.count(page => page.parts.has(part)),
+    journeys_blocked: hurdles.count(each => each.blockers.has(part)),
+  })
+}
+
+// The lowest rank is the most useful. The later terms break ties, which are the rule while each
+// journey has several blockers.
+fn rank(hurdles: [Hurdles], candidate: Candidate) -> (Int, Int, Int, Int, Int) {
+  claim result.0 == -unblocked(hurdles, candidate.part).size
+
+  (
+    -hurdles.count(each => each.is_unblocked_by(candidate.part)),
+    -hurdles.count(each => each.is_cleared_by(candidate.part)),
+    -candidate.journeys_blocked,
+    -candidate.pages_affected,
+    -candidate.criteria.size,
+  )
+}
+
+fn fix_for(hurdles: [Hurdles], candidate: Candidate) -> Fix {
+  claim result.part == candidate.part and result.unblocks == unblocked(hurdles, candidate.part)
+
+  part = candidate.part
+  Fix {
+    part,
+    criteria: candidate.criteria,
+    pages_affected: candidate.pages_affected,
+    unblocks: hurdles.filter(each => each.is_unblocked_by(part)).map(each => each.journey),
+    leaves_untested: hurdles
+      .filter(each => not each.is_tested and each.is_cleared_by(part))
+      .map(each => each.journey),
+    still_blocked: hurdles
+      .filter(each => each.blockers.has(part) and not each.is_cleared_by(part))
+      .map(each => each.journey),
+  }
+}

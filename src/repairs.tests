@@ -1,0 +1,39 @@
+import ./samples { part, sample }
+
+fn part_keys(fixes: [Fix]) -> List<Text> { fixes.map(fix => fix.part.key) }
+
+// The menu is on more pages and has more defects, but only the form is alone in a journey's way.
+fn shop() -> Rollup {
+  Rollup(
+    sample(
+      ["*menu FF", "*form FP", "*search PF", "*footer PP", "a PP", "b PP", "c PP", "d PP"],
+      ["a *menu *search", "b *menu *search *footer", "c *menu", "d *form"],
+      ["find a", "browse b", "pay d"],
+    )
+  )
+}
+
+test "components are ranked by the journeys that their repair alone would unblock" {
+  ranked = ranking(shop())
+  expect part_keys(ranked) == ["form", "menu", "search"]
+  expect ranked[0].unblocks == ["pay"]
+  expect ranked[1] == Fix {
+    part: part("*menu"),
+    criteria: ["c0", "c1"],
+    pages_affected: 3,
+    unblocks: [],
+    leaves_untested: [],
+    still_blocked: ["find", "browse"],
+  }
+}
+
+test "a repair doesn't unblock a journey that has an untested check, or a page's own defect" {
+  round = sample(["*menu F", "a -", "b F"], ["a *menu", "b *menu"], ["find a", "pay b"])
+  [menu] = ranking(Rollup(round)) else panic("only the menu is a component")
+  expect menu.unblocks.is_empty()
+  expect menu.leaves_untested == ["find"] and menu.still_blocked == ["pay"]
+}
+
+test "components that tie stay in the order of entry" {
+  expect part_keys(ranking(Rollup(sample(["*z F", "*a F", "*m F"])))) == ["z", "a", "m"]
+}
