@@ -66,6 +66,121 @@ pub fn ranking(rollup: Rollup) -> List<Fix> {
   ranked.map(candidate => fix_for(hurdles, candidate))
 }
 
+// ## The repair order
+
+// Whether `fix` is honest about the journeys that it unblocks after `done`, and no other repair
+// would unblock more.
+pub spec fn is_best_next(round: Round, done: [Fix], fix: Fix) -> Bool {
+  fix.unblocks == would_pass(round, done, fix.part, round.journeys) and every part in round.parts {
+    would_pass(round, done, part, round.journeys).size <= fix.unblocks.size
+  }
+}
+
+// Every broken part, with each chosen as the most useful once those before it are repaired.
+pub fn repair_order(rollup: Rollup) -> List<Fix> {
+  // No defect is left out, and nothing is repaired twice or for no reason.
+  claim every part in rollup.round.parts {
+    result.count(fix => fix.part == part) == if rollup.round.has_defect(part) { 1 } else { 0 }
+  }
+
+  claim every at, fix in result { is_best_next(rollup.round, result[..at], fix) }
+
+  spec round = rollup.round
+  var hurdles = all_hurdles(rollup), order = List<Fix>()
+  var waiting = all_candidates(rollup, hurdles)
+  while not waiting.is_empty() {
+    invariant describe_all(hurdles, round, order, round.journeys)
+    invariant every part in round.parts {
+      order.count(fix => fix.part == part) + waiting.count(candidate => candidate.part == part)
+        == if round.has_defect(part) { 1 } else { 0 }
+    }
+
+    invariant every at, fix in order { is_best_next(round, order[..at], fix) }
+
+    fix = take_best(edit waiting, hurdles)
+    proof is_best(hurdles, round, order, fix)
+    remove_blocker(edit hurdles, fix.part)
+    order.push(fix)
+  }
+
+  order
+}
+
+// Of those that tie, this takes the first.
+fn take_best(edit waiting: List<Candidate>, hurdles: [Hurdles]) -> Fix {
+  require not waiting.is_empty()
+
+  claim result.unblocks == unblocked(hurdles, result.part)
+  claim every candidate in old waiting {
+    unblocked(hurdles, candidate.part).size <= result.unblocks.size
+  }
+
+  claim every part: Part {
+    waiting.count(candidate => candidate.part == part) + Int(result.part == part)
+      == (old waiting).count(candidate => candidate.part == part)
+  }
+
+  best = waiting.find_min_by(candidate => rank(hurdles, candidate)) else panic("one is waiting")
+  fix_for(hurdles, waiting.remove(best))
+}
+
+fn remove_blocker(edit hurdles: List<Hurdles>, part: Part) {
+  claim hurdles.size == (old hurdles).size
+  claim every at, each in hurdles { each.is_without(part, (old hurdles)[at]) }
+
+  for edit each in hurdles { each.blockers.retain(blocker => blocker != part) }
+}
+
+spec fn Hurdles.is_without(self, part: Part, before: Hurdles) -> Bool {
+  @journey == before.journey and @is_tested == before.is_tested and every other: Part {
+    @blockers.has(other) == (before.blockers.has(other) and other != part)
+  }
+}
+
+proof fn is_best(hurdles: [Hurdles], round: Round, done: [Fix], fix: Fix) {
+  require describe_all(hurdles, round, done, round.journeys)
+  require fix.unblocks == unblocked(hurdles, fix.part)
+  require every part in round.parts {
+    if round.has_defect(part) and done.count(made => made.part == part) == 0 {
+      unblocked(hurdles, part).size <= fix.unblocks.size
+    }
+  }
+
+  claim is_best_next(round, done, fix)
+
+  same_journeys(hurdles, round, done, fix.part, round.journeys)
+  prove every part in round.parts {
+    unblocked(hurdles, part) == would_pass(round, done, part, round.journeys)
+  } by {
+    same_journeys(hurdles, round, done, part, round.journeys)
+  }
+}
+
+// What a client is promised comes true. Suppose that `after` is `before` with the repairs made, so
+// that their failed checks pass and nothing else has changed. Then a journey that the last repair
+// unblocks was failing, and now passes.
+pub proof fn promise_is_kept(
+  before: Round,
+  after: Rollup,
+  done: [Fix],
+  last: Part,
+  journey: Journey,
+) {
+  require unblocks(before, done, last, journey)
+  require after.round.criteria == before.criteria
+  require every part: Part {
+    every criterion in before.criteria {
+      is_repaired = part == last or any fix in done { fix.part == part }
+      was = before.outcome(part, criterion)
+      after.round.outcome(part, criterion)
+        == if is_repaired and was == :failed { :passed } else { was }
+    }
+  }
+
+  claim any page in journey.pages { before.page_fails(page) }
+  claim after.journey_verdict(journey) == :passed
+}
+
 // ## What stands in each journey's way
 
 data Hurdles { journey: Text, is_tested: Bool, blockers: List<Part> }

@@ -37,3 +37,27 @@ test "a repair doesn't unblock a journey that has an untested check, or a page's
 test "components that tie stay in the order of entry" {
   expect part_keys(ranking(Rollup(sample(["*z F", "*a F", "*m F"])))) == ["z", "a", "m"]
 }
+
+test "each fix is weighed again after those before it" {
+  round = sample(
+    ["*menu F", "*search F", "*form F", "a P", "b P", "c P"],
+    ["a *menu", "b *menu *search", "c *form"],
+    ["read a", "find b", "compare a b", "pay c"],
+  )
+  expect part_keys(ranking(Rollup(round))) == ["menu", "form", "search"]
+
+  order = repair_order(Rollup(round))
+  expect part_keys(order) == ["menu", "search", "form"]
+  expect order.map(fix => fix.unblocks.join(" ")) == ["read", "find compare", "pay"]
+}
+
+test "the order goes on where no single fix unblocks anything" {
+  order = repair_order(shop())
+  expect part_keys(order) == ["form", "menu", "search"]
+  expect order.map(fix => fix.unblocks.size) == [1, 0, 2]
+}
+
+test "a defect that's on no journey comes last, but isn't left out" {
+  round = sample(["about FF", "*unused FF", "home F-"], ["about", "home"], ["read home"])
+  expect part_keys(repair_order(Rollup(round))) == ["home", "about", "unused"]
+}

@@ -13,6 +13,7 @@ import ./verdicts { Rollup, Verdict }
 pub fn add_routes(edit router: http.Router<Text>) {
   router.query("GET /audits/:audit/rounds/:round/rollup", show_rollup)
   router.query("GET /audits/:audit/rounds/:round/ranking", show_ranking)
+  router.query("GET /audits/:audit/rounds/:round/repair-order", show_repair_order)
 }
 
 // ## The rollup
@@ -77,4 +78,11 @@ data Ranking is Json { components: List<Fix> }
 fn show_ranking(reader: Reader, edit tx: Tx, request: http.Request) -> Ranking {
   rows = stored.read(reader, edit tx)
   Ranking { components: request.compute(() => repairs.ranking(Rollup(rows.round()))) }
+}
+
+data RepairOrder is Json { fixes: List<Fix> }
+
+fn show_repair_order(reader: Reader, edit tx: Tx, request: http.Request) -> RepairOrder {
+  rows = stored.read(reader, edit tx)
+  RepairOrder { fixes: request.compute(() => repairs.repair_order(Rollup(rows.round()))) }
 }

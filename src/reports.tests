@@ -66,3 +66,16 @@ test "the ranking says what a component's repair would unblock" {
     expect shown.json_at("components.0.still_blocked") == `["pay"]`
   })
 }
+
+test "the repair order ends with every journey unblocked" {
+  with_server(() => {
+    team = team_with_journeys()
+    expect team.show("repair-order").body == `{"fixes":[]}`
+    _ = team.record("components/menu", [("1.1.1", "passed"), ("2.1.1", "failed")])
+    _ = team.record("pages/bill", [("1.1.1", "failed")])
+    shown = team.show("repair-order")
+    expect shown.json_at("fixes.0.unblocks") == `["browse"]`
+    expect shown.json_at("fixes.1.part") == `{"kind":"page","key":"bill"}`
+    expect shown.json_at("fixes.1.unblocks") == `["pay"]`
+  })
+}
