@@ -1,10 +1,12 @@
 // The reports, which any member of an audit may read. Each is worked out from one snapshot.
+import error
 import json { Json }
 import server/db { Tx }
 import server/http
 import server/verbs { Verbs }
-import ./access { Reader }
+import ./access { Member, Reader }
 import ./criteria { Tally }
+import ./progress { Progress }
 import ./repairs { Fix }
 import ./round { Journey, Page, Part }
 import ./stored
@@ -14,6 +16,7 @@ pub fn add_routes(edit router: http.Router<Text>) {
   router.query("GET /audits/:audit/rounds/:round/rollup", show_rollup)
   router.query("GET /audits/:audit/rounds/:round/ranking", show_ranking)
   router.query("GET /audits/:audit/rounds/:round/repair-order", show_repair_order)
+  router.query("GET /audits/:audit/progress", show_progress)
 }
 
 // ## The rollup
@@ -85,4 +88,19 @@ data RepairOrder is Json { fixes: List<Fix> }
 fn show_repair_order(reader: Reader, edit tx: Tx, request: http.Request) -> RepairOrder {
   rows = stored.read(reader, edit tx)
   RepairOrder { fixes: request.compute(() => repairs.repair_order(Rollup(rows.round()))) }
+}
+
+// ## Progress
+
+data Between is http.Query { from: Int, to: Int }
+
+fn show_progress(member: Member, edit tx: Tx, request: http.Request, rounds: Between) -> Progress {
+  // The other way round, each regression would be reported as a fix.
+  if rounds.from >= rounds.to {
+    fail error.bad_request("`from` has to be an earlier round than `to`.")
+  }
+
+  before = stored.read(member.reader(edit tx, rounds.from), edit tx)
+  after = stored.read(member.reader(edit tx, rounds.to), edit tx)
+  request.compute(() => progress.compare(before.round(), after.round()))
 }

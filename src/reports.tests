@@ -79,3 +79,20 @@ test "the repair order ends with every journey unblocked" {
     expect shown.json_at("fixes.1.unblocks") == `["pay"]`
   })
 }
+
+test "progress counts a menu's repair once, and leaves out what wasn't tested again" {
+  with_server(() => {
+    team = planned_team()
+    _ = team.record("components/menu", [("1.1.1", "failed"), ("2.1.1", "failed")])
+    _ = team.close()
+    _ = team.start_round()
+    _ = team.record("components/menu", [("2.1.1", "passed")], round: 2)
+
+    shown = team.client.get("{team.path}/progress?from=1&to=2")
+    expect shown.json_at("fixed")
+      == `[{"part":{"kind":"component","key":"menu"},"criterion":"2.1.1"}]`
+    expect shown.int_at("defects_before") == 1 and shown.int_at("only_before") == 1
+    expect team.client.get("{team.path}/progress?from=2&to=1").status() == 400
+    expect team.client.get("{team.path}/progress?from=1&to=3").status() == 404
+  })
+}

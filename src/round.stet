@@ -16,7 +16,7 @@ pub data Part is Json { kind: Kind, key: Text }
 
 // One criterion, on one part. A check that failed is a defect. It names no page that shows a
 // component, so a component's defect can only be recorded once.
-pub data Check { part: Part, criterion: Text }
+pub data Check is Json { part: Part, criterion: Text }
 
 // `parts` has the page's own content, and each component that it shows.
 pub data Page { key: Text, parts: List<Part> } where parts.has(Part { kind: :page, key })
@@ -35,8 +35,10 @@ pub fn Round.outcome(self, part: Part, criterion: Str) -> Outcome {
   // What nobody recorded is untested.
   claim if not @findings.has(Check { part, criterion }) { result == :untested }
 
-  @findings.get(Check { part, criterion }) else :untested
+  @outcome_of(Check { part, criterion })
 }
+
+pub fn Round.outcome_of(self, check: Check) -> Outcome { @findings.get(check) else :untested }
 
 // ## Terms for claims
 // These go back to the findings, and share no other code with what they judge.

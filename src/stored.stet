@@ -13,7 +13,9 @@ pub type Stored { scope: Scope, findings: List<Finding> }
 pub fn read(reader: Reader, edit tx: Tx) -> Stored {
   Stored {
     scope: scope.show_scope(reader, edit tx),
-    findings: tx.all<Finding>("select kind, part, criterion, outcome from {reader.findings()}"),
+    findings: tx.all<Finding>("""
+      select kind, part, criterion, outcome from {reader.findings()} order by kind, part, criterion
+      """),
   }
 }
 

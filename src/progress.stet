@@ -1,0 +1,79 @@
+// Compares two rounds, on the checks that were made in both.
+import json { Json }
+import ./round { Check, Outcome, Round }
+
+pub type Change = fixed | no_longer_applies | still_failing | regressed | still_clear
+
+// It's none unless the check was made both times.
+table change(before: Outcome, after: Outcome) -> Change? {
+  :untested                  | _                          => none
+  _                          | :untested                  => none
+  :failed                    | :passed                    => :fixed
+  :failed                    | :not_applicable            => :no_longer_applies
+  :failed                    | :failed                    => :still_failing
+  :passed or :not_applicable | :failed                    => :regressed
+  :passed or :not_applicable | :passed or :not_applicable => :still_clear
+}
+
+pub data Progress is Json {
+  compared: Int,  // Each of these checks is in one of the next five fields.
+  fixed: List<Check>,
+  no_longer_applies: List<Check>,
+  still_failing: List<Check>,
+  regressed: List<Check>,
+  still_clear: Int,
+  defects_before: Int,  // of the checks that were compared
+  defects_after: Int,
+  only_before: Int,  // These two count the checks that weren't compared.
+  only_after: Int,
+}
+
+spec fn was(round: Round, check: Check, outcome: Outcome) -> Bool {
+  round.findings.get(check) == some(outcome)
+}
+
+spec fn was_made(round: Round, check: Check) -> Bool {
+  was(round, check, :passed) or was(round, check, :failed) or was(round, check, :not_applicable)
+}
+
+pub fn compare(before: Round, after: Round) -> Progress {
+  claim every check: Check {
+    result.fixed.has(check) == (was(before, check, :failed) and was(after, check, :passed))
+  }
+
+  claim every check: Check {
+    result.regressed.has(check)
+      == (was_made(before, check)
+        and not was(before, check, :failed)
+        and was(after, check, :failed))
+  }
+
+  // Leaving a check out of a round can't make the numbers look better, or worse.
+  spec common =
+    before.findings.keys().filter(check => was_made(before, check) and was_made(after, check))
+  claim result.compared == common.size
+  claim result.defects_before == common.count(check => was(before, check, :failed))
+  claim result.defects_after == common.count(check => was(after, check, :failed))
+
+  checks = before.findings.keys().filter(check => change_of(check, before, after) is not none)
+  Progress {
+    compared: checks.size,
+    fixed: checks.filter(check => change_of(check, before, after) == :fixed),
+    no_longer_applies: checks.filter(
+      check => change_of(check, before, after) == :no_longer_applies
+    ),
+    still_failing: checks.filter(check => change_of(check, before, after) == :still_failing),
+    regressed: checks.filter(check => change_of(check, before, after) == :regressed),
+    still_clear: checks.count(check => change_of(check, before, after) == :still_clear),
+    defects_before: checks.count(check => before.outcome_of(check) == :failed),
+    defects_after: checks.count(check => after.outcome_of(check) == :failed),
+    only_before: count_made(before) - checks.size,
+    only_after: count_made(after) - checks.size,
+  }
+}
+
+fn change_of(check: Check, before: Round, after: Round) -> Change? {
+  change(before.outcome_of(check), after.outcome_of(check))
+}
+
+fn count_made(round: Round) -> Size { round.findings.count((_, outcome) => outcome != :untested) }

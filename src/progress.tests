@@ -1,0 +1,29 @@
+import ./samples { part, sample }
+
+fn on_home(criteria: [Str]) -> List<Check> {
+  criteria.map(criterion => Check { part: part("home"), criterion })
+}
+
+test "each pair of outcomes is put in its place" {
+  expect compare(sample(["home FFFPPPNNNFPN----"]), sample(["home PFNPFNPFN---PFN-"])) == Progress {
+    compared: 9,
+    fixed: on_home(["c0"]),
+    no_longer_applies: on_home(["c2"]),
+    still_failing: on_home(["c1"]),
+    regressed: on_home(["c4", "c7"]),
+    still_clear: 4,
+    defects_before: 3,
+    defects_after: 3,
+    only_before: 3,
+    only_after: 3,
+  }
+}
+
+test "dropping a broken page from the sample isn't progress" {
+  found = compare(sample(["home PF", "bill FF"]), sample(["home PF", "help PP"]))
+  expect found.fixed.is_empty() and found.defects_before == 1 and found.defects_after == 1
+}
+
+test "a page isn't compared with a component that has its key" {
+  expect compare(sample(["*menu F"]), sample(["menu P"])).compared == 0
+}
