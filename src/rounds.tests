@@ -16,6 +16,10 @@ test "an audit begins in round 1, and the next waits until that's closed" {
 
     expect team.close().status() == 204
     expect team.close().text_at("code") == "round_closed"
+    for member in [team.auditor, team.client] {
+      expect member.post("{team.path}/rounds", "").status() == 403
+    }
+
     expect team.start_round().int_at("number") == 2
   })
 }

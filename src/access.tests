@@ -1,0 +1,49 @@
+import keys { KeyChecks }
+import server/access_test { Customer }
+import server/scenarios
+import ./scenes { findings_body, new_account, planned_team, with_server }
+
+with scenarios
+with Keys, KeyChecks = scenes.fake_keys()
+
+// An audit in its second round, with something for each route to show.
+fn set_up_audit(name: Str) -> Customer {
+  team = planned_team(name)
+  spare = new_account("{name}-spare", "consultant")
+  _ = team.set_role(spare.name, "lead")
+  _ = team.enter_journey("pay", ["home", "bill"])
+  _ = team.enter("components/{name}-form")
+  for number in 1..=2 {
+    if number > 1 { _ = (team.close(), team.start_round()) }
+    for part in ["pages/home", "components/{name}-form"] {
+      body = findings_body([("1.1.1", "failed")], note: "{name}'s note")
+      _ = team.auditor.patch("{team.round(number)}/{part}/findings", body)
+    }
+  }
+
+  _ = team.client.get("{team.path}/progress?from=1&to=2")
+  _ = team.enter_page("spare", [], round: 2)
+  for item in ["criteria/spare", "components/spare"] { _ = team.enter(item, round: 2) }
+  for item in ["criteria/spare", "components/spare", "pages/spare"] {
+    _ = team.lead.delete("{team.round(2)}/{item}")
+  }
+
+  Customer {
+    people: [team.lead, team.auditor, team.client],
+    refused: [
+      (team.client, "POST PUT PATCH DELETE /*"),
+      (team.auditor, "POST PUT DELETE /audits/:audit/*"),
+    ],
+    leavers: [(spare, team.lead.new_request("DELETE", "{team.path}/members/{spare.name}", ""))],
+  }
+}
+
+// This finds each route by itself, including any that's added later.
+test "each route keeps audits apart, and each role in its place" {
+  set_time_limit(10m)
+  access_test.run(with_server, set_up_audit, [
+    // Accounts are the whole consultancy's, so a lead may add any of them to their own audit.
+    :shared_input("PUT /audits/:audit/members/:name", "name"),
+    :untested("/accounts/*"),  // Only an admin can call these, which accounts.tests checks.
+  ])
+}
