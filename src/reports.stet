@@ -13,10 +13,14 @@ import ./stored
 import ./verdicts { Rollup, Verdict }
 
 pub fn add_routes(edit router: http.Router<Text>) {
-  router.query("GET /audits/:audit/rounds/:round/rollup", show_rollup)
-  router.query("GET /audits/:audit/rounds/:round/ranking", show_ranking)
-  router.query("GET /audits/:audit/rounds/:round/repair-order", show_repair_order)
-  router.query("GET /audits/:audit/progress", show_progress)
+  // The largest round has 120,000 findings. The reports on them are computed off the core, but
+  // reading the rows and writing the reply aren't. Comparing two such rounds takes 128 to 256 MiB.
+  router.with(http.Options { cpu: 2s, memory: 512 << 20 }, group => {
+    group.query("GET /audits/:audit/rounds/:round/rollup", show_rollup)
+    group.query("GET /audits/:audit/rounds/:round/ranking", show_ranking)
+    group.query("GET /audits/:audit/rounds/:round/repair-order", show_repair_order)
+    group.query("GET /audits/:audit/progress", show_progress)
+  })
 }
 
 // ## The rollup

@@ -1,0 +1,125 @@
+#!/usr/bin/env python3
+"""Enters the largest audit that the limits allow into the built server, and reads each report."""
+import http.client
+import json
+import os
+import secrets
+import subprocess
+import time
+from concurrent.futures import ThreadPoolExecutor
+
+ADMIN_TOKEN = secrets.token_hex(16)
+
+
+def longest_keys(prefix, count):
+    # Keys that differ only at the end are the slowest to compare.
+    return [prefix + str(n).rjust(63, "0") for n in range(count)]
+
+
+CRITERIA = longest_keys("r", 200)
+COMPONENTS = longest_keys("c", 100)
+PAGES = longest_keys("p", 500)
+JOURNEYS = longest_keys("j", 200)
+TITLE = "ș" * 300
+CHECKS = len(CRITERIA) * (len(COMPONENTS) + len(PAGES))
+
+
+def call(method, path, body=None, status=204):
+    connection = http.client.HTTPConnection("127.0.0.1", int(os.environ["PORT"]), timeout=60)
+    headers = {"authorization": f"Bearer {ADMIN_TOKEN}", "content-type": "application/json"}
+    connection.request(method, path, None if body is None else json.dumps(body), headers)
+    reply = connection.getresponse()
+    text = reply.read()
+    connection.close()
+    assert reply.status == status, (method, path, reply.status, text[:300])
+    return json.loads(text) if text.startswith(b"{") else None
+
+
+def timed(method, path, body=None, status=200):
+    start = time.monotonic()
+    answer = call(method, path, body, status)
+    print(f"{time.monotonic() - start:5.2f} s  {method} {path.rsplit('/', 1)[1]}")
+    return answer
+
+
+def wait_until_up():
+    for _ in range(300):
+        try:
+            return call("GET", "/healthz", status=200)
+        except ConnectionError:
+            time.sleep(0.1)
+    raise TimeoutError("the server didn't start")
+
+
+def pages_of(journey):
+    return PAGES[2 * journey : 2 * journey + 100]
+
+
+def enter_scope(round_path):
+    def fill(kind, keys, body_of):
+        for n, key in enumerate(keys):
+            call("PUT", f"{round_path}/{kind}/{key}", {"title": TITLE, **body_of(n)})
+        one_more = {"title": TITLE, **body_of(0)}
+        assert call("PUT", f"{round_path}/{kind}/more", one_more, 409)["code"] == "full"
+
+    url = "https://example.ro/".ljust(2000, "a")
+    fill("criteria", CRITERIA, lambda n: {})
+    fill("components", COMPONENTS, lambda n: {})
+    fill("pages", PAGES, lambda n: {"url": url, "components": COMPONENTS})
+    fill("journeys", JOURNEYS, lambda n: {"pages": pages_of(n)})
+
+
+def findings(outcome, note=""):
+    return {"findings": [{"criterion": key, "outcome": outcome, "note": note} for key in CRITERIA]}
+
+
+def record_everything(round_path, outcome):
+    for kind, keys in [("components", COMPONENTS), ("pages", PAGES)]:
+        for key in keys:
+            call("PATCH", f"{round_path}/{kind}/{key}/findings", findings(outcome))
+
+
+def check_all_failed(round_path):
+    longest_notes = findings("failed", "🦯" * 2000)
+    path = f"{round_path}/pages/{PAGES[0]}/findings"
+    timed("PATCH", path, longest_notes, 204)
+    assert timed("GET", path)["findings"][-1]["note"] == "🦯" * 2000
+
+    assert len(timed("GET", f"{round_path}/scope")["pages"]) == len(PAGES)
+    assert timed("GET", f"{round_path}/rollup")["defects"] == CHECKS
+    assert len(timed("GET", f"{round_path}/ranking")["components"]) == len(COMPONENTS)
+    fixes = timed("GET", f"{round_path}/repair-order")["fixes"]
+    assert sorted(fix["part"]["key"] for fix in fixes) == COMPONENTS + PAGES
+    assert sorted(key for fix in fixes for key in fix["unblocks"]) == JOURNEYS
+
+
+def check_all_passed(audit):
+    rollup = timed("GET", f"{audit}/rounds/2/rollup")
+    assert [journey["verdict"] for journey in rollup["journeys"]] == ["passed"] * len(JOURNEYS)
+    assert len(timed("GET", f"{audit}/progress?from=1&to=2")["fixed"]) == CHECKS
+
+    # Several clients read the heaviest reports at once.
+    paths = [f"{audit}/progress?from=1&to=2", f"{audit}/rounds/1/repair-order"] * 2
+    with ThreadPoolExecutor(len(paths)) as pool:
+        list(pool.map(lambda path: timed("GET", path), paths))
+
+
+def main():
+    server = subprocess.Popen([os.environ["PROGRAM"]], env={**os.environ, "ADMIN_TOKEN": ADMIN_TOKEN})
+    try:
+        wait_until_up()
+        audit = "/audits/" + call("POST", "/audits", {"title": TITLE}, 201)["id"]
+        enter_scope(f"{audit}/rounds/1")
+        record_everything(f"{audit}/rounds/1", "failed")
+        check_all_failed(f"{audit}/rounds/1")
+
+        call("POST", f"{audit}/rounds/1/close")
+        timed("POST", f"{audit}/rounds", status=201)
+        record_everything(f"{audit}/rounds/2", "passed")
+        check_all_passed(audit)
+    finally:
+        server.terminate()
+        server.wait()
+
+
+main()
