@@ -31,7 +31,7 @@ Accounts is tables.OfMember {
 data Account is Row { name: Text, role: AccountRole }
 
 // The first migration adds this account.
-const admin_name: Str = "admin"
+pub const admin_name: Str = "admin"
 
 // The admin's token is a setting. Every other is stored, as its hash.
 pub fn sign_in(request: http.SignInRequest, admin_token: keys.Key) -> auth.SignIn<Text> {

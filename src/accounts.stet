@@ -31,6 +31,9 @@ fn add_account(admin: Staff<Text>, edit tx: Tx, new: NewAccount) -> http.Respons
 
 // The account's last token stops working.
 fn replace_token(admin: Staff<Text>, edit tx: Tx, name: Slug) -> http.Response {
+  // A stored one would go on working after that setting was changed.
+  if name == access.admin_name { fail error.conflict("That account's token is ADMIN_TOKEN.") }
+
   token = auth.new_token()
   tx.must_change(
     "update {access.accounts(admin)} set token_hash = {token.hash} where name = {name}"

@@ -24,3 +24,9 @@ test "a new token ends the last one" {
     expect renewed.post("/accounts/nobody/token", "").status() == 404
   })
 }
+
+test "the first admin has no token but the setting" {
+  with_server(() => {
+    expect admin().post("/accounts/admin/token", "").status() == 409
+  })
+}
