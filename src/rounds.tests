@@ -1,6 +1,6 @@
 import keys { KeyChecks }
 import tasks
-import server/scenarios
+import server/scenarios { becomes_true }
 import ./scenes { new_team, planned_team, with_server }
 
 with scenarios
@@ -49,5 +49,19 @@ test "a new round begins with the last one's scope, and editing it leaves that a
     }
 
     expect team.show("scope").body == first
+  })
+}
+
+test "a round is started once, and with all of its scope, whatever fails on the way" {
+  set_time_limit(120s)
+  with_server(() => {
+    team = planned_team()
+    _ = team.enter_journey("pay", ["home", "bill"])
+    _ = team.close()
+    _ = simulate(() => team.start_round())
+
+    expect becomes_true(1m, () => team.start_round().end is :status(201 | 409))
+    expect team.lead.get("{team.path}/rounds").int_at("items.size") == 2
+    expect team.show("scope", round: 2).body == team.show("scope").body
   })
 }
