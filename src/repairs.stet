@@ -83,6 +83,7 @@ pub fn repair_order(rollup: Rollup) -> List<Fix> {
     result.count(fix => fix.part == part) == if rollup.round.has_defect(part) { 1 } else { 0 }
   }
 
+  claim every fix in result { rollup.round.parts.has(fix.part) }
   claim every at, fix in result { is_best_next(rollup.round, result[..at], fix) }
 
   spec round = rollup.round
@@ -95,6 +96,8 @@ pub fn repair_order(rollup: Rollup) -> List<Fix> {
         == if round.has_defect(part) { 1 } else { 0 }
     }
 
+    invariant every fix in order { round.parts.has(fix.part) }
+    invariant every candidate in waiting { round.parts.has(candidate.part) }
     invariant every at, fix in order { is_best_next(round, order[..at], fix) }
 
     fix = take_best(edit waiting, hurdles)

@@ -34,6 +34,7 @@ pub data Round {
 pub fn Round.outcome(self, part: Part, criterion: Str) -> Outcome {
   // What nobody recorded is untested.
   claim if not @findings.has(Check { part, criterion }) { result == :untested }
+  claim if @findings.get(Check { part, criterion }) is some(found) { result == found }
 
   @outcome_of(Check { part, criterion })
 }
