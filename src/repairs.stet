@@ -1,5 +1,7 @@
 // Works out what each repair would do for the journeys. One repair mends all the defects of one
 // part.
+part proofs/repairs
+
 import json { Json }
 import ./round { Journey, Part, Round }
 import ./verdicts { Rollup }
@@ -140,25 +142,6 @@ spec fn Hurdles.is_without(self, part: Part, before: Hurdles) -> Bool {
   }
 }
 
-proof fn is_best(hurdles: [Hurdles], round: Round, done: [Fix], fix: Fix) {
-  require describe_all(hurdles, round, done, round.journeys)
-  require fix.unblocks == unblocked(hurdles, fix.part)
-  require every part in round.parts {
-    if round.has_defect(part) and done.count(made => made.part == part) == 0 {
-      unblocked(hurdles, part).size <= fix.unblocks.size
-    }
-  }
-
-  claim is_best_next(round, done, fix)
-
-  same_journeys(hurdles, round, done, fix.part, round.journeys)
-  prove every part in round.parts {
-    unblocked(hurdles, part) == would_pass(round, done, part, round.journeys)
-  } by {
-    same_journeys(hurdles, round, done, part, round.journeys)
-  }
-}
-
 // What a client is promised comes true. Suppose that `after` is `before` with the repairs made, so
 // that their failed checks pass and nothing else has changed. Then a journey that the last repair
 // unblocks was failing, and now passes.
@@ -234,34 +217,6 @@ fn Hurdles.is_unblocked_by(self, part: Part) -> Bool { @is_tested and @is_cleare
 
 spec fn unblocked(hurdles: [Hurdles], part: Part) -> [Text] {
   hurdles.filter(each => each.is_unblocked_by(part)).map(each => each.journey)
-}
-
-proof fn same_journeys(
-  hurdles: [Hurdles],
-  round: Round,
-  done: [Fix],
-  part: Part,
-  journeys: [Journey],
-) {
-  require describe_all(hurdles, round, done, journeys)
-
-  claim unblocked(hurdles, part) == would_pass(round, done, part, journeys)
-
-  if hurdles.size > 0 {
-    last = hurdles.size - 1
-    same_journeys(hurdles[..last], round, done, part, journeys[..last])
-    same_journey(hurdles[last], round, done, part, journeys[last])
-    prove hurdles == hurdles[..last] + [hurdles[last]]
-    prove journeys == journeys[..last] + [journeys[last]]
-  }
-}
-
-proof fn same_journey(hurdles: Hurdles, round: Round, done: [Fix], part: Part, journey: Journey) {
-  require hurdles.describes(round, done, journey)
-
-  claim hurdles.is_unblocked_by(part) == unblocks(round, done, part, journey)
-
-  if hurdles.blockers.size > 0 { prove hurdles.blockers.has(hurdles.blockers[0]) }
 }
 
 // ## Weighing a repair
