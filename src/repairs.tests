@@ -61,3 +61,16 @@ test "a defect that's on no journey comes last, but isn't left out" {
   round = sample(["about FF", "*unused FF", "home F-"], ["about", "home"], ["read home"])
   expect part_keys(repair_order(Rollup(round))) == ["home", "about", "unused"]
 }
+
+// Each component wins on one term and loses on the next, and they're entered in the opposite order.
+test "ties go by journeys cleared, journeys blocked, pages affected and criteria failed" {
+  round = sample(
+    [
+      "*least FP", "*criteria FF", "*pages FP", "*blocks FP", "*clears FP", "a --", "b FP", "c PP",
+      "d PP",
+    ],
+    ["a *clears", "b *blocks", "c *pages *criteria", "d *pages *least"],
+    ["read a", "find b", "pay b"],
+  )
+  expect part_keys(ranking(Rollup(round))) == ["clears", "blocks", "pages", "criteria", "least"]
+}
