@@ -23,3 +23,26 @@
    fixing more.
 6. A closed round never changes.
 7. Nobody outside my audit sees it, and a client can't change it.
+
+## Other rules
+- A known failure outweighs an untested check, so a page, journey or criterion with both has `failed`.
+- A criterion is `not_applicable` only if it applies to no part. A page to which nothing applies passes.
+- A component that no page shows still counts in its criteria, the ranking and the repair order.
+- Repairs that unblock equally many journeys are ordered by the journeys that they leave with no known
+  defect, then the journeys that they block, the pages affected and the criteria failed. After that,
+  components come before pages, each in the order of entry.
+- The repair order is greedy, as the spec asks. Another order may unblock more with as many fixes.
+- Rounds are matched by key, so keep an item's key to compare it, and never reuse one for something else.
+- A check that goes from `not_applicable` to `failed` has regressed.
+- Progress runs from an earlier round to a later one. They needn't be adjacent, or closed.
+- Clients see an open round as it stands, with the auditors' notes. A round may be closed with checks
+  untested.
+- A later finding on a check replaces the earlier one and its note, whoever recorded that.
+- A request that records findings is saved whole or not at all, and can't name a criterion twice.
+- Deleting from the scope gets 409 if the item has findings, or is on a page or in a journey.
+- A page's `components` is required, even if it's empty. A journey may come back to a page.
+- A key or an account's name is 1 to 64 of a-z, 0-9, `-`, `_` and `.`, and doesn't begin with a dot. A
+  title has up to 300 characters, and a note up to 2,000.
+- Someone who isn't a member of an audit gets 404 for it, even an admin. But an admin can issue a token
+  for any account except `admin`, whose token is `ADMIN_TOKEN`.
+- A lead may add any account to their audit, but a client's account only as a client.

@@ -1,4 +1,90 @@
 # Accessibility Audit Rollups
 
-An HTTP service, on Postgres, that rolls accessibility findings up into criteria and user journeys,
-and tells a client what to repair first. SPEC.md has the brief, and NOTES.md has the rules.
+An HTTP service, on Postgres, for website accessibility audits. Leads enter a checklist, pages,
+shared components and journeys. Auditors record what passes, fails or doesn't apply. The service
+rolls that up by criterion and journey, compares rounds, and tells a client what to repair first.
+NOTES.md has the rules, and the choices made where SPEC.md is silent.
+
+## Running it
+Build it with `stet release`. It needs `DATABASE_URL`, for Postgres 14 or later, and `ADMIN_TOKEN`,
+a secret of 16 bytes or more. It listens on `HOST`:`PORT`, which is 127.0.0.1:8080 by default.
+Behind a proxy, list its public names in `HOSTS`.
+
+With the server running and `ADMIN_TOKEN` in your shell, this audits one page that has a broken menu:
+
+```sh
+api() { curl -sS -X "$1" "127.0.0.1:8080$2" -H "Authorization: Bearer $TOKEN" ${3:+--json "$3"}; }
+field() { python3 -c "import json, sys; print(json.load(sys.stdin)['$1'])"; }
+
+TOKEN=$ADMIN_TOKEN
+TOKEN=$(api POST /accounts '{"name": "ana", "role": "consultant"}' | field token)
+audit=/audits/$(api POST /audits '{"title": "Electrica"}' | field id)
+round=$audit/rounds/1
+
+api PUT $round/criteria/2.1.1 '{"title": "Tastatură"}'
+api PUT $round/components/menu '{"title": "Meniu"}'
+api PUT $round/pages/bill '{"title": "Factură", "components": ["menu"]}'
+api PUT $round/journeys/pay '{"title": "Plata facturii", "pages": ["bill"]}'
+api PATCH $round/pages/bill/findings '{"findings": [{"criterion": "2.1.1", "outcome": "passed"}]}'
+api PATCH $round/components/menu/findings '{"findings": [{"criterion": "2.1.1", "outcome": "failed"}]}'
+api GET $round/repair-order
+```
+```json
+{"fixes":[{"part":{"kind":"component","key":"menu"},"criteria":["2.1.1"],"pages_affected":1,"unblocks":["pay"],"leaves_untested":[],"still_blocked":[]}]}
+```
+
+## Routes
+`A` stands for `/audits/:audit`, and `R` for `A/rounds/:round`. A *part* is a shared component or a
+page's own content, and a *check* is one criterion on one part.
+
+| Route | Who | Body, or what it does |
+|-|-|-|
+| `POST /accounts` | admin | `name`, and a `role` of `client`, `consultant` or `admin`. Returns a `token` |
+| `POST /accounts/:name/token` | admin | Returns a new `token`, and ends the old one |
+| `POST /audits` | consultant, admin | `title`. The caller becomes its lead, and round 1 opens |
+| `GET /audits` | any account | The caller's audits |
+| `PUT`, `DELETE A/members/:name` | lead | A `role` of `client`, `auditor` or `lead` |
+| `GET A/members`, `A/rounds` | member | Lists them |
+| `POST R/close` | lead | Closes the round for good |
+| `POST A/rounds` | lead | Opens the next, with the last one's scope and no findings |
+| `PUT`, `DELETE R/criteria/:key`, `R/components/:key` | lead | `title` |
+| `PUT`, `DELETE R/pages/:key` | lead | `title`, the `components` that it shows, and an optional `url` |
+| `PUT`, `DELETE R/journeys/:key` | lead | `title` and `pages` |
+| `GET R/scope` | member | All four lists |
+| `PATCH R/pages/:key/findings`, `R/components/:key/findings` | auditor, lead | `findings`, each with a `criterion`, an optional `note`, and an `outcome` of `passed`, `failed`, `not_applicable`, or `untested` to withdraw it |
+| `GET` the same two | member | The part's outcome on each criterion |
+| `GET R/rollup` | member | The number of defects, and a verdict on each criterion, journey and page |
+| `GET R/ranking` | member | The broken components, by the journeys that each repair alone would unblock |
+| `GET R/repair-order` | member | Every broken part, each the most useful once those before it are repaired |
+| `GET A/progress?from=1&to=2` | member | What was fixed, still fails or has regressed |
+| `GET /healthz` | anyone | 200 when the server is ready |
+
+The lists of audits, members and rounds come in pages: pass a reply's `next` as `?after=`. A write to
+an audit that's repeated with the same `Idempotency-Key` header is done once.
+
+A round holds up to 200 criteria, 100 components, 500 pages, and 200 journeys of up to 100 pages. At
+that size a report takes about a second.
+
+## What's proved
+For any round that has been read from the database:
+- A journey passes exactly when it has pages and each of them passes. A page passes exactly when
+  every check on each of its parts passed or doesn't apply, and the checklist isn't empty.
+- No page, journey or criterion passes while one of its checks is untested.
+- A criterion's rollup lists each of its defects exactly once, whichever pages show it.
+- The ranking has every broken component, in order of the journeys that each would unblock.
+- The repair order has each broken part once, and nothing else. At each step, no other repair would
+  unblock more journeys. A journey that a fix `unblocks` was failing, and passes once that fix and
+  those before it are made.
+- In progress, `compared`, `fixed`, `regressed`, `defects_before` and `defects_after` go by exactly
+  the checks that were made in both rounds.
+
+## What's only tested
+- Storing a round, reading it back with each page's components, and putting the proved results into
+  a reply. The server's reports are compared with a slow model, on generated audits.
+- How ties between repairs are broken, and the reports' other fields.
+- Who may see and change what, which is tried on every route of an audit.
+- That a closed round never changes, even when a write races its closing.
+- The largest audit, on the built server.
+
+The database checks at run time that an audit has a lead and at most one open round, and that a check
+has at most one finding.
