@@ -34,6 +34,19 @@ test "a journey's verdict follows the component on its pages" {
   })
 }
 
+test "a page fails with a component that has its key" {
+  with_server(() => {
+    team = team_with_journeys()
+    _ = team.enter_page("menu", ["menu"])
+    _ = team.enter_journey("browse", ["menu"])
+    _ = team.record("pages/menu", [("1.1.1", "passed"), ("2.1.1", "passed")])
+    _ = team.record("components/menu", [("1.1.1", "passed"), ("2.1.1", "failed")])
+    shown = team.show("rollup")
+    expect shown.json_at("pages.2.failed") == `[{"kind":"component","key":"menu"}]`
+    expect shown.text_at("journeys.1.verdict") == "failed"
+  })
+}
+
 test "a criterion that's added late takes a journey's pass away" {
   with_server(() => {
     team = team_with_journeys()

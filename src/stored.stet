@@ -3,7 +3,8 @@ import sql { Row }
 import server/db { Tx }
 import ./access { Reader }
 import ./round { Check, Journey, Kind, Outcome, Page, Part, Round }
-import ./scope { Scope }
+import ./scope { JourneyItem, PageItem, Scope }
+import ./verdicts { Rollup }
 
 data Finding is Row { kind: Kind, part: Text, criterion: Text, outcome: Outcome }
 
@@ -19,7 +20,57 @@ pub fn read(reader: Reader, edit tx: Tx) -> Stored {
   }
 }
 
+// ## Terms for claims
+
+// Whether the page has its own content and each component that was entered for it, and no more.
+spec fn is_page_for(page: Page, entered: PageItem) -> Bool {
+  page.key == entered.key and every part: Part {
+    page.parts.has(part) == match part.kind {
+      :page => part.key == entered.key
+      :component => entered.components.has(part.key)
+    }
+  }
+}
+
+// Whether the journey has each page that was entered for it, and no more, as they are in `pages`.
+spec fn is_journey_for(journey: Journey, entered: JourneyItem, pages: [Frozen<Page>]) -> Bool {
+  journey.key == entered.key
+    and (every key in entered.pages {
+      any page in journey.pages { page.key == key }
+    })
+    and every page in journey.pages { entered.pages.has(page.key) and pages.has(page) }
+}
+
+spec fn Finding.is_of(self, check: Check) -> Bool {
+  @kind == check.part.kind and @part == check.part.key and @criterion == check.criterion
+}
+
+// ## Linking the rows
+
+// The round has all that was entered and recorded, and nothing else.
 pub fn Stored.round(self) -> Round {
+  claim result.criteria == @scope.criteria.map(criterion => criterion.key)
+  claim every part: Part {
+    result.parts.has(part) == match part.kind {
+      :page => any page in @scope.pages { page.key == part.key }
+      :component => any component in @scope.components { component.key == part.key }
+    }
+  }
+
+  claim result.pages.size == @scope.pages.size
+    and every at, page in result.pages { is_page_for(page, @scope.pages[at]) }
+  claim result.journeys.size == @scope.journeys.size and every at, journey in result.journeys {
+    is_journey_for(journey, @scope.journeys[at], result.pages)
+  }
+
+  claim every check: Check {
+    result.findings.has(check) == any row in @findings { row.is_of(check) }
+  }
+
+  claim every check, outcome in result.findings {
+    any row in @findings { row.is_of(check) and row.outcome == outcome }
+  }
+
   pages = @scope.pages.map(page => {
     shown = page.components.map(key => Part { kind: :component, key })
     Frozen.of(Page { key: page.key, parts: [Part { kind: :page, key: page.key }] + shown })
@@ -44,5 +95,32 @@ pub fn Stored.round(self) -> Round {
         row.outcome,
       )
     }),
+  }
+}
+
+// Nobody who is told that a journey passes meets a barrier on it, or something nobody looked at.
+// This is said of the rows, so it holds however they're linked.
+pub proof fn pass_rests_on_findings(rows: Stored, rollup: Rollup, at: Size, entered: PageItem) {
+  require identical(rollup.round, rows.round())
+  require at < rollup.round.journeys.size and at < rows.scope.journeys.size
+  require rollup.journey_verdict(rollup.round.journeys[at]) == :passed
+  require rows.scope.pages.has(entered) and rows.scope.journeys[at].pages.has(entered.key)
+
+  // The table's primary key sees to this.
+  require every page in rows.scope.pages { page.key != entered.key or page == entered }
+
+  claim rows.is_clear(Part { kind: :page, key: entered.key })
+  claim every key in entered.components { rows.is_clear(Part { kind: :component, key }) }
+
+  prove any page in rollup.round.journeys[at].pages { is_page_for(page, entered) }
+}
+
+// Whether there's a checklist, and a row that clears the part on each of its criteria.
+spec fn Stored.is_clear(self, part: Part) -> Bool {
+  @scope.criteria.size > 0 and every criterion in @scope.criteria {
+    any row in @findings {
+      row.is_of(Check { part, criterion: criterion.key })
+        and row.outcome is :passed | :not_applicable
+    }
   }
 }
