@@ -4,6 +4,23 @@ import server/db_rules
 import server/idempotency_sql
 import server/owned
 
+// Conditions on the round of a row that's written. They're part of the migrations that use them, so
+// never edit one.
+const new_is_open: Literal = """
+  exists (select 1 from round r
+    where r.audit_id = new.audit_id and r.number = new.round and r.closed_at is null)
+  """
+
+const old_is_open: Literal = """
+  exists (select 1 from round r
+    where r.audit_id = old.audit_id and r.number = old.round and r.closed_at is null)
+  """
+
+const both_are_open: Literal = """
+  new.audit_id = old.audit_id and new.round = old.round and exists (select 1 from round r
+    where r.audit_id = old.audit_id and r.number = old.round and r.closed_at is null)
+  """
+
 pub type Migrations {}
 
 // At startup the server runs any of these that it hasn't run before. To change a table, add a step
@@ -125,5 +142,27 @@ pub Migrations is db.Schema {
         create index finding_by_criterion on finding (audit_id, round, criterion)
         """,
     ),
+
+    // A closed round never changes. A new table of a round's rows needs these three rules too.
+    db_rules.on_update("closed_round_is_final", "round", "old.closed_at is null"),
+    db_rules.on_delete("closed_round_is_kept", "round", "old.closed_at is null"),
+    db_rules.on_insert("criterion_added_while_open", "criterion", new_is_open),
+    db_rules.on_update("criterion_edited_while_open", "criterion", both_are_open),
+    db_rules.on_delete("criterion_deleted_while_open", "criterion", old_is_open),
+    db_rules.on_insert("part_added_while_open", "part", new_is_open),
+    db_rules.on_update("part_edited_while_open", "part", both_are_open),
+    db_rules.on_delete("part_deleted_while_open", "part", old_is_open),
+    db_rules.on_insert("placement_added_while_open", "placement", new_is_open),
+    db_rules.on_update("placement_edited_while_open", "placement", both_are_open),
+    db_rules.on_delete("placement_deleted_while_open", "placement", old_is_open),
+    db_rules.on_insert("journey_added_while_open", "journey", new_is_open),
+    db_rules.on_update("journey_edited_while_open", "journey", both_are_open),
+    db_rules.on_delete("journey_deleted_while_open", "journey", old_is_open),
+    db_rules.on_insert("step_added_while_open", "step", new_is_open),
+    db_rules.on_update("step_edited_while_open", "step", both_are_open),
+    db_rules.on_delete("step_deleted_while_open", "step", old_is_open),
+    db_rules.on_insert("finding_added_while_open", "finding", new_is_open),
+    db_rules.on_update("finding_edited_while_open", "finding", both_are_open),
+    db_rules.on_delete("finding_deleted_while_open", "finding", old_is_open),
   ]
 }

@@ -1,6 +1,6 @@
 import keys { KeyChecks }
 import tasks
-import server/scenarios { becomes_true }
+import server/scenarios { becomes_true, wait }
 import ./scenes { new_team, planned_team, with_server }
 
 with scenarios
@@ -21,6 +21,19 @@ test "an audit begins in round 1, and the next waits until that's closed" {
     }
 
     expect team.start_round().int_at("number") == 2
+  })
+}
+
+test "closing a round leaves the dates of the earlier ones alone" {
+  with_server(() => {
+    team = new_team()
+    _ = (team.close(), team.start_round())
+    first = team.client.get("{team.path}/rounds").json_at("items.0")
+    wait(1m)
+    expect team.close(2).status() == 204
+    shown = team.client.get("{team.path}/rounds")
+    expect shown.json_at("items.0") == first
+    expect shown.text_at("items.1.closed_at") > shown.text_at("items.0.closed_at")
   })
 }
 

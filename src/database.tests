@@ -1,0 +1,128 @@
+// No route sends these statements. They stand for a slip in one, or for another program.
+import error
+import keys { KeyChecks }
+import sql { Statement }
+import server/db
+import server/scenarios
+import server/test_db
+import ./scenes { planned_team, with_server }
+
+with scenarios
+with Keys, KeyChecks = scenes.fake_keys()
+
+// Round 1 is closed and round 2 is open. They have the same rows, in every table.
+fn set_up_two_rounds() {
+  team = planned_team()
+  for key in ["form", "spare"] { _ = team.enter("components/{key}") }
+  _ = team.enter_journey("pay", ["home"])
+  _ = team.record("pages/home", [("1.1.1", "failed")])
+
+  // Deleting a journey that has steps would be refused for their sake, whatever its own rule says.
+  _ = rows_written("insert into journey select id, 1, 'empty', 'Empty' from audit")
+  _ = (team.close(), team.start_round())
+  _ = team.record("pages/home", [("1.1.1", "failed")], round: 2)
+}
+
+fn rows_written(statement: Statement) -> Int {
+  with db.Pool = db.new_pool(), db.Db = test_db.of_scene() { db.execute(statement) }
+}
+
+// A table's name, and three statements that each write one of its rows in round `n`.
+data Writes { table: Text, insert: Statement, update: Statement, delete: Statement }
+
+fn writes_in(n: Int) -> List<Writes> {
+  [
+    Writes {
+      table: "finding",
+      insert: """
+        insert into finding select id, {n}, 'page', 'bill', '1.1.1', 'passed', '', 'ana' from audit
+        """,
+      update: "update finding set outcome = 'passed' where round = {n} and part = 'home'",
+      delete: "delete from finding where round = {n} and part = 'home'",
+    },
+    Writes {
+      table: "step",
+      insert: "insert into step select id, {n}, 'pay', 1, 'bill' from audit",
+      update: "update step set page = 'bill' where round = {n} and position = 0",
+      delete: "delete from step where round = {n} and position = 0",
+    },
+    Writes {
+      table: "journey",
+      insert: "insert into journey select id, {n}, 'new', 'New' from audit",
+      update: "update journey set title = 'Other' where round = {n} and key = 'pay'",
+      delete: "delete from journey where round = {n} and key = 'empty'",
+    },
+    Writes {
+      table: "placement",
+      insert: "insert into placement select id, {n}, 'home', 'form' from audit",
+      update: "update placement set component = 'form' where round = {n} and page = 'bill'",
+      delete: "delete from placement where round = {n} and page = 'bill'",
+    },
+    Writes {
+      table: "part",
+      insert: "insert into part select id, {n}, 'page', 'new', 'New' from audit",
+      update: "update part set title = 'Other' where round = {n} and key = 'home'",
+      delete: "delete from part where round = {n} and key = 'spare'",
+    },
+    Writes {
+      table: "criterion",
+      insert: "insert into criterion select id, {n}, 'new', 'New' from audit",
+      update: "update criterion set title = 'Other' where round = {n} and key = '1.1.1'",
+      delete: "delete from criterion where round = {n} and key = '2.1.1'",
+    },
+  ]
+}
+
+test "the database refuses each write to a closed round, and takes the same to an open one" {
+  with_server(() => {
+    set_up_two_rounds()
+    for writes in writes_in(1) {
+      for statement in [writes.insert, writes.update, writes.delete] {
+        expect rows_written(statement) fails error.Error { status: 500, .. }
+      }
+    }
+
+    for writes in writes_in(2) {
+      for statement in [writes.insert, writes.update, writes.delete] {
+        expect rows_written(statement) == 1
+      }
+    }
+  })
+}
+
+test "that covers every table that has a round's rows, including any that's added later" {
+  with_server(() => {
+    tables = test_db.rows("""
+      select table_name from information_schema.columns
+      where table_schema = current_schema() and column_name = 'round'
+      """)
+    expect tables.filter_map(row => row[0]).sorted() == writes_in(1).map(it => it.table).sorted()
+  })
+}
+
+test "a row can't be moved into a closed round, or out of one" {
+  with_server(() => {
+    set_up_two_rounds()
+    _ = rows_written("update finding set criterion = '2.1.1' where round = 2")
+    for (from, to) in [(1, 2), (2, 1)] {
+      expect rows_written(
+        "update finding set round = {to} where round = {from}"
+      ) fails error.Error { status: 500, .. }
+    }
+  })
+}
+
+test "a closed round can't be dated again, reopened or deleted" {
+  with_server(() => {
+    _ = scenes.new_team().close()
+    statements: List<Statement> = [
+      "update round set closed_at = now() + interval '1 day'",
+      "update round set closed_at = null",
+      "delete from round",
+    ]
+
+    for statement in statements {
+      expect rows_written(statement) fails error.Error { status: 500, .. }
+    }
+  })
+}
