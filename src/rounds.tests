@@ -37,6 +37,21 @@ test "closing a round leaves the dates of the earlier ones alone" {
   })
 }
 
+// The round is checked before the body is read, so these requests need none.
+test "every route that writes to a round refuses a closed one, whether or not another is open" {
+  with_server(() => {
+    team = planned_team()
+    _ = team.close()
+    if each(false, true) { _ = team.start_round() }
+
+    writes = team.routes_under("/audits/:audit/rounds/:round").filter(route => route.0 != "GET")
+    expect not writes.is_empty()
+    for (method, path) in writes {
+      expect team.lead.call(method, path, "").text_at("code") == "round_closed"
+    }
+  })
+}
+
 test "two requests at once start one round" {
   with_server(() => {
     team = new_team()

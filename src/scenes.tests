@@ -3,7 +3,7 @@
 import json
 import keys { FakeKeys }
 import server/db { Schema }
-import server/scenarios { Reply, TestClient, as_user }
+import server/scenarios { Reply, TestClient, as_user, served_routes }
 import server/test_db
 import ./database
 import ./main as server
@@ -97,4 +97,17 @@ pub fn findings_body(outcomes: [(Str, Str)], note: Str = "") -> Text {
 // The auditor records outcomes on a part such as "pages/home".
 pub fn Team.record(self, part: Str, outcomes: [(Str, Str)], round: Int = 1) -> Reply {
   @auditor.patch("{@round(round)}/{part}/findings", findings_body(outcomes))
+}
+
+// The method and a path of each route whose pattern begins with `prefix`, including any route
+// that's added later. A path names the team's audit, its first round, its lead and its home page.
+pub fn Team.routes_under(self, prefix: Str) -> List<(Text, Text)> {
+  served_routes().filter(((_, pattern)) => pattern.starts_with(prefix)).map(((method, pattern)) => {
+    path = pattern
+      .replace("/audits/:audit", @path)
+      .replace(":round", "1")
+      .replace(":name", @lead.name)
+      .replace(":key", "home")
+    (method, path)
+  })
 }
