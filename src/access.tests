@@ -1,7 +1,8 @@
 import keys { KeyChecks }
 import server/access_test { Customer }
-import server/scenarios
-import ./scenes { findings_body, new_account, planned_team, with_server }
+import server/scenarios { Reply, TestClient }
+import server/two_worlds
+import ./scenes { admin, findings_body, new_account, planned_team, with_server }
 
 with scenarios
 with Keys, KeyChecks = scenes.fake_keys()
@@ -46,4 +47,48 @@ test "each route keeps audits apart, and each role in its place" {
     :shared_input("PUT /audits/:audit/members/:name", "name"),
     :untested("/accounts/*"),  // Only an admin can call these, which accounts.tests checks.
   ])
+}
+
+test "each route of an audit is hidden from an admin who isn't a member" {
+  with_server(() => {
+    team = planned_team()
+    routes = team.routes_under("/audits/:audit")
+    expect not routes.is_empty()
+    for outsider in [admin(), new_account("dan", "admin")] {
+      expect outsider.get("/audits").int_at("items.size") == 0
+      for (method, path) in routes {
+        expect outsider.call(method, path, "").body == outsider.get("/audits/none/rounds").body
+      }
+    }
+  })
+}
+
+// Every word in the scene is tried in every input, so one serves for all of the keys and titles.
+fn start_small_audit(lead: TestClient) -> Reply {
+  started = lead.post("/audits", `{"title":"x"}`)
+  round = "/audits/{started.text_at("id")}/rounds/1"
+  for (item, body) in [
+    ("criteria/x", `{"title":"x"}`),
+    ("components/x", `{"title":"x"}`),
+    ("pages/x", `{"title":"x","components":[]}`),
+    ("journeys/x", `{"title":"x","pages":["x"]}`),
+  ] {
+    expect lead.put("{round}/{item}", body).status() == 204
+  }
+
+  expect lead.patch("{round}/pages/x/findings", findings_body([("x", "failed")])).status() == 204
+  started
+}
+
+// This catches a leak through a count, an order or the words of a refusal.
+test "no reply to the lead of one audit depends on another audit" {
+  set_time_limit(5m)
+  two_worlds.run(with_server, worlds => {
+    (ana, dan) = (new_account("ana", "consultant"), new_account("dan", "consultant"))
+    _ = start_small_audit(dan)
+    secret = worlds.secretly(owner: ana, outsiders: [dan], () => start_small_audit(ana))
+
+    // The search finds no page that it can delete, so it wouldn't try this route.
+    _ = dan.delete("/audits/{secret.text_at("id")}/rounds/1/pages/x")
+  })
 }

@@ -1,6 +1,6 @@
 import keys { KeyChecks }
 import server/scenarios { anonymous }
-import ./scenes { new_account, admin, with_server, with_token }
+import ./scenes { new_account, admin, new_team, with_server, with_token }
 
 with scenarios
 with Keys, KeyChecks = scenes.fake_keys()
@@ -13,6 +13,24 @@ test "only an admin adds accounts, and each name is used once" {
     expect ana.post("/accounts", body).status() == 403
     expect admin().post("/accounts", body).text_at("code") == "name_taken"
     expect admin().post("/accounts", `{"name":"Ana","role":"client"}`).status() == 400
+  })
+}
+
+// Another account's token would open all of that account's audits.
+test "nobody but an admin gets a token, or ends one, by any route" {
+  with_server(() => {
+    (team, stranger) = (new_team(), new_account("dan", "consultant"))
+    routes = team.routes_under("/accounts")
+    expect routes.has(("POST", "/accounts/bank-lead/token"))
+    for (method, path) in routes {
+      body = `{"name":"eve","role":"admin"}`
+      expect anonymous().call(method, path, body).status() == 401
+      for caller in [stranger, team.lead, team.auditor, team.client] {
+        expect caller.call(method, path, body).status() == 403
+      }
+    }
+
+    expect team.lead.get("{team.path}/members").status() == 200
   })
 }
 
