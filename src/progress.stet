@@ -1,4 +1,6 @@
 // Compares two rounds, on the checks that were made in both.
+part proofs/progress
+
 import json { Json }
 import ./round { Check, Outcome, Round }
 
@@ -36,9 +38,32 @@ spec fn was_made(round: Round, check: Check) -> Bool {
   was(round, check, :passed) or was(round, check, :failed) or was(round, check, :not_applicable)
 }
 
+spec fn made_in_both(round: Round, other: Round) -> [Check] {
+  round.findings.keys().filter(check => was_made(round, check) and was_made(other, check))
+}
+
+spec fn made_only_in(round: Round, other: Round) -> Int {
+  round.findings.keys().count(check => was_made(round, check) and not was_made(other, check))
+}
+
+spec fn Progress.adds_up(self) -> Bool {
+  @defects_before == @fixed.size + @no_longer_applies.size + @still_failing.size
+    and @defects_after == @still_failing.size + @regressed.size
+    and @compared == @defects_before + @regressed.size + @still_clear
+}
+
 pub fn compare(before: Round, after: Round) -> Progress {
   claim every check: Check {
     result.fixed.has(check) == (was(before, check, :failed) and was(after, check, :passed))
+  }
+
+  claim every check: Check {
+    result.no_longer_applies.has(check)
+      == (was(before, check, :failed) and was(after, check, :not_applicable))
+  }
+
+  claim every check: Check {
+    result.still_failing.has(check) == (was(before, check, :failed) and was(after, check, :failed))
   }
 
   claim every check: Check {
@@ -49,13 +74,23 @@ pub fn compare(before: Round, after: Round) -> Progress {
   }
 
   // Leaving a check out of a round can't make the numbers look better, or worse.
-  spec common =
-    before.findings.keys().filter(check => was_made(before, check) and was_made(after, check))
+  spec common = made_in_both(before, after)
   claim result.compared == common.size
   claim result.defects_before == common.count(check => was(before, check, :failed))
   claim result.defects_after == common.count(check => was(after, check, :failed))
+  claim result.still_clear
+    == common.count(check => not was(before, check, :failed) and not was(after, check, :failed))
 
-  checks = before.findings.keys().filter(check => change_of(check, before, after) is not none)
+  claim result.only_before == made_only_in(before, after) by { split_made(before, after) }
+  claim result.only_after == made_only_in(after, before) by {
+    split_made(after, before)
+    common_either_way(before, after)
+  }
+
+  // The numbers add up, so no check is listed twice, and no defect goes missing between the rounds.
+  claim result.adds_up() by { changes_add_up(result, common, before, after) }
+
+  checks = common_checks(before, after)
   Progress {
     compared: checks.size,
     fixed: checks.filter(check => change_of(check, before, after) == :fixed),
@@ -72,8 +107,18 @@ pub fn compare(before: Round, after: Round) -> Progress {
   }
 }
 
+fn common_checks(before: Round, after: Round) -> List<Check> {
+  claim identical(result, made_in_both(before, after))
+
+  before.findings.keys().filter(check => change_of(check, before, after) is not none)
+}
+
 fn change_of(check: Check, before: Round, after: Round) -> Change? {
   change(before.outcome_of(check), after.outcome_of(check))
 }
 
-fn count_made(round: Round) -> Size { round.findings.count((_, outcome) => outcome != :untested) }
+fn count_made(round: Round) -> Size {
+  claim result == round.findings.keys().count(check => was_made(round, check))
+
+  round.findings.count((_, outcome) => outcome != :untested)
+}
