@@ -13,11 +13,18 @@ pub data Tally is Json {
   pages_affected: Int,  // how many pages show one of the defects
 }
 
+// How many parts have that outcome on the criterion. The pages that show them play no role.
+pub spec fn parts_with(outcome: Outcome, round: Round, criterion: Str) -> Int {
+  round.parts.count(part => round.outcome(part, criterion) == outcome)
+}
+
 spec fn has(round: Round, criterion: Str, outcome: Outcome) -> Bool {
   any part in round.parts { round.outcome(part, criterion) == outcome }
 }
 
 pub fn tally(round: Round, criterion: Str) -> Tally {
+  claim result.key == criterion
+
   // Each defect is listed exactly once, whichever pages show it, and nothing else is listed.
   claim every part in round.parts {
     result.defects.count(listed => listed == part)
@@ -36,7 +43,17 @@ pub fn tally(round: Round, criterion: Str) -> Tally {
       and every part in round.parts { round.outcome(part, criterion) == :not_applicable })
 
   // Only a recorded pass is counted as one.
-  claim result.passed == round.parts.count(part => round.outcome(part, criterion) == :passed)
+  claim result.passed == parts_with(:passed, round, criterion)
+  claim result.not_applicable == parts_with(:not_applicable, round, criterion)
+  claim result.untested == parts_with(:untested, round, criterion)
+  claim result.defects.size == parts_with(:failed, round, criterion)
+
+  // No check is lost, or counted twice.
+  claim result.passed + result.not_applicable + result.untested + result.defects.size
+    == round.parts.size
+
+  claim result.pages_affected
+    == round.pages.count(page => any part in page.parts { result.defects.has(part) })
 
   defects = round.parts.filter(part => round.outcome(part, criterion) == :failed)
   passed = round.parts.count(part => round.outcome(part, criterion) == :passed)

@@ -47,6 +47,15 @@ fn show_rollup(reader: Reader, edit tx: Tx, request: http.Request) -> RollupRepo
 }
 
 fn rollup_report(rollup: Rollup) -> RollupReport {
+  // The total is of failed checks, so a component's defect counts once however many pages show it.
+  spec round = rollup.round
+  claim result.defects == round.criteria.sum(key => criteria.parts_with(:failed, round, key))
+
+  // Nothing is left out, and each line is about its own criterion, journey or page.
+  claim result.criteria == round.criteria.map(key => criteria.tally(round, key))
+  claim result.journeys == round.journeys.map(journey => journey_line(rollup, journey))
+  claim result.pages == round.pages.map(page => page_line(rollup, page))
+
   tallies = rollup.round.criteria.map(criterion => criteria.tally(rollup.round, criterion))
   RollupReport {
     defects: tallies.sum(tally => tally.defects.size),
@@ -57,6 +66,10 @@ fn rollup_report(rollup: Rollup) -> RollupReport {
 }
 
 fn page_line(rollup: Rollup, page: Page) -> PageLine {
+  claim result.key == page.key and result.verdict == rollup.page_verdict(page)
+  claim result.failed == page.parts.filter(part => rollup.round.has_defect(part))
+  claim result.untested == page.parts.filter(part => not rollup.round.is_tested(part))
+
   PageLine {
     key: page.key,
     verdict: rollup.page_verdict(page),
@@ -66,6 +79,15 @@ fn page_line(rollup: Rollup, page: Page) -> PageLine {
 }
 
 fn journey_line(rollup: Rollup, journey: Journey) -> JourneyLine {
+  spec round = rollup.round
+  claim result.key == journey.key and result.verdict == rollup.journey_verdict(journey)
+  claim result.failed_pages
+    == journey.pages.filter(page => round.page_fails(page)).map(page => page.key)
+  claim result.untested_pages
+    == journey.pages
+      .filter(page => not round.page_fails(page) and not round.page_passes(page))
+      .map(page => page.key)
+
   JourneyLine {
     key: journey.key,
     verdict: rollup.journey_verdict(journey),
