@@ -39,15 +39,68 @@ pub spec fn would_pass(round: Round, done: [Fix], part: Part, journeys: [Journey
   journeys.filter(journey => unblocks(round, done, part, journey)).map(journey => journey.key)
 }
 
+// Whether the journey has a defect in some other part too, after `done`.
+pub spec fn needs_more(round: Round, done: [Fix], part: Part, journey: Journey) -> Bool {
+  any page in journey.pages {
+    any other in page.parts { other != part and blocks(round, done, other, journey) }
+  }
+}
+
+// The keys of the journeys that it takes from failing to untested.
+pub spec fn would_be_untested(
+  round: Round,
+  done: [Fix],
+  part: Part,
+  journeys: [Journey],
+) -> [Text] {
+  journeys
+    .filter(journey => {
+      blocks(round, done, part, journey)
+        and not needs_more(round, done, part, journey)
+        and not unblocks(round, done, part, journey)
+    })
+    .map(journey => journey.key)
+}
+
+// The keys of the journeys that it blocks, and that would fail even so.
+pub spec fn would_still_fail(round: Round, done: [Fix], part: Part, journeys: [Journey]) -> [Text] {
+  journeys
+    .filter(
+      journey => blocks(round, done, part, journey) and needs_more(round, done, part, journey)
+    )
+    .map(journey => journey.key)
+}
+
+// Whether the fix is honest about what's to be repaired, and about the journeys that it doesn't
+// unblock after `done`.
+pub spec fn has_true_details(round: Round, done: [Fix], fix: Fix) -> Bool {
+  opaque
+  fix.criteria == failed_criteria(round, fix.part)
+    and fix.pages_affected == pages_showing(round, fix.part)
+    and fix.leaves_untested == would_be_untested(round, done, fix.part, round.journeys)
+    and fix.still_blocked == would_still_fail(round, done, fix.part, round.journeys)
+}
+
+pub spec fn failed_criteria(round: Round, part: Part) -> [Text] {
+  round.criteria.filter(criterion => round.outcome(part, criterion) == :failed)
+}
+
+pub spec fn pages_showing(round: Round, part: Part) -> Int {
+  round.pages.count(page => page.parts.has(part))
+}
+
 // ## The ranking
 
 // The broken components, each with what its repair alone would do, and the most useful first.
 pub fn ranking(rollup: Rollup) -> List<Fix> {
+  // Each is listed exactly once, and nothing else is listed.
   claim every part in rollup.round.parts {
-    (part.kind == :component and rollup.round.has_defect(part))
-      == any fix in result { fix.part == part }
+    result.count(fix => fix.part == part)
+      == if part.kind == :component and rollup.round.has_defect(part) { 1 } else { 0 }
   }
 
+  claim every fix in result { rollup.round.parts.has(fix.part) }
+  claim every fix in result { has_true_details(rollup.round, [], fix) }
   claim every fix in result {
     fix.unblocks == would_pass(rollup.round, [], fix.part, rollup.round.journeys)
   }
@@ -55,17 +108,50 @@ pub fn ranking(rollup: Rollup) -> List<Fix> {
   claim every at in 1..result.size { result[at - 1].unblocks.size >= result[at].unblocks.size }
 
   hurdles = all_hurdles(rollup)
-  ranked = all_candidates(rollup, hurdles)
-    .filter(candidate => candidate.part.kind == :component)
-    .sorted_by(candidate => rank(hurdles, candidate))
-  prove every candidate in ranked {
-    unblocked(hurdles, candidate.part)
-      == would_pass(rollup.round, [], candidate.part, rollup.round.journeys)
+  fixes = ranked_components(rollup, hurdles).map(candidate => fix_for(hurdles, candidate))
+  prove every fix in fixes {
+    fix.unblocks == would_pass(rollup.round, [], fix.part, rollup.round.journeys)
   } by {
-    same_journeys(hurdles, rollup.round, [], candidate.part, rollup.round.journeys)
+    same_journeys(hurdles, rollup.round, [], fix.part, rollup.round.journeys)
   }
 
-  ranked.map(candidate => fix_for(hurdles, candidate))
+  prove every fix in fixes { has_true_details(rollup.round, [], fix) } by {
+    details_are_true(hurdles, rollup.round, [], fix)
+  }
+
+  fixes
+}
+
+fn ranked_components(rollup: Rollup, hurdles: [Hurdles]) -> List<Candidate> {
+  claim every part in rollup.round.parts {
+    result.count(candidate => candidate.part == part)
+      == if part.kind == :component and rollup.round.has_defect(part) { 1 } else { 0 }
+  }
+
+  claim every candidate in result {
+    rollup.round.parts.has(candidate.part) and candidate.describes(rollup.round)
+  }
+
+  claim every at in 1..result.size {
+    unblocked(hurdles, result[at - 1].part).size >= unblocked(hurdles, result[at].part).size
+  }
+
+  candidates = all_candidates(rollup, hurdles)
+  components = candidates.filter(candidate => candidate.part.kind == :component)
+  prove every part in rollup.round.parts {
+    candidates.count(candidate => candidate.part == part) == Int(rollup.round.has_defect(part))
+  }
+
+  prove every part in rollup.round.parts {
+    components.count(candidate => candidate.part == part)
+      == if part.kind == :component {
+        candidates.count(candidate => candidate.part == part)
+      } else {
+        0
+      }
+  }
+
+  components.sorted_by(candidate => rank(hurdles, candidate))
 }
 
 // ## The repair order
@@ -87,6 +173,7 @@ pub fn repair_order(rollup: Rollup) -> List<Fix> {
 
   claim every fix in result { rollup.round.parts.has(fix.part) }
   claim every at, fix in result { is_best_next(rollup.round, result[..at], fix) }
+  claim every at, fix in result { has_true_details(rollup.round, result[..at], fix) }
 
   spec round = rollup.round
   var hurdles = all_hurdles(rollup), order = List<Fix>()
@@ -101,9 +188,13 @@ pub fn repair_order(rollup: Rollup) -> List<Fix> {
     invariant every fix in order { round.parts.has(fix.part) }
     invariant every candidate in waiting { round.parts.has(candidate.part) }
     invariant every at, fix in order { is_best_next(round, order[..at], fix) }
+    invariant every candidate in waiting { candidate.describes(round) }
+    invariant every at, fix in order { has_true_details(round, order[..at], fix) }
 
     fix = take_best(edit waiting, hurdles)
     proof is_best(hurdles, round, order, fix)
+    proof details_are_true(hurdles, round, order, fix)
+
     remove_blocker(edit hurdles, fix.part)
     order.push(fix)
   }
@@ -115,7 +206,9 @@ pub fn repair_order(rollup: Rollup) -> List<Fix> {
 fn take_best(edit waiting: List<Candidate>, hurdles: [Hurdles]) -> Fix {
   require not waiting.is_empty()
 
-  claim result.unblocks == unblocked(hurdles, result.part)
+  claim any candidate in old waiting { result.is_for(candidate) }
+  claim result.follows_from(hurdles)
+  claim every candidate in waiting { (old waiting).has(candidate) }
   claim every candidate in old waiting {
     unblocked(hurdles, candidate.part).size <= result.unblocks.size
   }
@@ -219,14 +312,41 @@ spec fn unblocked(hurdles: [Hurdles], part: Part) -> [Text] {
   hurdles.filter(each => each.is_unblocked_by(part)).map(each => each.journey)
 }
 
+spec fn left_untested(hurdles: [Hurdles], part: Part) -> [Text] {
+  hurdles.filter(each => not each.is_tested and each.is_cleared_by(part)).map(each => each.journey)
+}
+
+spec fn left_blocked(hurdles: [Hurdles], part: Part) -> [Text] {
+  hurdles
+    .filter(each => each.blockers.has(part) and not each.is_cleared_by(part))
+    .map(each => each.journey)
+}
+
+spec fn Fix.follows_from(self, hurdles: [Hurdles]) -> Bool {
+  @unblocks == unblocked(hurdles, @part)
+    and @leaves_untested == left_untested(hurdles, @part)
+    and @still_blocked == left_blocked(hurdles, @part)
+}
+
 // ## Weighing a repair
 
 // A broken part, with what doesn't change as other parts are repaired.
 data Candidate { part: Part, criteria: List<Text>, pages_affected: Size, journeys_blocked: Size }
 
+spec fn Candidate.describes(self, round: Round) -> Bool {
+  @criteria == failed_criteria(round, @part) and @pages_affected == pages_showing(round, @part)
+}
+
+spec fn Fix.is_for(self, candidate: Candidate) -> Bool {
+  @part == candidate.part
+    and @criteria == candidate.criteria
+    and @pages_affected == candidate.pages_affected
+}
+
 fn all_candidates(rollup: Rollup, hurdles: [Hurdles]) -> List<Candidate> {
   claim result.map(candidate => candidate.part)
     == rollup.round.parts.filter(part => rollup.round.has_defect(part))
+  claim every candidate in result { candidate.describes(rollup.round) }
 
   round = rollup.round
   round.parts.filter(part => rollup.standing(part).has_defect).map(part => Candidate {
@@ -252,7 +372,7 @@ fn rank(hurdles: [Hurdles], candidate: Candidate) -> (Int, Int, Int, Int, Int) {
 }
 
 fn fix_for(hurdles: [Hurdles], candidate: Candidate) -> Fix {
-  claim result.part == candidate.part and result.unblocks == unblocked(hurdles, candidate.part)
+  claim result.is_for(candidate) and result.follows_from(hurdles)
 
   part = candidate.part
   Fix {

@@ -40,3 +40,43 @@ proof fn is_best(hurdles: [Hurdles], round: Round, done: [Fix], fix: Fix) {
 
   same_journeys(hurdles, round, done, fix.part, round.journeys)
 }
+
+proof fn same_leftovers(
+  hurdles: [Hurdles],
+  round: Round,
+  done: [Fix],
+  part: Part,
+  journeys: [Journey],
+) {
+  require describe_all(hurdles, round, done, journeys)
+
+  claim left_untested(hurdles, part) == would_be_untested(round, done, part, journeys)
+  claim left_blocked(hurdles, part) == would_still_fail(round, done, part, journeys)
+
+  if hurdles.size > 0 {
+    last = hurdles.size - 1
+    same_leftovers(hurdles[..last], round, done, part, journeys[..last])
+    same_journey(hurdles[last], round, done, part, journeys[last])
+    same_blockers(hurdles[last], round, done, part, journeys[last])
+    prove hurdles == hurdles[..last] + [hurdles[last]]
+    prove journeys == journeys[..last] + [journeys[last]]
+  }
+}
+
+proof fn same_blockers(hurdles: Hurdles, round: Round, done: [Fix], part: Part, journey: Journey) {
+  require hurdles.describes(round, done, journey)
+
+  claim hurdles.is_cleared_by(part)
+    == (blocks(round, done, part, journey) and not needs_more(round, done, part, journey))
+}
+
+proof fn details_are_true(hurdles: [Hurdles], round: Round, done: [Fix], fix: Fix) {
+  require describe_all(hurdles, round, done, round.journeys)
+  require fix.follows_from(hurdles)
+  require fix.criteria == failed_criteria(round, fix.part)
+  require fix.pages_affected == pages_showing(round, fix.part)
+
+  claim has_true_details(round, done, fix)
+
+  same_leftovers(hurdles, round, done, fix.part, round.journeys)
+}
