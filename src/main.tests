@@ -19,162 +19,293 @@ table Mark | outcome: Str {
   skipped  | "untested"
 }
 
-// The first three parts are components, and the others are pages. Each has two criteria.
-const part_keys: List<Text> = ["menu", "form", "search", "home", "bill", "help"]
-type Marks = [[Mark; 2]; 6]
+// The first three parts are components, and the others are pages. One of each is called "search".
+const part_keys: List<Text> = ["menu", "form", "search", "home", "bill", "search"]
+type Marks = [[Mark; 2]; 6]  // for each part, on each of two criteria
+
+fn kind_of(part: Int) -> Str {
+  if part < 3 { "component" } else { "page" }
+}
+
+fn path_of(part: Int) -> Text { "{kind_of(part)}s/{part_keys[part]}" }
 
 // `shows` has each page's components, and `visits` each journey's pages. Journey n always has page
-// n.
+// n, and is in a round's scope when that page is.
 data Site { shows: [[Bool; 3]; 3], visits: [[Bool; 3]; 3] }
+
+// Which criteria and parts a round has. Most are in it, or two rounds would have little in common.
+type Choice = in_a | in_b | in_c | left_out
+data Sample { criteria: [Choice; 2], parts: [Choice; 6] }
+const everything = Sample { criteria: [:in_a; 2], parts: [:in_a; 6] }
+
+data Plan { site: Site, sample: Sample, marks: Marks }
 
 fn where_true(size: Size, test_at: fn(Int) -> Bool) -> List<Int> {
   List.filled_by(size, at => at).filter(at => test_at(at))
 }
 
-fn Site.pages_of(self, journey: Int) -> List<Int> {
-  where_true(3, page => page == journey or @visits[journey][page])
-}
-
-fn Site.components_of(self, page: Int) -> List<Int> { where_true(3, part => @shows[page][part]) }
-
 // ## The model
 
-fn Site.verdict(self, marks: Marks, pages: [Int]) -> Str {
-  var met = List<Mark>()
-  for page in pages {
-    for part in @components_of(page) + [3 + page] { met.extend(marks[part]) }
+// A round. Its criteria and parts are in the order of entry.
+data Model { site: Site, marks: Marks, criteria: List<Int> = [], parts: List<Int> = [] }
+
+fn Model.followed_by(self, plan: Plan) -> Model {
+  Model {
+    site: plan.site,
+    marks: plan.marks,
+    criteria: kept_then_added(@criteria, plan.sample.criteria),
+    parts: kept_then_added(@parts, plan.sample.parts),
   }
-
-  if met.any(mark => mark.outcome == "failed") { return "failed" }
-  if met.any(mark => mark.outcome == "untested") { "untested" } else { "passed" }
 }
 
-fn is_broken(marks: Marks, part: Int) -> Bool { marks[part].any(mark => mark.outcome == "failed") }
-
-fn repaired(take marks: Marks, part: Int) -> Marks {
-  for edit mark in marks[part] {
-    if mark.outcome == "failed" { mark = :pass_a }
-  }
-
-  marks
+fn kept_then_added(earlier: [Int], choices: [Choice]) -> List<Int> {
+  chosen = where_true(choices.size, at => choices[at] is not :left_out)
+  earlier.filter(at => chosen.has(at)) + chosen.filter(at => not earlier.has(at))
 }
 
-// The failing journeys that would have `verdict` after the part's repair.
-fn Site.moved_to(self, verdict: Str, marks: Marks, part: Int) -> List<Text> {
-  where_true(3, journey => {
-    @verdict(marks, @pages_of(journey)) == "failed"
-      and @verdict(repaired(marks, part), @pages_of(journey)) == verdict
-  }).map(journey => "j{journey}")
+fn Model.pages(self) -> List<Int> { @parts.filter(part => part >= 3) }
+
+fn Model.components_of(self, page: Int) -> List<Int> {
+  where_true(3, part => @parts.has(part) and @site.shows[page - 3][part])
 }
 
-// How many checks went from one of `before` to one of `after`.
-fn count_moves(first: Marks, second: Marks, before: [Str], after: [Str]) -> Int {
+// A journey has the number of its own page.
+fn Model.pages_of(self, journey: Int) -> List<Int> {
+  @pages().sorted().filter(page => page == journey or @site.visits[journey - 3][page - 3])
+}
+
+fn Model.parts_on(self, pages: [Int]) -> List<Int> {
+  pages.flat_map(page => @components_of(page) + [page])
+}
+
+fn Model.outcome(self, part: Int, criterion: Int) -> Str {
+  is_in_scope = @parts.has(part) and @criteria.has(criterion)
+  if is_in_scope { @marks[part][criterion].outcome } else { "untested" }
+}
+
+fn Model.verdict(self, pages: [Int]) -> Str {
+  met = @parts_on(pages).flat_map(part => @criteria.map(criterion => @outcome(part, criterion)))
+  if met.has("failed") { return "failed" }
+  if met.has("untested") or met.is_empty() { "untested" } else { "passed" }
+}
+
+fn Model.failed_criteria(self, part: Int) -> List<Int> {
+  @criteria.filter(criterion => @outcome(part, criterion) == "failed")
+}
+
+fn Model.broken_parts(self) -> List<Int> {
+  where_true(6, part => not @failed_criteria(part).is_empty())
+}
+
+fn Model.repaired(take self, part: Int) -> Model {
+  for criterion in @failed_criteria(part) { @marks[part][criterion] = :pass_a }
+  self
+}
+
+// The failing journeys that meet the part, and would have `verdict` after its repair.
+fn Model.moved_to(self, verdict: Str, part: Int) -> List<Text> {
+  @pages()
+    .filter(journey => {
+      pages = @pages_of(journey)
+      @parts_on(pages).has(part)
+        and @verdict(pages) == "failed"
+        and @repaired(part).verdict(pages) == verdict
+    })
+    .map(journey => "j{journey}")
+}
+
+// The checks that went from one of `before` to one of `after`, by their paths.
+fn moves(first: Model, second: Model, before: [Str], after: [Str]) -> List<Text> {
   where_true(12, at => {
-    before.has(first[at / 2][at % 2].outcome) and after.has(second[at / 2][at % 2].outcome)
-  }).size
+    before.has(first.outcome(at / 2, at % 2)) and after.has(second.outcome(at / 2, at % 2))
+  })
+    .map(at => "{path_of(at / 2)}/c{at % 2}")
+    .sorted()
+}
+
+// ## Entering a round
+
+fn keys_of(parts: [Int]) -> List<Str> { parts.map(part => part_keys[part][..]) }
+
+// The round began with the scope of `earlier`, and only what differs is sent.
+fn edit_scope(team: Team, earlier: Model, model: Model, round: Int) {
+  var replies = List<Reply>()
+  for criterion in model.criteria.filter(at => not earlier.criteria.has(at)) {
+    replies.push(team.enter("criteria/c{criterion}", round: round))
+  }
+
+  for part in model.parts.filter(at => at < 3 and not earlier.parts.has(at)) {
+    replies.push(team.enter(path_of(part), round: round))
+  }
+
+  for page in model.pages() {
+    shown = model.components_of(page)
+    if earlier.parts.has(page) and earlier.components_of(page) == shown { continue }
+    replies.push(team.enter_page(part_keys[page], keys_of(shown), round))
+  }
+
+  for journey in model.pages() {
+    pages = model.pages_of(journey)
+    if earlier.parts.has(journey) and earlier.pages_of(journey) == pages { continue }
+    replies.push(team.enter_journey("j{journey}", keys_of(pages), round))
+  }
+
+  // Journeys go before their pages, and pages before their components.
+  parts = earlier.parts.filter(at => not model.parts.has(at)).sorted().reversed()
+  dropped = parts.filter(at => at >= 3).map(journey => "journeys/j{journey}")
+    + parts.map(part => path_of(part))
+    + earlier.criteria.filter(at => not model.criteria.has(at)).map(at => "criteria/c{at}")
+  for item in dropped { replies.push(team.lead.delete("{team.round(round)}/{item}")) }
+
+  expect replies.all(reply => reply.status() == 204)
+}
+
+fn record_marks(team: Team, model: Model, round: Int) {
+  keys = ["c0", "c1"]
+  for part in model.parts {
+    outcomes =
+      model.criteria.map(criterion => (keys[criterion][..], model.outcome(part, criterion)))
+    expect team.record(path_of(part), outcomes, round).status() == 204
+  }
 }
 
 // ## The comparison
 
-fn enter_site(team: Team, site: Site) {
-  for criterion in 0..2 { _ = team.enter("criteria/c{criterion}") }
-  for part in 0..3 { _ = team.enter("components/{part_keys[part]}") }
-  for page in 0..3 {
-    _ = team.enter_page(
-      part_keys[3 + page],
-      site.components_of(page).map(part => part_keys[part][..]),
-    )
-  }
-
-  for journey in 0..3 {
-    _ = team.enter_journey(
-      "j{journey}",
-      site.pages_of(journey).map(page => part_keys[3 + page][..]),
-    )
-  }
+fn part_at(shown: Reply, path: Str) -> Int {
+  named = "{shown.text_at("{path}.kind")}s/{shown.text_at("{path}.key")}"
+  where_true(6, part => path_of(part) == named).first() else panic("an unknown part")
 }
 
-fn record_marks(team: Team, marks: Marks, number: Int) {
-  for part, key in part_keys {
-    path = if part < 3 { "components/{key}" } else { "pages/{key}" }
-    outcomes = [("c0", marks[part][0].outcome), ("c1", marks[part][1].outcome)]
-    expect team.record(path, outcomes, number).status() == 204
-  }
+fn parts_at(shown: Reply, path: Str) -> List<Int> {
+  List.filled_by(shown.int_at("{path}.size"), at => part_at(shown, "{path}.{at}")).sorted()
 }
 
-fn check_rollup(shown: Reply, site: Site, marks: Marks) {
-  for at in 0..3 {
-    expect shown.text_at("pages.{at}.verdict") == site.verdict(marks, [at])
-    expect shown.text_at("journeys.{at}.verdict") == site.verdict(marks, site.pages_of(at))
+fn check_rollup(shown: Reply, model: Model) {
+  pages = model.pages()
+  expect shown.int_at("pages.size") == pages.size and shown.int_at("journeys.size") == pages.size
+  for at, page in pages {
+    expect shown.text_at("pages.{at}.verdict") == model.verdict([page])
+    expect parts_at(shown, "pages.{at}.failed")
+      == model.broken_parts().filter(part => model.parts_on([page]).has(part))
+    expect shown.text_at("journeys.{at}.verdict") == model.verdict(model.pages_of(page))
   }
 
-  for criterion in 0..2 {
-    found = ["failed", "untested", "passed", "not_applicable"].filter(outcome => {
-      marks.any(row => row[criterion].outcome == outcome)
-    })
-
-    expect shown.text_at("criteria.{criterion}.verdict") == found[0]
+  expect shown.int_at("criteria.size") == model.criteria.size
+  for at, criterion in model.criteria {
+    outcomes = model.parts.map(part => model.outcome(part, criterion))
+    found = ["failed", "untested", "passed", "not_applicable"].filter(kind => outcomes.has(kind))
+    expect shown.text_at("criteria.{at}.verdict") == (found.first() else "untested")
+    expect shown.int_at("criteria.{at}.untested") == outcomes.count(kind => kind == "untested")
   }
 
-  expect shown.int_at("defects") == marks.sum(row => row.count(mark => mark.outcome == "failed"))
+  expect shown.int_at("defects") == model.parts.sum(part => model.failed_criteria(part).size)
 }
 
 // Returns the part that the fix at `path` is for.
-fn check_fix(shown: Reply, path: Str, site: Site, marks: Marks) -> Int {
-  part = part_keys.find(shown.text_at("{path}.part.key")) else panic("an unknown part")
-  expect is_broken(marks, part)
-  expect shown.json_at("{path}.unblocks") == json.encode(site.moved_to("passed", marks, part))
-  expect shown.json_at("{path}.leaves_untested")
-    == json.encode(site.moved_to("untested", marks, part))
+fn check_fix(shown: Reply, path: Str, model: Model) -> Int {
+  part = part_at(shown, "{path}.part")
+  expect model.broken_parts().has(part)
+  expect shown.json_at("{path}.criteria")
+    == json.encode(model.failed_criteria(part).map(at => "c{at}"))
+  expect shown.int_at("{path}.pages_affected")
+    == model.pages().count(page => model.parts_on([page]).has(part))
+  expect shown.json_at("{path}.unblocks") == json.encode(model.moved_to("passed", part))
+  expect shown.json_at("{path}.leaves_untested") == json.encode(model.moved_to("untested", part))
+  expect shown.json_at("{path}.still_blocked") == json.encode(model.moved_to("failed", part))
   part
 }
 
-fn check_ranking(shown: Reply, site: Site, marks: Marks) {
+fn check_ranking(shown: Reply, model: Model) {
   ranked = List.filled_by(shown.int_at("components.size"), at => {
-    check_fix(shown, "components.{at}", site, marks)
+    check_fix(shown, "components.{at}", model)
   })
 
-  expect ranked.sorted() == where_true(3, part => is_broken(marks, part))
-  expect ranked.map(part => -site.moved_to("passed", marks, part).size).is_sorted()
+  expect ranked.sorted() == model.broken_parts().filter(part => part < 3)
+  expect ranked.map(part => -model.moved_to("passed", part).size).is_sorted()
 }
 
-fn check_repair_order(shown: Reply, site: Site, take marks: Marks) {
+fn check_repair_order(shown: Reply, take model: Model) {
   for at in 0..shown.int_at("fixes.size") {
-    part = check_fix(shown, "fixes.{at}", site, marks)
-    gain = site.moved_to("passed", marks, part).size
-    for other in 0..6 { expect site.moved_to("passed", marks, other).size <= gain }
-    marks = repaired(marks, part)
+    part = check_fix(shown, "fixes.{at}", model)
+    gain = model.moved_to("passed", part).size
+    for other in 0..6 { expect model.moved_to("passed", other).size <= gain }
+    model = model.repaired(part)
   }
 
-  expect where_true(6, part => is_broken(marks, part)).is_empty()
+  expect model.broken_parts().is_empty()
 }
 
-fn check_progress(shown: Reply, first: Marks, second: Marks) {
-  made = ["passed", "failed", "not_applicable"]
-  expect shown.int_at("compared") == count_moves(first, second, made, made)
-  expect shown.int_at("fixed.size") == count_moves(first, second, ["failed"], ["passed"])
-  expect shown.int_at("defects_before") == count_moves(first, second, ["failed"], made)
-  expect shown.int_at("defects_after") == count_moves(first, second, made, ["failed"])
-  expect shown.int_at("only_before") == count_moves(first, second, made, ["untested"])
-  expect shown.int_at("only_after") == count_moves(first, second, ["untested"], made)
+fn checks_at(shown: Reply, field: Str) -> List<Text> {
+  List
+    .filled_by(shown.int_at("{field}.size"), at => {
+      "{path_of(part_at(shown, "{field}.{at}.part"))}/{shown.text_at("{field}.{at}.criterion")}"
+    })
+    .sorted()
+}
+
+fn check_progress(shown: Reply, first: Model, second: Model) {
+  (made, clear) = (["passed", "failed", "not_applicable"], ["passed", "not_applicable"])
+  expect shown.int_at("compared") == moves(first, second, made, made).size
+  expect checks_at(shown, "fixed") == moves(first, second, ["failed"], ["passed"])
+  expect checks_at(shown, "no_longer_applies")
+    == moves(first, second, ["failed"], ["not_applicable"])
+  expect checks_at(shown, "still_failing") == moves(first, second, ["failed"], ["failed"])
+  expect checks_at(shown, "regressed") == moves(first, second, clear, ["failed"])
+  expect shown.int_at("still_clear") == moves(first, second, clear, clear).size
+  expect shown.int_at("defects_before") == moves(first, second, ["failed"], made).size
+  expect shown.int_at("defects_after") == moves(first, second, made, ["failed"]).size
+  expect shown.int_at("only_before") == moves(first, second, made, ["untested"]).size
+  expect shown.int_at("only_after") == moves(first, second, ["untested"], made).size
+}
+
+// Plays a round for each plan. Then it checks each round's reports, and the progress to it from
+// each earlier one.
+fn check_audit(plans: [Plan]) {
+  with_server(() => {
+    team = new_team()
+
+    // Round 0 has nothing in its scope.
+    var rounds: List<Model> = [Model { site: plans[0].site, marks: plans[0].marks }]
+    for at, plan in plans {
+      if at > 0 { _ = (team.close(at), team.start_round()) }
+      rounds.push(rounds[at].followed_by(plan))
+      edit_scope(team, rounds[at], rounds[at + 1], at + 1)
+      record_marks(team, rounds[at + 1], at + 1)
+    }
+
+    for to in 1..rounds.size {
+      check_rollup(team.show("rollup", to), rounds[to])
+      check_ranking(team.show("ranking", to), rounds[to])
+      check_repair_order(team.show("repair-order", to), rounds[to])
+      for from in 1..to {
+        shown = team.client.get("{team.path}/progress?from={from}&to={to}")
+        check_progress(shown, rounds[from], rounds[to])
+      }
+    }
+  })
 }
 
 test "the reports on two rounds agree with the model" (site: Site, first: Marks, second: Marks) {
   set_time_limit(120s)
-  with_server(() => {
-    team = new_team()
-    enter_site(team, site)
-    record_marks(team, first, 1)
-    _ = team.close()
-    _ = team.start_round()
-    record_marks(team, second, 2)
+  check_audit([first, second].map(marks => Plan { site, sample: everything, marks }))
+}
 
-    for (number, marks) in [(1, first), (2, second)] {
-      check_rollup(team.show("rollup", number), site, marks)
-      check_ranking(team.show("ranking", number), site, marks)
-      check_repair_order(team.show("repair-order", number), site, marks)
-    }
+// With three rounds, an item can be dropped and then come back.
+test "they agree when the scope changes between rounds" (plans: [Plan; 3]) {
+  set_time_limit(240s)
+  check_audit(plans)
+}
 
-    check_progress(team.client.get("{team.path}/progress?from=1&to=2"), first, second)
-  })
+test "they agree when a broken page, component and criterion are dropped, and come back repaired" {
+  site = Site { shows: [[true; 3]; 3], visits: [[true; 3]; 3] }
+  fewer = Sample {
+    criteria: [:left_out, :in_a],
+    parts: [:in_a, :in_a, :left_out, :left_out, :in_a, :in_a],
+  }
+
+  check_audit([
+    Plan { site, sample: everything, marks: [[:fail_a; 2]; 6] },
+    Plan { site, sample: fewer, marks: [[:pass_a; 2]; 6] },
+    Plan { site, sample: everything, marks: [[:pass_a; 2]; 6] },
+  ])
 }
