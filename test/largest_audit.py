@@ -1,5 +1,8 @@
 #!/usr/bin/env python3
-"""Enters the largest audit that the limits allow into the built server, and reads each report."""
+"""Enters the largest round that the limits allow into the built server, and reads its reports.
+
+slow/two_largest_rounds.sh sets TWO_ROUNDS, which adds a second such round and compares the two.
+"""
 import http.client
 import json
 import os
@@ -113,10 +116,11 @@ def main():
         record_everything(f"{audit}/rounds/1", "failed")
         check_all_failed(f"{audit}/rounds/1")
 
-        call("POST", f"{audit}/rounds/1/close")
-        timed("POST", f"{audit}/rounds", status=201)
-        record_everything(f"{audit}/rounds/2", "passed")
-        check_all_passed(audit)
+        if "TWO_ROUNDS" in os.environ:
+            call("POST", f"{audit}/rounds/1/close")
+            timed("POST", f"{audit}/rounds", status=201)
+            record_everything(f"{audit}/rounds/2", "passed")
+            check_all_passed(audit)
     finally:
         server.terminate()
         server.wait()
