@@ -63,28 +63,50 @@ The lists of audits, members and rounds come in pages: pass a reply's `next` as 
 an audit that's repeated with the same `Idempotency-Key` header is done once.
 
 A round holds up to 200 criteria, 100 components, 500 pages, and 200 journeys of up to 100 pages. At
-that size a report takes about a second.
+that size a report takes one to five seconds.
 
 ## What's proved
-For any round that has been read from the database:
+The numbers are those of the rules in NOTES.md. These hold for any rows that were read for a round:
+- The reports are worked out from all of those rows, and nothing else. Each page has its own content
+  and every component entered for it, and each journey has all of its pages. (1, 2)
 - A journey passes exactly when it has pages and each of them passes. A page passes exactly when
-  every check on each of its parts passed or doesn't apply, and the checklist isn't empty.
-- No page, journey or criterion passes while one of its checks is untested.
-- A criterion's rollup lists each of its defects exactly once, whichever pages show it.
-- The ranking has every broken component, in order of the journeys that each would unblock.
+  every check on each of its parts passed or doesn't apply, and the checklist isn't empty. (1)
+- No page, journey or criterion passes while one of its checks is untested. Behind a journey's pass
+  is a saved finding on every criterion, for each of its pages and their components. (2)
+- The rollup has a line for each criterion, journey and page, with exact counts and lists. Each defect
+  is listed once under its criterion and counted once in the total, whichever pages show it. (3)
+- The ranking has each broken component once, and nothing else, in order of how many journeys each
+  would unblock.
 - The repair order has each broken part once, and nothing else. At each step, no other repair would
   unblock more journeys. A journey that a fix `unblocks` was failing, and passes once that fix and
-  those before it are made.
-- In progress, `compared`, `fixed`, `regressed`, `defects_before` and `defects_after` go by exactly
-  the checks that were made in both rounds.
+  those before it are made. (4)
+- A fix's `criteria`, `pages_affected`, `unblocks`, `leaves_untested` and `still_blocked` are exact,
+  in both reports. (4)
+- In progress, `only_before` and `only_after` count the checks that were made in just one round. Every
+  other field goes by exactly the checks that were made in both, and the numbers add up. (5)
+
+### Where the proofs stop
+They begin at the rows that the SQL returned, and end at the report that a handler is given. They
+don't cover saving or selecting the rows, which round a handler reads, or writing the JSON. They take
+it from the database's keys that no two pages of a round share a key, and that a journey's pages exist.
+They say what a report holds if it's made, and not that it's made in time.
+
+## What's checked at run time
+The database refuses to commit a write that would break one of these, whichever route sent it:
+- A closed round never changes: neither its dates, nor its scope, nor its findings. (6)
+- An audit has a lead, and at most one open round.
+- A check has at most one finding, and a finding, page or journey names only what's in its round.
 
 ## What's only tested
-- Storing a round, reading it back with each page's components, and putting the proved results into
-  a reply. The server's reports are compared with a slow model, on generated audits.
-- How ties between repairs are broken, and the reports' other fields.
-- Who may see and change what, which is tried on every route of an audit.
-- That a closed round never changes, even when a write races its closing.
-- The largest audit, on the built server.
+- All that's outside the proofs, from a request to its report. The server's reports are compared with
+  a slow model, on generated audits whose criteria, components and pages come and go between rounds.
+- How ties between repairs are broken.
+- That every route that writes to a round refuses a closed one, and that a write that races the closing
+  is in the round or refused. The database's rules are tried on every table of a round's rows. (6)
+- Who may see and change what. Every route of an audit is tried in each role, from another audit, and
+  as an admin who isn't a member. Every route of the accounts is tried as a non-admin. One lead's
+  replies are compared with and without another lead's audit, to catch a leak. (7)
+- The largest round, on the built server. `slow/two_largest_rounds.sh` adds a second and compares the
+  two, which `stet test` doesn't.
 
-The database checks at run time that an audit has a lead and at most one open round, and that a check
-has at most one finding.
+The tests of every route or table find those for themselves, so they cover any that's added later.
