@@ -1,5 +1,6 @@
 import keys { KeyChecks }
-import server/scenarios { anonymous }
+import tasks
+import server/scenarios { anonymous, wait }
 import ./scenes { new_account, admin, new_team, with_server, with_token }
 
 with scenarios
@@ -40,6 +41,22 @@ test "a new token ends the last one" {
     renewed = with_token("ana", admin().post("/accounts/ana/token", "").text_at("token"))
     expect ana.post("/accounts/nobody/token", "").status() == 401
     expect renewed.post("/accounts/nobody/token", "").status() == 404
+  })
+}
+
+test "an admin whose token is ended during a request doesn't get a new account by it" {
+  with_server(() => {
+    slow = new_account("ana", "admin").with_slow_body(2s)
+    body = `{"name":"eve","role":"admin"}`
+    statuses = tasks.all(
+      () => slow.post("/accounts", body).status(),
+      () => {
+        wait(1s)
+        admin().post("/accounts/ana/token", "").status()
+      },
+    )
+    expect statuses == (401, 201)
+    expect admin().post("/accounts", body).status() == 201
   })
 }
 
