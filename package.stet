@@ -8,3 +8,6 @@ limits src/main.stet
   // One file says which rows a statement can reach. Plain SQL can reach any (stet doc POSTGRES).
   only src/access may use server/tables
   nobody may use db.unchecked
+
+  // The library's callers only show that a token was good when the request began.
+  only src/access may use http.SignedIn.admit, http.Staff.admit

@@ -1,8 +1,9 @@
 import keys { KeyChecks }
+import tasks
 import server/access_test { Customer }
-import server/scenarios { Reply, TestClient }
+import server/scenarios { Reply, TestClient, wait }
 import server/two_worlds
-import ./scenes { admin, findings_body, new_account, planned_team, with_server }
+import ./scenes { admin, findings_body, new_account, planned_team, with_server, with_token }
 
 with scenarios
 with Keys, KeyChecks = scenes.fake_keys()
@@ -60,6 +61,33 @@ test "each route of an audit is hidden from an admin who isn't a member" {
         expect outsider.call(method, path, "").body == outsider.get("/audits/none/rounds").body
       }
     }
+  })
+}
+
+// The caller is a lead and an admin, so only the token can be the reason for a refusal.
+test "each route refuses a token that was ended while the request was on its way" {
+  set_time_limit(120s)
+  with_server(() => {
+    team = planned_team()
+    _ = new_account("dan", "admin")
+    expect team.set_role("dan", "lead").status() == 204
+
+    routes = team.routes_under("/").filter(route => route.1 != "/healthz")
+    expect not routes.is_empty()
+    let_in = routes.filter(((method, path)) => {
+      token = admin().post("/accounts/dan/token", "").text_at("token")
+      slow = with_token("dan", token).with_slow_body(2s)
+      (status, _) = tasks.all(
+        () => slow.call(method, path, `{"title":"Title"}`).status(),
+        () => {
+          wait(1s)
+          expect admin().post("/accounts/dan/token", "").status() == 201
+        },
+      )
+      status != 401
+    })
+
+    expect let_in == []
   })
 }
 
