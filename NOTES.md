@@ -45,4 +45,6 @@
   title has up to 300 characters, and a note up to 2,000.
 - Someone who isn't a member of an audit gets 404 for it, even an admin. But an admin can issue a token
   for any account except `admin`, whose token is `ADMIN_TOKEN`.
+- A token that's been ended gets 401, even for a request that was already on its way. Only one that the
+  database had begun on can finish.
 - A lead may add any account to their audit, but a client's account only as a client.

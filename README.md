@@ -106,6 +106,7 @@ The database refuses to commit a write that would break one of these, whichever 
 - Who may see and change what. Every route of an audit is tried in each role, from another audit, and
   as an admin who isn't a member. Every route of the accounts is tried as a non-admin. One lead's
   replies are compared with and without another lead's audit, to catch a leak. (7)
+- That every route refuses a token that was ended while the request was on its way. (7)
 - The largest round, on the built server. `slow/two_largest_rounds.sh` adds a second and compares the
   two, which `stet test` doesn't.
 

@@ -33,24 +33,67 @@ data Account is Row { name: Text, role: AccountRole }
 // The first migration adds this account.
 pub const admin_name: Str = "admin"
 
+// The account that a request signed in to, and the token that it used.
+pub type Bearer { name: Text, token_hash: [u8; 32]? }
+
 // The admin's token is a setting. Every other is stored, as its hash.
-pub fn sign_in(request: http.SignInRequest, admin_token: keys.Key) -> auth.SignIn<Text> {
+pub fn sign_in(request: http.SignInRequest, admin_token: keys.Key) -> auth.SignIn<Bearer> {
   proof = auth.verify_key("ADMIN_TOKEN", request.bearer(), admin_token) catch e {
     return auth.key_unavailable(e)
   }
 
   if proof is not none {
-    return auth.by_proof_lookup(proof, _ => :found(copy admin_name, Int(AccountRole.admin)))
+    return auth.by_proof_lookup_with_id(
+      proof,
+      _ => :found(Bearer { name: admin_name, token_hash: none }, Int(AccountRole.admin)),
+      bearer => bearer.name,
+    )
   }
 
-  auth.by_hash(request.bearer(), hash => {
-    account = Accounts.whole().find_by_token<Account>("token_hash", hash) else return :unknown
-    :found(account.name, Int(account.role))
-  })
+  auth.by_hash_with_id(request.bearer(), find_bearer, bearer => bearer.name)
 }
 
-pub fn accounts(admin: Staff<Text>) -> sql.Writable<Accounts, sql.Everyone> {
-  Accounts.whole().for_staff(admin)
+fn find_bearer(take hash: [u8; 32]) -> auth.LookupResult<Bearer> {
+  account = Accounts.whole().find_by_token<Account>("token_hash", hash) else return :unknown
+  :found(Bearer { name: account.name, token_hash: hash }, Int(account.role))
+}
+
+// A token can be ended while a request waits for its body, a connection or a lock. So each caller's
+// `admit` checks it again, once those waits are over.
+fn check_token(edit tx: Tx, by: SignedIn<Bearer>) {
+  hash = by.id.token_hash else return
+  if tx.one<Int>("select 1 from {Accounts.readable(by.owner())} where token_hash = {hash}")
+      is none {
+    fail error.new(401, "That token has been ended.")
+  }
+}
+
+// Any account.
+pub check User { by: SignedIn<Bearer> }
+
+pub User is verbs.Caller<Bearer> {
+  checks = ["token"]
+  fn admit(take by: SignedIn<Bearer>, _given: (), edit tx: Tx) -> User {
+    check_token(edit tx, by)
+    User { by }
+  }
+}
+
+pub check Admin { staff: Staff<Bearer> }
+
+pub Admin is verbs.Caller<Bearer> {
+  checks = ["token"]
+  fn admit(take by: Staff<Bearer>, _given: (), edit tx: Tx) -> Admin {
+    // Without the lock, an admin who raced the ending of their token could replace its successor.
+    caller = http.caller_of_staff(by)
+    _ = tx.one<Int>("select 1 from {Accounts.writable(caller.owner())} for update")
+    check_token(edit tx, caller)
+    Admin { staff: by }
+  }
+}
+
+pub fn Admin.accounts(self) -> sql.Writable<Accounts, sql.Everyone> {
+  Accounts.whole().for_staff(@staff)
 }
 
 // A lead has to know that an account exists, and whether it's a client's, to add it to an audit.
@@ -84,25 +127,26 @@ data InAudit { audit: Text }
 
 pub check Member { audit: owned.Tenant, role: Role }
 
-pub Member is verbs.Caller<Text> {
-  checks = ["member"]
-  fn admit(take by: SignedIn<Text>, given: InAudit, edit tx: Tx) -> Member {
+pub Member is verbs.Caller<Bearer> {
+  checks = ["token", "member"]
+  fn admit(take by: SignedIn<Bearer>, given: InAudit, edit tx: Tx) -> Member {
     admit_member(edit tx, by, given.audit)
   }
 }
 
 pub check Lead { audit: owned.Tenant }
 
-pub Lead is verbs.Caller<Text> {
-  checks = ["member", "auditor", "lead"]
-  fn admit(take by: SignedIn<Text>, given: InAudit, edit tx: Tx) -> Lead {
+pub Lead is verbs.Caller<Bearer> {
+  checks = ["token", "member", "auditor", "lead"]
+  fn admit(take by: SignedIn<Bearer>, given: InAudit, edit tx: Tx) -> Lead {
     admit_member(edit tx, by, given.audit).into_lead()
   }
 }
 
 // In a change, this also locks the audit until the commit.
-fn admit_member(edit tx: Tx, by: SignedIn<Text>, id: Str) -> Member {
+fn admit_member(edit tx: Tx, by: SignedIn<Bearer>, id: Str) -> Member {
   (audit, membership) = Members.admit_in(edit tx, by.owner(), id)
+  check_token(edit tx, by)
   Member { audit, role: membership.role }
 }
 
@@ -112,17 +156,15 @@ fn Member.into_lead(take self) -> Lead {
 }
 
 // Makes a tenant for a new audit, with the caller as its lead.
-pub fn found_audit(edit tx: Tx, caller: SignedIn<Text>) -> Lead {
-  if caller.role < Int(AccountRole.consultant) {
+pub fn User.found_audit(self, edit tx: Tx) -> Lead {
+  if @by.role < Int(AccountRole.consultant) {
     fail error.forbidden("A client can't start an audit.")
   }
 
-  Lead { audit: owned.create_tenant(edit tx, caller.owner(), Role.lead.name) }
+  Lead { audit: owned.create_tenant(edit tx, @by.owner(), Role.lead.name) }
 }
 
-pub fn audits_of(caller: SignedIn<Text>) -> sql.Rows<Audits> {
-  Audits.readable_in(Members.tenants_of(caller.owner()))
-}
+pub fn User.audits(self) -> sql.Rows<Audits> { Audits.readable_in(Members.tenants_of(@by.owner())) }
 
 pub fn Member.members(self) -> sql.Rows<Members> { Members.readable(@audit) }
 pub fn Member.rounds(self) -> sql.Rows<Rounds> { Rounds.readable(@audit) }
@@ -147,9 +189,9 @@ data InRound { audit: Text, round: Int }
 // Any member, in one round.
 pub check Reader { audit: owned.Tenant, pub readonly number: Int, pub readonly is_closed: Bool }
 
-pub Reader is verbs.Caller<Text> {
-  checks = ["member"]
-  fn admit(take by: SignedIn<Text>, given: InRound, edit tx: Tx) -> Reader {
+pub Reader is verbs.Caller<Bearer> {
+  checks = ["token", "member"]
+  fn admit(take by: SignedIn<Bearer>, given: InRound, edit tx: Tx) -> Reader {
     admit_member(edit tx, by, given.audit).reader(edit tx, given.round)
   }
 }
@@ -157,9 +199,9 @@ pub Reader is verbs.Caller<Text> {
 // A lead, in the open round.
 pub check Planner { pub readonly reader: Reader }
 
-pub Planner is verbs.Caller<Text> {
-  checks = ["member", "auditor", "lead", "open round"]
-  fn admit(take by: SignedIn<Text>, given: InRound, edit tx: Tx) -> Planner {
+pub Planner is verbs.Caller<Bearer> {
+  checks = ["token", "member", "auditor", "lead", "open round"]
+  fn admit(take by: SignedIn<Bearer>, given: InRound, edit tx: Tx) -> Planner {
     admit_member(edit tx, by, given.audit).into_lead().planner(edit tx, given.round)
   }
 }
@@ -167,12 +209,12 @@ pub Planner is verbs.Caller<Text> {
 // An auditor or a lead, in the open round.
 pub check Recorder { pub readonly reader: Reader, pub readonly name: Text }
 
-pub Recorder is verbs.Caller<Text> {
-  checks = ["member", "auditor", "open round"]
-  fn admit(take by: SignedIn<Text>, given: InRound, edit tx: Tx) -> Recorder {
+pub Recorder is verbs.Caller<Bearer> {
+  checks = ["token", "member", "auditor", "open round"]
+  fn admit(take by: SignedIn<Bearer>, given: InRound, edit tx: Tx) -> Recorder {
     member = admit_member(edit tx, by, given.audit)
     if member.role is not (:auditor | :lead) { fail error.forbidden("A client can only read.") }
-    Recorder { reader: find_open_round(edit tx, member.audit, given.round), name: by.id }
+    Recorder { reader: find_open_round(edit tx, member.audit, given.round), name: by.id.name }
   }
 }
 

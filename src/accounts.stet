@@ -3,12 +3,12 @@ import error
 import json { Json }
 import server/auth
 import server/db { Tx }
-import server/http { Staff }
+import server/http
 import server/verbs { Verbs }
-import ./access { AccountRole }
+import ./access { AccountRole, Admin }
 import ./names { Slug }
 
-pub fn add_routes(edit router: http.Router<Text>) {
+pub fn add_routes(edit router: http.Router<access.Bearer>) {
   // A token is never stored, so a retry can't be sent the same one.
   router.change("POST /accounts", add_account, key: :ignored)
   router.change("POST /accounts/:name/token", replace_token, key: :ignored)
@@ -16,10 +16,10 @@ pub fn add_routes(edit router: http.Router<Text>) {
 
 data NewAccount is Json { name: Slug, role: AccountRole }
 
-fn add_account(admin: Staff<Text>, edit tx: Tx, new: NewAccount) -> http.Response {
+fn add_account(admin: Admin, edit tx: Tx, new: NewAccount) -> http.Response {
   token = auth.new_token()
   added = tx.execute_and_count("""
-    insert into {access.accounts(admin)} (name, role, token_hash)
+    insert into {admin.accounts()} (name, role, token_hash)
     values ({new.name}, {new.role}, {token.hash}) on conflict (name) do nothing
     """)
   if added == 0 {
@@ -30,13 +30,11 @@ fn add_account(admin: Staff<Text>, edit tx: Tx, new: NewAccount) -> http.Respons
 }
 
 // The account's last token stops working.
-fn replace_token(admin: Staff<Text>, edit tx: Tx, name: Slug) -> http.Response {
+fn replace_token(admin: Admin, edit tx: Tx, name: Slug) -> http.Response {
   // A stored one would go on working after that setting was changed.
   if name == access.admin_name { fail error.conflict("That account's token is ADMIN_TOKEN.") }
 
   token = auth.new_token()
-  tx.must_change(
-    "update {access.accounts(admin)} set token_hash = {token.hash} where name = {name}"
-  )
+  tx.must_change("update {admin.accounts()} set token_hash = {token.hash} where name = {name}")
   http.json_with_token(201, "token", token)
 }

@@ -60,6 +60,21 @@ test "an admin whose token is ended during a request doesn't get a new account b
   })
 }
 
+test "an admin who races the ending of their token doesn't keep the account" {
+  with_server(() => {
+    ana = new_account("ana", "admin")
+    (own, ended) = simulate(
+      only: [],
+      () => tasks.all(
+        () => ana.post("/accounts/ana/token", ""),
+        () => admin().post("/accounts/ana/token", ""),
+      ),
+    )
+    expect own.status() is 201 | 401
+    expect with_token("ana", ended.text_at("token")).get("/audits").status() == 200
+  })
+}
+
 test "the first admin has no token but the setting" {
   with_server(() => {
     expect admin().post("/accounts/admin/token", "").status() == 409

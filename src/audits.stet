@@ -3,18 +3,18 @@ import error
 import json { Json }
 import sql { Row }
 import server/db { Page, Tx }
-import server/http { Created, SignedIn }
+import server/http { Created }
 import server/owned
 import server/row
 import server/row_ids { Id }
 import server/verbs { Verbs }
-import ./access { Audits, Lead, Member, Role }
+import ./access { Audits, Lead, Member, Role, User }
 import ./names { Slug, Title }
 import ./rounds
 
-pub fn add_routes(edit router: http.Router<Text>) {
+pub fn add_routes(edit router: http.Router<access.Bearer>) {
   router.change("POST /audits", start_audit)
-  router.read("GET /audits", list_audits)
+  router.query("GET /audits", list_audits)
   router.query("GET /audits/:audit/members", list_members)
   router.change("PUT /audits/:audit/members/:name", put_member)
   router.change("DELETE /audits/:audit/members/:name", remove_member)
@@ -25,8 +25,8 @@ type Paging = owned.Wanted<100>
 data NewAudit is Json { title: Title }
 data Audit is Json, Row { id: Id<Audits>, title: Text, created_at: Moment }
 
-fn start_audit(caller: SignedIn<Text>, edit tx: Tx, new: NewAudit) -> Created<Audit> {
-  lead = access.found_audit(edit tx, caller)
+fn start_audit(user: User, edit tx: Tx, new: NewAudit) -> Created<Audit> {
+  lead = user.found_audit(edit tx)
   audit = row.required(
     tx.execute_one<Audit>("insert into {lead.audits()} (title) values ({new.title}) returning *")
   )
@@ -34,8 +34,8 @@ fn start_audit(caller: SignedIn<Text>, edit tx: Tx, new: NewAudit) -> Created<Au
   Created(audit)
 }
 
-fn list_audits(caller: SignedIn<Text>, paging: Paging) -> Page<Audit> {
-  db.page<Audit>(access.audits_of(caller), "created_at, id", paging.page())
+fn list_audits(user: User, edit tx: Tx, paging: Paging) -> Page<Audit> {
+  tx.page<Audit>(user.audits(), "created_at, id", paging.page())
 }
 
 data Seat is Json { name: Text, role: Role }

@@ -10,7 +10,7 @@ import ./names { Note, Slug }
 import ./round { Kind, Outcome, Part }
 import ./scope
 
-pub fn add_routes(edit router: http.Router<Text>) {
+pub fn add_routes(edit router: http.Router<access.Bearer>) {
   router.query("GET /audits/:audit/rounds/:round/pages/:key/findings", show_page)
   router.query("GET /audits/:audit/rounds/:round/components/:key/findings", show_component)
 

@@ -17,7 +17,7 @@ import ./reports
 import ./rounds
 import ./scope
 
-fn add_routes(edit router: http.Router<Text>) {
+fn add_routes(edit router: http.Router<access.Bearer>) {
   accounts.add_routes(edit router)
   audits.add_routes(edit router)
   rounds.add_routes(edit router)

@@ -12,7 +12,7 @@ import ./round { Journey, Page, Part }
 import ./stored
 import ./verdicts { Rollup, Verdict }
 
-pub fn add_routes(edit router: http.Router<Text>) {
+pub fn add_routes(edit router: http.Router<access.Bearer>) {
   // The largest round has 120,000 findings. The reports on them are computed off the core, but
   // reading the rows and writing the reply aren't. Comparing two such rounds takes 128 to 256 MiB.
   router.with(http.Options { cpu: 2s, memory: 512 << 20 }, group => {

@@ -9,7 +9,7 @@ import server/verbs { Verbs }
 import ./access { Lead, Member, Planner }
 import ./scope
 
-pub fn add_routes(edit router: http.Router<Text>) {
+pub fn add_routes(edit router: http.Router<access.Bearer>) {
   router.query("GET /audits/:audit/rounds", list_rounds)
   router.change("POST /audits/:audit/rounds", start_round)
   router.change("POST /audits/:audit/rounds/:round/close", close_round)

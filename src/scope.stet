@@ -11,7 +11,7 @@ import ./access { Findings, Planner, Reader }
 import ./names { Address, Slug, Title }
 import ./round { Kind, Part }
 
-pub fn add_routes(edit router: http.Router<Text>) {
+pub fn add_routes(edit router: http.Router<access.Bearer>) {
   router.query("GET /audits/:audit/rounds/:round/scope", show_scope)
   router.change("PUT /audits/:audit/rounds/:round/criteria/:key", put_criterion)
   router.change("DELETE /audits/:audit/rounds/:round/criteria/:key", delete_criterion)
