@@ -7,6 +7,7 @@ import http.client
 import json
 import os
 import secrets
+import select
 import subprocess
 import time
 from concurrent.futures import ThreadPoolExecutor
@@ -27,10 +28,15 @@ TITLE = "ș" * 300
 CHECKS = len(CRITERIA) * (len(COMPONENTS) + len(PAGES))
 
 
-def call(method, path, body=None, status=204):
+def send(method, path, body=None, token=ADMIN_TOKEN):
     connection = http.client.HTTPConnection("127.0.0.1", int(os.environ["PORT"]), timeout=60)
-    headers = {"authorization": f"Bearer {ADMIN_TOKEN}", "content-type": "application/json"}
+    headers = {"authorization": f"Bearer {token}", "content-type": "application/json"}
     connection.request(method, path, None if body is None else json.dumps(body), headers)
+    return connection
+
+
+def call(method, path, body=None, status=204, token=ADMIN_TOKEN):
+    connection = send(method, path, body, token)
     reply = connection.getresponse()
     text = reply.read()
     connection.close()
@@ -96,6 +102,29 @@ def check_all_failed(round_path):
     assert sorted(key for fix in fixes for key in fix["unblocks"]) == JOURNEYS
 
 
+def check_others_can_work(report):
+    """While one caller asks for a report many times at once, another audit's lead keeps writing."""
+    token = call("POST", "/accounts", {"name": "ana", "role": "consultant"}, 201)["token"]
+    other = "/audits/" + call("POST", "/audits", {"title": TITLE}, 201, token)["id"]
+
+    def seconds_for(*request):
+        start = time.monotonic()
+        call(*request)
+        return time.monotonic() - start
+
+    one_report = seconds_for("GET", report, None, 200)
+    waiting = [send("GET", report) for _ in range(32)]  # twice as many as the database's connections
+    writes = []
+    while not (answered := select.select([each.sock for each in waiting], [], [], 0.05)[0]):
+        writes.append(seconds_for("PUT", f"{other}/rounds/1/criteria/a", {"title": "A"}, 204, token))
+    for each in waiting:
+        assert each.sock not in answered or each.getresponse().status == 200
+        each.close()
+
+    print(f"{max(writes):5.2f} s  the slowest write, beside reports of {one_report:.2f} s")
+    assert max(writes) < one_report
+
+
 def check_all_passed(audit):
     rollup = timed("GET", f"{audit}/rounds/2/rollup")
     assert [journey["verdict"] for journey in rollup["journeys"]] == ["passed"] * len(JOURNEYS)
@@ -115,6 +144,7 @@ def main():
         enter_scope(f"{audit}/rounds/1")
         record_everything(f"{audit}/rounds/1", "failed")
         check_all_failed(f"{audit}/rounds/1")
+        check_others_can_work(f"{audit}/rounds/1/repair-order")
 
         if "TWO_ROUNDS" in os.environ:
             call("POST", f"{audit}/rounds/1/close")
