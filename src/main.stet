@@ -8,6 +8,7 @@ import system
 import server/config
 import server/db { Db }
 import server/http
+import server/slots
 import ./access { AccountRole }
 import ./accounts
 import ./audits
@@ -16,6 +17,12 @@ import ./findings
 import ./reports
 import ./rounds
 import ./scope
+import ./stored
+
+// Reading a whole round and computing on it are the slow work. Each waits for its turn, so that no
+// number of requests can take all of the database's connections or the cores.
+claim before stored.read(_, _) inside slots.run_when_free { true }
+claim before http.Request.compute(_, _) inside slots.run_when_free { true }
 
 fn add_routes(edit router: http.Router<access.Bearer>) {
   accounts.add_routes(edit router)
