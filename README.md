@@ -63,7 +63,8 @@ The lists of audits, members and rounds come in pages: pass a reply's `next` as 
 an audit that's repeated with the same `Idempotency-Key` header is done once.
 
 A round holds up to 200 criteria, 100 components, 500 pages, and 200 journeys of up to 100 pages. At
-that size a report takes one to five seconds.
+that size a report takes one to five seconds. A server makes four reports at a time, and at most two
+for one account. The others wait, and get 503 if their turn hasn't come in 30 seconds.
 
 ## What's proved
 The numbers are those of the rules in NOTES.md. These hold for any rows that were read for a round:
@@ -107,7 +108,7 @@ The database refuses to commit a write that would break one of these, whichever 
   as an admin who isn't a member. Every route of the accounts is tried as a non-admin. One lead's
   replies are compared with and without another lead's audit, to catch a leak. (7)
 - That every route refuses a token that was ended while the request was on its way. (7)
-- The largest round, on the built server. `slow/two_largest_rounds.sh` adds a second and compares the
-  two, which `stet test` doesn't.
+- The largest round, on the built server, and that one client's many reports on it don't hold up another
+  audit. `slow/two_largest_rounds.sh` adds a second round and compares the two, which `stet test` doesn't.
 
 The tests of every route or table find those for themselves, so they cover any that's added later.

@@ -125,7 +125,7 @@ pub Audits is row_ids.Table {
 
 data InAudit { audit: Text }
 
-pub check Member { audit: owned.Tenant, role: Role }
+pub check Member { by: SignedIn<Bearer>, audit: owned.Tenant, role: Role }
 
 pub Member is verbs.Caller<Bearer> {
   checks = ["token", "member"]
@@ -147,8 +147,11 @@ pub Lead is verbs.Caller<Bearer> {
 fn admit_member(edit tx: Tx, by: SignedIn<Bearer>, id: Str) -> Member {
   (audit, membership) = Members.admit_in(edit tx, by.owner(), id)
   check_token(edit tx, by)
-  Member { audit, role: membership.role }
+  Member { by, audit, role: membership.role }
 }
+
+// A member who has waited since they were admitted may have lost their place, or their token.
+pub fn Member.admit_again(self, edit tx: Tx) -> Member { admit_member(edit tx, @by, @audit.id) }
 
 fn Member.into_lead(take self) -> Lead {
   if @role is not :lead { fail error.forbidden("Only a lead may do that.") }

@@ -8,7 +8,7 @@ import system
 import server/config
 import server/db { Db }
 import server/http
-import server/slots
+import server/slots { Slots, SlotTable }
 import ./access { AccountRole }
 import ./accounts
 import ./audits
@@ -54,16 +54,19 @@ pub fn main() {
   var opened = db.open_from_settings(db.all_read_committed())
   opened.migrate<database.Migrations>()
 
-  cores.each(config.core_count(port), _ => {
-    with Db = opened {
-      http.serve(
-        host,
-        port,
-        http_config,
-        request => access.sign_in(request, admin_token),
-        http.json_errors,
-        add_routes,
-      )
-    }
-  })
+  // The cores share one table, so that a limit on turns is the whole server's.
+  with Slots = SlotTable.new() {
+    cores.each(config.core_count(port), _ => {
+      with Db = opened {
+        http.serve(
+          host,
+          port,
+          http_config,
+          request => access.sign_in(request, admin_token),
+          http.json_errors,
+          add_routes,
+        )
+      }
+    })
+  }
 }

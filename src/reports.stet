@@ -3,24 +3,50 @@ import error
 import json { Json }
 import server/db { Tx }
 import server/http
+import server/slots
 import server/verbs { Verbs }
-import ./access { Member, Reader }
+import ./access { Member }
 import ./criteria { Tally }
 import ./progress { Progress }
 import ./repairs { Fix }
 import ./round { Journey, Page, Part }
-import ./stored
+import ./stored { Stored }
 import ./verdicts { Rollup, Verdict }
 
 pub fn add_routes(edit router: http.Router<access.Bearer>) {
   // The largest round has 120,000 findings. The reports on them are computed off the core, but
   // reading the rows and writing the reply aren't. Comparing two such rounds takes 128 to 256 MiB.
-  router.with(http.Options { cpu: 2s, memory: 512 << 20 }, group => {
-    group.query("GET /audits/:audit/rounds/:round/rollup", show_rollup)
-    group.query("GET /audits/:audit/rounds/:round/ranking", show_ranking)
-    group.query("GET /audits/:audit/rounds/:round/repair-order", show_repair_order)
-    group.query("GET /audits/:audit/progress", show_progress)
+  router.with(http.Options { cpu: 2s, memory: 512 << 20, time_limit: 60s }, group => {
+    group.read("GET /audits/:audit/rounds/:round/rollup", show_rollup)
+    group.read("GET /audits/:audit/rounds/:round/ranking", show_ranking)
+    group.read("GET /audits/:audit/rounds/:round/repair-order", show_repair_order)
+    group.read("GET /audits/:audit/progress", show_progress)
   })
+}
+
+// ## Taking turns
+
+// These leave most of the 16 connections free, and half of the turns for other accounts.
+const max_running = 4
+const max_running_per_account = 2
+const max_wait = 30s
+
+// Waits for a turn, reads the rounds that have these numbers, and makes a report from their rows.
+// Only the reading holds one of the database's connections.
+fn make_report<Report: Copy + Owned>(
+  member: Member,
+  request: http.Request,
+  numbers: [Int],
+  make: pure fn([Stored]) -> Report,
+) -> Report {
+  slots.run_when_free("reports", () => max_running, max_wait, max_running_per_account, () => {
+    rows = db.snapshot(tx => {
+      admitted = member.admit_again(edit tx)
+      numbers.map(number => stored.read(admitted.reader(edit tx, number), edit tx))
+    })
+
+    request.compute(() => make(rows))
+  }) else fail error.unavailable("Too many reports are being made.", code: "busy")
 }
 
 // ## The rollup
@@ -41,9 +67,8 @@ data RollupReport is Json {
   pages: List<PageLine>,
 }
 
-fn show_rollup(reader: Reader, edit tx: Tx, request: http.Request) -> RollupReport {
-  rows = stored.read(reader, edit tx)
-  request.compute(() => rollup_report(Rollup(rows.round())))
+fn show_rollup(member: Member, request: http.Request, round: Int) -> RollupReport {
+  make_report(member, request, [round], rows => rollup_report(Rollup(rows[0].round())))
 }
 
 fn rollup_report(rollup: Rollup) -> RollupReport {
@@ -104,29 +129,31 @@ fn pages_with(verdict: Verdict, rollup: Rollup, journey: Journey) -> List<Text> 
 
 data Ranking is Json { components: List<Fix> }
 
-fn show_ranking(reader: Reader, edit tx: Tx, request: http.Request) -> Ranking {
-  rows = stored.read(reader, edit tx)
-  Ranking { components: request.compute(() => repairs.ranking(Rollup(rows.round()))) }
+fn show_ranking(member: Member, request: http.Request, round: Int) -> Ranking {
+  make_report(member, request, [round], rows => {
+    Ranking { components: repairs.ranking(Rollup(rows[0].round())) }
+  })
 }
 
 data RepairOrder is Json { fixes: List<Fix> }
 
-fn show_repair_order(reader: Reader, edit tx: Tx, request: http.Request) -> RepairOrder {
-  rows = stored.read(reader, edit tx)
-  RepairOrder { fixes: request.compute(() => repairs.repair_order(Rollup(rows.round()))) }
+fn show_repair_order(member: Member, request: http.Request, round: Int) -> RepairOrder {
+  make_report(member, request, [round], rows => {
+    RepairOrder { fixes: repairs.repair_order(Rollup(rows[0].round())) }
+  })
 }
 
 // ## Progress
 
 data Between is http.Query { from: Int, to: Int }
 
-fn show_progress(member: Member, edit tx: Tx, request: http.Request, rounds: Between) -> Progress {
+fn show_progress(member: Member, request: http.Request, rounds: Between) -> Progress {
   // The other way round, each regression would be reported as a fix.
   if rounds.from >= rounds.to {
     fail error.bad_request("`from` has to be an earlier round than `to`.")
   }
 
-  before = stored.read(member.reader(edit tx, rounds.from), edit tx)
-  after = stored.read(member.reader(edit tx, rounds.to), edit tx)
-  request.compute(() => progress.compare(before.round(), after.round()))
+  make_report(member, request, [rounds.from, rounds.to], rows => {
+    progress.compare(rows[0].round(), rows[1].round())
+  })
 }

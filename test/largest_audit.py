@@ -102,27 +102,37 @@ def check_all_failed(round_path):
     assert sorted(key for fix in fixes for key in fix["unblocks"]) == JOURNEYS
 
 
-def check_others_can_work(report):
-    """While one caller asks for a report many times at once, another audit's lead keeps writing."""
-    token = call("POST", "/accounts", {"name": "ana", "role": "consultant"}, 201)["token"]
-    other = "/audits/" + call("POST", "/audits", {"title": TITLE}, 201, token)["id"]
+def new_account(name, role):
+    return call("POST", "/accounts", {"name": name, "role": role}, 201)["token"]
 
-    def seconds_for(*request):
-        start = time.monotonic()
-        call(*request)
-        return time.monotonic() - start
 
+def seconds_for(*request):
+    start = time.monotonic()
+    call(*request)
+    return time.monotonic() - start
+
+
+def check_others_can_work(audit):
+    """While a client asks for a report many times at once, another audit's lead keeps writing."""
+    client, lead = new_account("dan", "client"), new_account("ana", "consultant")
+    call("PUT", f"{audit}/members/dan", {"role": "client"})
+    other = "/audits/" + call("POST", "/audits", {"title": TITLE}, 201, lead)["id"]
+    report = f"{audit}/rounds/1/repair-order"
     one_report = seconds_for("GET", report, None, 200)
-    waiting = [send("GET", report) for _ in range(32)]  # twice as many as the database's connections
-    writes = []
-    while not (answered := select.select([each.sock for each in waiting], [], [], 0.05)[0]):
-        writes.append(seconds_for("PUT", f"{other}/rounds/1/criteria/a", {"title": "A"}, 204, token))
-    for each in waiting:
-        assert each.sock not in answered or each.getresponse().status == 200
-        each.close()
 
+    waiting = [send("GET", report, token=client) for _ in range(32)]  # twice the pool's connections
+    writes = []
+    while not select.select([each.sock for each in waiting], [], [], 0.05)[0]:
+        writes.append(seconds_for("PUT", f"{other}/rounds/1/criteria/a", {"title": "A"}, 204, lead))
     print(f"{max(writes):5.2f} s  the slowest write, beside reports of {one_report:.2f} s")
     assert max(writes) < one_report
+
+    # Most are still waiting for a turn, and mustn't be answered once the client's token is ended.
+    call("POST", "/accounts/dan/token", status=201)
+    statuses = [each.getresponse().status for each in waiting]
+    assert set(statuses) == {200, 401} and statuses.count(401) > len(waiting) / 2, statuses
+    for each in waiting:
+        each.close()
 
 
 def check_all_passed(audit):
@@ -144,7 +154,7 @@ def main():
         enter_scope(f"{audit}/rounds/1")
         record_everything(f"{audit}/rounds/1", "failed")
         check_all_failed(f"{audit}/rounds/1")
-        check_others_can_work(f"{audit}/rounds/1/repair-order")
+        check_others_can_work(audit)
 
         if "TWO_ROUNDS" in os.environ:
             call("POST", f"{audit}/rounds/1/close")
