@@ -114,6 +114,22 @@ fn Model.moved_to(self, verdict: Str, part: Int) -> List<Text> {
     .map(journey => "j{journey}")
 }
 
+// The broken parts, the most useful repair first, with ties broken as NOTES.md says.
+fn Model.by_usefulness(self) -> List<Int> {
+  broken = @parts.filter(part => @broken_parts().has(part))
+  broken.sorted_by(part => {
+    unblocked = @moved_to("passed", part).size
+    cleared = unblocked + @moved_to("untested", part).size
+    blocked = cleared + @moved_to("failed", part).size
+    is_page = part >= 3
+    (-unblocked, -cleared, -blocked, -@pages_affected(part), -@failed_criteria(part).size, is_page)
+  })
+}
+
+fn Model.pages_affected(self, part: Int) -> Int {
+  @pages().count(page => @parts_on([page]).has(part))
+}
+
 // The checks that went from one of `before` to one of `after`, by their paths.
 fn moves(first: Model, second: Model, before: [Str], after: [Str]) -> List<Text> {
   where_true(12, at => {
@@ -207,8 +223,7 @@ fn check_fix(shown: Reply, path: Str, model: Model) -> Int {
   expect model.broken_parts().has(part)
   expect shown.json_at("{path}.criteria")
     == json.encode(model.failed_criteria(part).map(at => "c{at}"))
-  expect shown.int_at("{path}.pages_affected")
-    == model.pages().count(page => model.parts_on([page]).has(part))
+  expect shown.int_at("{path}.pages_affected") == model.pages_affected(part)
   expect shown.json_at("{path}.unblocks") == json.encode(model.moved_to("passed", part))
   expect shown.json_at("{path}.leaves_untested") == json.encode(model.moved_to("untested", part))
   expect shown.json_at("{path}.still_blocked") == json.encode(model.moved_to("failed", part))
@@ -222,6 +237,7 @@ fn check_ranking(shown: Reply, model: Model) {
 
   expect ranked.sorted() == model.broken_parts().filter(part => part < 3)
   expect ranked.map(part => -model.moved_to("passed", part).size).is_sorted()
+  expect ranked == model.by_usefulness().filter(part => part < 3)
 }
 
 fn check_repair_order(shown: Reply, take model: Model) {
@@ -229,6 +245,7 @@ fn check_repair_order(shown: Reply, take model: Model) {
     part = check_fix(shown, "fixes.{at}", model)
     gain = model.moved_to("passed", part).size
     for other in 0..6 { expect model.moved_to("passed", other).size <= gain }
+    expect part == model.by_usefulness()[0]
     model = model.repaired(part)
   }
 
