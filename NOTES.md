@@ -12,6 +12,23 @@
   has components alone.
 - **Is "doesn't apply" a check that was made?** Yes. It doesn't stop a page from passing, and it's
   compared between rounds. But a failure that stops applying isn't counted as fixed.
+- **Should a journey pass if nothing on it applies?** It does. It could be `not_applicable`.
+- **What comes first when no single repair unblocks anything?** The ties under "Other rules" decide, and
+  they ignore how near a journey is to passing. If reading the news needs 20 repairs and paying needs 2,
+  paying can come last. Preferring the nearest journey would unblock it after 2.
+- **Is a defect fixed if it moved?** If a page failed, and the next round enters its broken form as a
+  component, progress shows the page `fixed`, and counts the form only in `only_after`. A page that's
+  given another `url` also keeps its findings, and is compared as the same page. Progress could list new
+  failures, and leave out pages whose `url` or components changed.
+- **May an admin get into any audit?** Yes, by issuing a token for one of its members, which ends theirs.
+  An admin can also add admins, and no route lists or removes accounts, so ending an admin's token
+  doesn't end the accounts that they made. Only `admin` could be allowed to do those things.
+- **Should a replaced finding be kept?** It isn't, so one auditor's pass erases another's failure and
+  its note, with no warning. There could be a history, or a 409 if the finding changed since it was read.
+- **Can an untested check have a note?** No. One that's sent with `untested` is accepted and dropped. It
+  could be kept, to say why the check wasn't made, or refused.
+- **How much may a consultant store?** There's no limit on audits or rounds, and none can be deleted.
+  Each new round copies the scope, which is up to 71,000 rows.
 
 ## Rules that must always hold
 1. I'm told that a journey passes only when every page in it passes, shared components included.
@@ -42,7 +59,8 @@
 - Deleting from the scope gets 409 if the item has findings, or is on a page or in a journey.
 - A page's `components` is required, even if it's empty. A journey may come back to a page.
 - A key or an account's name is 1 to 64 of a-z, 0-9, `-`, `_` and `.`, and doesn't begin with a dot. A
-  title has up to 300 characters, and a note up to 2,000.
+  title has up to 300 characters, and a note up to 2,000. A `url` begins with `http://` or `https://`,
+  and has up to 2,000 bytes.
 - Someone who isn't a member of an audit gets 404 for it, even an admin. But an admin can issue a token
   for any account except `admin`, whose token is `ADMIN_TOKEN`.
 - A token that's been ended gets 401, even for a request that was already on its way. Only one that the

@@ -86,11 +86,16 @@ The numbers are those of the rules in NOTES.md. These hold for any rows that wer
 - In progress, `only_before` and `only_after` count the checks that were made in just one round. Every
   other field goes by exactly the checks that were made in both, and the numbers add up. (5)
 
+It's also proved that a report reads its rounds and computes only once it has been given a turn.
+
 ### Where the proofs stop
 They begin at the rows that the SQL returned, and end at the report that a handler is given. They
-don't cover saving or selecting the rows, which round a handler reads, or writing the JSON. They take
-it from the database's keys that no two pages of a round share a key, and that a journey's pages exist.
-They say what a report holds if it's made, and not that it's made in time.
+don't cover saving or selecting the rows, which round a handler reads, or writing the JSON. They rely
+on the database's keys: no item is in a round twice, a check has at most one finding, and each row names
+only what's in its round. They say what a report holds if it's made, and not that it's made in time.
+
+"Most useful" is proved only as a count of journeys unblocked. While no single repair would unblock
+any, as when every journey has two broken parts or an untested check, any order meets the proofs.
 
 ## What's checked at run time
 The database refuses to commit a write that would break one of these, whichever route sent it:
@@ -101,7 +106,7 @@ The database refuses to commit a write that would break one of these, whichever 
 ## What's only tested
 - All that's outside the proofs, from a request to its report. The server's reports are compared with
   a slow model, on generated audits whose criteria, components and pages come and go between rounds.
-- How ties between repairs are broken.
+- How ties between repairs are broken, which the model checks too.
 - That every route that writes to a round refuses a closed one, and that a write that races the closing
   is in the round or refused. The database's rules are tried on every table of a round's rows. (6)
 - Who may see and change what. Every route of an audit is tried in each role, from another audit, and
