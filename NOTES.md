@@ -1,34 +1,11 @@
 # Notes
 
 ## Open questions about the spec
-- **Where is a component's defect recorded?** Once, on the component. A page's own findings cover
-  only what isn't a shared component, and every page that shows a component inherits its findings.
-  So a menu can't fail on one page and pass on another. If it really differs, enter two components.
-- **Does a repair "unblock" a journey that still has untested checks?** No. It's unblocked only if
-  it would then pass. One that would lose its last known defect is listed apart, as
-  `leaves_untested`.
-- **Are a page's own defects in the repair order?** Yes, or the order would end with journeys still
-  blocked. One fix is all the defects of one component, or of one page's own content. The ranking
-  has components alone.
-- **Is "doesn't apply" a check that was made?** Yes. It doesn't stop a page from passing, and it's
-  compared between rounds. But a failure that stops applying isn't counted as fixed.
-- **Should a journey pass if nothing on it applies?** It does. It could be `not_applicable`.
-- **What comes first when no single repair unblocks anything?** The ties under "Other rules" decide, and
-  they ignore how near a journey is to passing. If reading the news needs 20 repairs and paying needs 2,
-  paying can come last. Preferring the nearest journey would unblock it after 2.
-- **Is a defect fixed if it moved?** If a page failed, and the next round enters its broken form as a
-  component, progress shows the page `fixed`, and counts the form only in `only_after`. A page that's
-  given another `url` also keeps its findings, and is compared as the same page. Progress could list new
-  failures, and leave out pages whose `url` or components changed.
 - **May an admin get into any audit?** Yes, by issuing a token for one of its members, which ends theirs.
   An admin can also add admins, and no route lists or removes accounts, so ending an admin's token
   doesn't end the accounts that they made. Only `admin` could be allowed to do those things.
-- **Should a replaced finding be kept?** It isn't, so one auditor's pass erases another's failure and
-  its note, with no warning. There could be a history, or a 409 if the finding changed since it was read.
 - **Can an untested check have a note?** No. One that's sent with `untested` is accepted and dropped. It
   could be kept, to say why the check wasn't made, or refused.
-- **How much may a consultant store?** There's no limit on audits or rounds, and none can be deleted.
-  Each new round copies the scope, which is up to 71,000 rows.
 
 ## Rules that must always hold
 1. I'm told that a journey passes only when every page in it passes, shared components included.
@@ -36,27 +13,50 @@
 3. A component's defect counts once, however many pages show it.
 4. Each fix in my repair order is the most useful one left, and the journeys that it promises to
    unblock really would pass.
-5. My progress between rounds comes only from checks made in both, so testing less can't look like
+5. My progress between rounds is measured only on checks made in both, so testing less can't look like
    fixing more.
 6. A closed round never changes.
 7. Nobody outside my audit sees it, and a client can't change it.
+8. At any point in my repair order, the next journey to lose its last known defect does so after the
+   fewest repairs possible.
+9. Every defect of the later round is in my progress exactly once: still failing, regressed, or failing
+   only after.
 
 ## Other rules
+- A component's defect is recorded once, on the component. A page's own findings cover only what isn't
+  a shared component, and every page that shows a component inherits its findings. So a menu can't fail
+  on one page and pass on another. If it really differs, enter two components.
+- "Doesn't apply" is a check that was made. It doesn't stop a page from passing, and it's compared
+  between rounds. But a failure that stops applying isn't counted as fixed.
 - A known failure outweighs an untested check, so a page, journey or criterion with both has `failed`.
-- A criterion is `not_applicable` only if it applies to no part. A page to which nothing applies passes.
+- A criterion is `not_applicable` only if it applies to no part. A page or a journey to which nothing
+  applies passes.
 - A component that no page shows still counts in its criteria, the ranking and the repair order.
+- One fix is all the defects of one component, or of one page's own content. The repair order has both
+  kinds, and the ranking has components alone.
+- A repair unblocks a journey only if it would then pass. One that would lose its last known defect, but
+  has untested checks, is listed apart, as `leaves_untested`.
 - Repairs that unblock equally many journeys are ordered by the journeys that they leave with no known
-  defect, then the journeys that they block, the pages affected and the criteria failed. After that,
-  components come before pages, each in the order of entry.
+  defect, then by nearness, the journeys that they block, the pages affected and the criteria failed.
+  After that, components come before pages, each in the order of entry. The ranking leaves out nearness.
+- For nearness, each journey that a part blocks counts its broken parts that aren't yet repaired, each
+  once, and afresh at each step. Untested checks add nothing. The part with the smallest such count goes
+  first, and one that blocks no journey comes after all that block one.
 - The repair order is greedy, as the spec asks. Another order may unblock more with as many fixes.
 - Rounds are matched by key, so keep an item's key to compare it, and never reuse one for something else.
 - A check that goes from `not_applicable` to `failed` has regressed.
+- A check that failed in the later round and wasn't made in the earlier is listed in `failing_only_after`.
+  It's counted in `only_after`, and not in `defects_after`. Progress never guesses that a defect moved.
+- A page that's given another `url` keeps its findings.
 - Progress runs from an earlier round to a later one. They needn't be adjacent, or closed.
 - Clients see an open round as it stands, with the auditors' notes. A round may be closed with checks
   untested.
-- A later finding on a check replaces the earlier one and its note, whoever recorded that.
+- A later finding on a check replaces the earlier one and its note, whoever recorded that. There's no
+  warning, and no history.
 - A request that records findings is saved whole or not at all, and can't name a criterion twice.
 - Deleting from the scope gets 409 if the item has findings, or is on a page or in a journey.
+- There's no limit on audits or rounds, and none can be deleted. Each new round copies the scope, which
+  is up to 71,000 rows.
 - A page's `components` is required, even if it's empty. A journey may come back to a page.
 - A key or an account's name is 1 to 64 of a-z, 0-9, `-`, `_` and `.`, and doesn't begin with a dot. A
   title has up to 300 characters, and a note up to 2,000. A `url` begins with `http://` or `https://`,
