@@ -35,6 +35,24 @@ test "nobody but an admin gets a token, or ends one, by any route" {
   })
 }
 
+test "another admin can't take over an account, or add an admin" {
+  with_server(() => {
+    (dan, ana) = (new_account("dan", "admin"), new_account("ana", "consultant"))
+    audit = "/audits/{ana.post("/audits", `{"title":"Electrica"}`).text_at("id")}"
+    for name in ["ana", "nobody", "admin"] {
+      expect dan.post("/accounts/{name}/token", "").status() == 403
+    }
+
+    expect ana.get("{audit}/rounds/1/rollup").status() == 200
+    expect dan.post("/accounts", `{"name":"eva","role":"admin"}`).status() == 403
+    expect dan.post("/accounts", `{"name":"eva","role":"consultant"}`).status() == 201
+
+    expect admin().post("/accounts/ana/token", "").status() == 201
+    expect admin().post("/accounts/nobody/token", "").status() == 404
+    expect admin().post("/accounts/admin/token", "").status() == 409
+  })
+}
+
 test "a new token ends the last one" {
   with_server(() => {
     ana = new_account("ana", "admin")
