@@ -1,6 +1,8 @@
+import json
 import keys { KeyChecks }
 import tasks
 import server/scenarios { anonymous, wait }
+import server/test_db
 import ./scenes { new_account, admin, new_team, with_server, with_token }
 
 with scenarios
@@ -50,6 +52,39 @@ test "another admin can't take over an account, or add an admin" {
     expect admin().post("/accounts/ana/token", "").status() == 201
     expect admin().post("/accounts/nobody/token", "").status() == 404
     expect admin().post("/accounts/admin/token", "").status() == 409
+  })
+}
+
+// Whoever could change one of these rows, or add an admin's, could get into other people's audits.
+fn admins_and_tokens() -> List<List<Text?>> {
+  test_db.rows("""
+    select name, role, encode(token_hash, 'hex') from account
+    where (role = 'admin' or name not like 'new%') order by name
+    """)
+}
+
+// This finds each route by itself, including any that's added later.
+test "by no route does anyone but `admin` change another's token, or make an admin" {
+  set_time_limit(120s)
+  role = each(AccountRole.all)
+  with_server(() => {
+    (team, dan) = (new_team(), new_account("dan", role.name))
+    _ = new_account("ion", "admin")
+    expect team.set_role("dan", if role is :client { "client" } else { "lead" }).status() == 204
+
+    names: List<Text> = ["admin", "ion", "bank-lead", "bank-client"]
+    routes = Set.of(names.flat_map(name => team.routes_under("/", name)))
+    expect routes.has(("POST", "/accounts/ion/token"))
+
+    before = admins_and_tokens()
+    for at, (method, path) in routes.keys() {
+      for name in names + ["new{at}"] {
+        for wanted in ["admin", "consultant"] {
+          _ = dan.call(method, path, json.object().put("name", name).put("role", wanted).finish())
+          expect admins_and_tokens() == before
+        }
+      }
+    }
   })
 }
 

@@ -100,13 +100,14 @@ pub fn Team.record(self, part: Str, outcomes: [(Str, Str)], round: Int = 1) -> R
 }
 
 // The method and a path of each route whose pattern begins with `prefix`, including any route
-// that's added later. A path names the team's audit, its first round, its lead and its home page.
-pub fn Team.routes_under(self, prefix: Str) -> List<(Text, Text)> {
+// that's added later. A path names the team's audit, its first round and its home page, and
+// `account` or else its lead.
+pub fn Team.routes_under(self, prefix: Str, account: Str? = none) -> List<(Text, Text)> {
   served_routes().filter(((_, pattern)) => pattern.starts_with(prefix)).map(((method, pattern)) => {
     path = pattern
       .replace("/audits/:audit", @path)
       .replace(":round", "1")
-      .replace(":name", @lead.name)
+      .replace(":name", account else @lead.name)
       .replace(":key", "home")
     (method, path)
   })
