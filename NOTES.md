@@ -1,9 +1,6 @@
 # Notes
 
 ## Open questions about the spec
-- **May an admin get into any audit?** Yes, by issuing a token for one of its members, which ends theirs.
-  An admin can also add admins, and no route lists or removes accounts, so ending an admin's token
-  doesn't end the accounts that they made. Only `admin` could be allowed to do those things.
 - **Can an untested check have a note?** No. One that's sent with `untested` is accepted and dropped. It
   could be kept, to say why the check wasn't made, or refused.
 
@@ -21,6 +18,7 @@
    fewest repairs possible.
 9. Every defect of the later round is in my progress exactly once: still failing, regressed, or failing
    only after.
+10. Nobody but `admin` can get a new token for someone else's existing account, or make an admin.
 
 ## Other rules
 - A component's defect is recorded once, on the component. A page's own findings cover only what isn't
@@ -61,8 +59,11 @@
 - A key or an account's name is 1 to 64 of a-z, 0-9, `-`, `_` and `.`, and doesn't begin with a dot. A
   title has up to 300 characters, and a note up to 2,000. A `url` begins with `http://` or `https://`,
   and has up to 2,000 bytes.
-- Someone who isn't a member of an audit gets 404 for it, even an admin. But an admin can issue a token
-  for any account except `admin`, whose token is `ADMIN_TOKEN`.
+- Someone who isn't a member of an audit gets 404 for it, even an admin. But `admin` can issue a token
+  for any other account, and whoever adds an account sees its first token.
+- Anyone but `admin` gets 403 for adding an admin or replacing another's token, whether or not that
+  account exists. `admin` gets 409 for its own token, which is `ADMIN_TOKEN`.
+- No route lists or removes accounts, and ending an admin's token doesn't end the accounts that they made.
 - A token that's been ended gets 401, even for a request that was already on its way. Only one that the
   database had begun on can finish.
 - A lead may add any account to their audit, but a client's account only as a client.

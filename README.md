@@ -10,6 +10,10 @@ Build it with `stet release`. It needs `DATABASE_URL`, for Postgres 14 or later,
 a secret of 16 bytes or more. It listens on `HOST`:`PORT`, which is 127.0.0.1:8080 by default.
 Behind a proxy, list its public names in `HOSTS`.
 
+`ADMIN_TOKEN` signs in to the account `admin`. Whoever holds it can get into any audit, by issuing a
+token for one of its members. Other admins can't, but they see the first token of each account that they
+add. So a new user should replace their first token, by `POST /accounts/:name/token`.
+
 With the server running and `ADMIN_TOKEN` in your shell, this audits one page that has a broken menu:
 
 ```sh
@@ -39,8 +43,8 @@ page's own content, and a *check* is one criterion on one part.
 
 | Route | Who | Body, or what it does |
 |-|-|-|
-| `POST /accounts` | admin | `name`, and a `role` of `client`, `consultant` or `admin`. Returns a `token` |
-| `POST /accounts/:name/token` | admin | Returns a new `token`, and ends the old one |
+| `POST /accounts` | any admin | `name`, and a `role` of `client`, `consultant` or `admin`. Returns a `token`. Only the account `admin` may add an admin |
+| `POST /accounts/:name/token` | that account, or the account `admin` | Returns a new `token`, and ends the old one |
 | `POST /audits` | consultant, admin | `title`. The caller becomes its lead, and round 1 opens |
 | `GET /audits` | any account | The caller's audits |
 | `PUT`, `DELETE A/members/:name` | lead | A `role` of `client`, `auditor` or `lead` |
@@ -112,6 +116,8 @@ The database refuses to commit a write that would break one of these, whichever 
 - Who may see and change what. Every route of an audit is tried in each role, from another audit, and
   as an admin who isn't a member. Every route of the accounts is tried as a non-admin. One lead's
   replies are compared with and without another lead's audit, to catch a leak. (7)
+- That only `admin` replaces another's token or makes an admin. Every route is tried as a client, a
+  consultant and another admin, and the stored accounts are compared after each request. (10)
 - That every route refuses a token that was ended while the request was on its way. (7)
 - The largest round, on the built server, and that one client's many reports on it don't hold up another
   audit. `slow/two_largest_rounds.sh` adds a second round and compares the two, which `stet test` doesn't.

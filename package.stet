@@ -10,4 +10,4 @@ limits src/main.stet
   nobody may use db.unchecked
 
   // The library's callers only show that a token was good when the request began.
-  only src/access may use http.SignedIn.admit, http.Staff.admit
+  only src/access may use http.SignedIn.admit, http.Staff.admit, http.MaybeStaff.admit

@@ -7,7 +7,7 @@ import keys
 import sql { Row }
 import server/auth
 import server/db { Tx }
-import server/http { SignedIn, Staff }
+import server/http { MaybeStaff, SignedIn, Staff }
 import server/owned
 import server/row_ids
 import server/tables { Admits, OfTenant }
@@ -79,21 +79,59 @@ pub User is verbs.Caller<Bearer> {
   }
 }
 
+// Without the lock, someone who raced the ending of their token could replace its successor.
+fn hold_token(edit tx: Tx, by: SignedIn<Bearer>) {
+  _ = tx.one<Int>("select 1 from {Accounts.writable(by.owner())} for update")
+  check_token(edit tx, by)
+}
+
+// Any admin.
 pub check Admin { staff: Staff<Bearer> }
 
 pub Admin is verbs.Caller<Bearer> {
   checks = ["token"]
   fn admit(take by: Staff<Bearer>, _given: (), edit tx: Tx) -> Admin {
-    // Without the lock, an admin who raced the ending of their token could replace its successor.
-    caller = http.caller_of_staff(by)
-    _ = tx.one<Int>("select 1 from {Accounts.writable(caller.owner())} for update")
-    check_token(edit tx, caller)
+    hold_token(edit tx, http.caller_of_staff(by))
     Admin { staff: by }
   }
 }
 
-pub fn Admin.accounts(self) -> sql.Writable<Accounts, sql.Everyone> {
-  Accounts.whole().for_staff(@staff)
+data OfAccount { name: Text }
+
+// Someone who may replace the token of the account in the path: that account itself, or `admin`. A
+// token opens all of its account's audits, so no other admin may.
+pub check Keyholder { by: MaybeStaff<Bearer>, account: Text }
+
+pub Keyholder is verbs.Caller<Bearer> {
+  checks = ["token", "own account or admin"]
+  fn admit(take by: MaybeStaff<Bearer>, given: OfAccount, edit tx: Tx) -> Keyholder {
+    hold_token(edit tx, by.caller)
+    if by.caller.id.name != given.name and by.caller.id.name != admin_name {
+      fail error.forbidden("Only `admin` may replace another account's token.")
+    }
+
+    Keyholder { by, account: given.name }
+  }
+}
+
+// These two are the only writes to the accounts, so no handler can reach another's token.
+pub fn Admin.add_account(self, name: Str, role: AccountRole, hash: [u8; 32]) -> sql.Statement {
+  if role is :admin and @staff.id.name != admin_name {
+    fail error.forbidden("Only `admin` may add an admin.")
+  }
+
+  """
+    insert into {Accounts.whole().for_staff(@staff)} (name, role, token_hash)
+    values ({name}, {role}, {hash}) on conflict (name) do nothing
+    """
+}
+
+pub fn Keyholder.set_token(self, hash: [u8; 32]) -> sql.Statement {
+  if @by.staff is some(staff) {
+    "update {Accounts.whole().for_staff(staff)} set token_hash = {hash} where name = {@account}"
+  } else {
+    "update {Accounts.writable(@by.caller.owner())} set token_hash = {hash}"
+  }
 }
 
 // A lead has to know that an account exists, and whether it's a client's, to add it to an audit.

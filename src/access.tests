@@ -46,7 +46,7 @@ test "each route keeps audits apart, and each role in its place" {
   access_test.run(with_server, set_up_audit, [
     // Accounts are the whole consultancy's, so a lead may add any of them to their own audit.
     :shared_input("PUT /audits/:audit/members/:name", "name"),
-    :untested("/accounts/*"),  // Only an admin can call these, which accounts.tests checks.
+    :untested("/accounts/*"),  // These are about no audit, and accounts.tests checks them.
   ])
 }
 

@@ -1,11 +1,11 @@
-// An admin adds accounts, and hands out their tokens.
+// An admin adds accounts, and hands out their first tokens. Each account may then replace its own.
 import error
 import json { Json }
 import server/auth
 import server/db { Tx }
 import server/http
 import server/verbs { Verbs }
-import ./access { AccountRole, Admin }
+import ./access { AccountRole, Admin, Keyholder }
 import ./names { Slug }
 
 pub fn add_routes(edit router: http.Router<access.Bearer>) {
@@ -18,10 +18,7 @@ data NewAccount is Json { name: Slug, role: AccountRole }
 
 fn add_account(admin: Admin, edit tx: Tx, new: NewAccount) -> http.Response {
   token = auth.new_token()
-  added = tx.execute_and_count("""
-    insert into {admin.accounts()} (name, role, token_hash)
-    values ({new.name}, {new.role}, {token.hash}) on conflict (name) do nothing
-    """)
+  added = tx.execute_and_count(admin.add_account(new.name, new.role, token.hash))
   if added == 0 {
     fail error.conflict("That name is taken.", code: "name_taken")
   }
@@ -30,11 +27,11 @@ fn add_account(admin: Admin, edit tx: Tx, new: NewAccount) -> http.Response {
 }
 
 // The account's last token stops working.
-fn replace_token(admin: Admin, edit tx: Tx, name: Slug) -> http.Response {
+fn replace_token(keyholder: Keyholder, edit tx: Tx, name: Slug) -> http.Response {
   // A stored one would go on working after that setting was changed.
   if name == access.admin_name { fail error.conflict("That account's token is ADMIN_TOKEN.") }
 
   token = auth.new_token()
-  tx.must_change("update {admin.accounts()} set token_hash = {token.hash} where name = {name}")
+  tx.must_change(keyholder.set_token(token.hash))
   http.json_with_token(201, "token", token)
 }

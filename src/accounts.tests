@@ -20,11 +20,13 @@ test "only an admin adds accounts, and each name is used once" {
 }
 
 // Another account's token would open all of that account's audits.
-test "nobody but an admin gets a token, or ends one, by any route" {
+test "nobody but an admin gets another's token, or ends one, by any route" {
   with_server(() => {
     (team, stranger) = (new_team(), new_account("dan", "consultant"))
-    routes = team.routes_under("/accounts")
-    expect routes.has(("POST", "/accounts/bank-lead/token"))
+    ana = new_account("ana", "consultant")
+    expect team.set_role("ana", "lead").status() == 204
+    routes = team.routes_under("/accounts", "ana")
+    expect routes.has(("POST", "/accounts/ana/token"))
     for (method, path) in routes {
       body = `{"name":"eve","role":"admin"}`
       expect anonymous().call(method, path, body).status() == 401
@@ -33,7 +35,7 @@ test "nobody but an admin gets a token, or ends one, by any route" {
       }
     }
 
-    expect team.lead.get("{team.path}/members").status() == 200
+    expect ana.get("{team.path}/members").status() == 200
   })
 }
 
@@ -93,7 +95,29 @@ test "a new token ends the last one" {
     ana = new_account("ana", "admin")
     renewed = with_token("ana", admin().post("/accounts/ana/token", "").text_at("token"))
     expect ana.post("/accounts/nobody/token", "").status() == 401
-    expect renewed.post("/accounts/nobody/token", "").status() == 404
+    expect renewed.post("/accounts/nobody/token", "").status() == 403
+    expect renewed.get("/audits").status() == 200
+  })
+}
+
+test "any account replaces its own token, and keeps its audits" {
+  role = each(AccountRole.all)
+  with_server(() => {
+    (team, ion) = (new_team(), new_account("ion", role.name))
+    _ = team.set_role("ion", "client")
+    audits = ion.get("/audits")
+    expect audits.int_at("items.size") == 1
+
+    reply = ion.post("/accounts/ion/token", "")
+    expect reply.status() == 201
+    renewed = with_token("ion", reply.text_at("token"))
+    expect ion.get("/audits").status() == 401
+    expect renewed.get("/audits").body == audits.body
+    for name in ["bank-lead", "nobody", "admin", "Ion"] {
+      expect renewed.post("/accounts/{name}/token", "").status() == 403
+    }
+
+    expect team.lead.get("/audits").status() == 200
   })
 }
 
@@ -113,9 +137,10 @@ test "an admin whose token is ended during a request doesn't get a new account b
   })
 }
 
-test "an admin who races the ending of their token doesn't keep the account" {
+test "someone who races the ending of their token doesn't keep the account" {
+  role = each(AccountRole.all)
   with_server(() => {
-    ana = new_account("ana", "admin")
+    ana = new_account("ana", role.name)
     (own, ended) = simulate(
       only: [],
       () => tasks.all(
@@ -125,6 +150,17 @@ test "an admin who races the ending of their token doesn't keep the account" {
     )
     expect own.status() is 201 | 401
     expect with_token("ana", ended.text_at("token")).get("/audits").status() == 200
+  })
+}
+
+test "of two who hold one token and replace it at once, only one gets a new token" {
+  with_server(() => {
+    ion = new_account("ion", "client")
+    replies = simulate(only: [], () => tasks.map([1, 2], _ => ion.post("/accounts/ion/token", "")))
+    expect replies.map(reply => reply.status()).sorted() == [201, 401]
+    for reply in replies.filter(reply => reply.status() == 201) {
+      expect with_token("ion", reply.text_at("token")).get("/audits").status() == 200
+    }
   })
 }
 
