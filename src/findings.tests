@@ -54,6 +54,27 @@ test "a request that's refused records nothing" {
   })
 }
 
+test "a note on an untested check is refused, and an empty one withdraws the finding" {
+  with_server(() => {
+    team = planned_team()
+    path = "{team.round()}/pages/bill/findings"
+    _ = team.auditor.patch(path, findings_body([("1.1.1", "failed")], note: "no label"))
+
+    body = """
+      \{"findings":[\{"criterion":"2.1.1","outcome":"passed"},
+      \{"criterion":"1.1.1","outcome":"untested","note":"needs a login"}]}
+      """
+    refused = team.auditor.patch(path, body)
+    expect refused.status() == 400
+    expect refused.text_at("error").contains("untested check can't have a note")
+    expect outcomes(team, "pages/bill") == ["failed", "untested"]
+    expect team.show("pages/bill/findings").text_at("findings.0.note") == "no label"
+
+    expect team.auditor.patch(path, body.replace("needs a login", "")).status() == 204
+    expect outcomes(team, "pages/bill") == ["untested", "passed"]
+  })
+}
+
 test "what has findings can't be deleted from the scope" {
   with_server(() => {
     team = planned_team()
