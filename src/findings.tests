@@ -75,6 +75,29 @@ test "a note on an untested check is refused, and an empty one withdraws the fin
   })
 }
 
+test "whatever an auditor sends is read back in full, or is refused and changes nothing" {
+  part = each("pages/home", "components/menu")
+  with_server(() => {
+    team = planned_team()
+    for outcome in Outcome.all {
+      for note in ["", " ", "cere autentificare"] {
+        before = team.show("{part}/findings").body
+        body = findings_body([("1.1.1", outcome.name), ("2.1.1", outcome.name)], note)
+        status = team.auditor.patch("{team.round()}/{part}/findings", body).status()
+        after = team.show("{part}/findings").body
+        if status == 204 {
+          for line in json.decode<Worksheet>(after).findings {
+            expect line.outcome == outcome and (line.note else "") == note
+          }
+        } else {
+          expect status == 400 and after == before
+          expect outcome is :untested and note != ""
+        }
+      }
+    }
+  })
+}
+
 test "what has findings can't be deleted from the scope" {
   with_server(() => {
     team = planned_team()
