@@ -1,8 +1,7 @@
 # Notes
 
 ## Open questions about the spec
-- **Can an untested check have a note?** No. One that's sent with `untested` is accepted and dropped. It
-  could be kept, to say why the check wasn't made, or refused.
+None.
 
 ## Rules that must always hold
 1. I'm told that a journey passes only when every page in it passes, shared components included.
@@ -52,6 +51,8 @@
 - A later finding on a check replaces the earlier one and its note, whoever recorded that. There's no
   warning, and no history.
 - A request that records findings is saved whole or not at all, and can't name a criterion twice.
+- `untested` with a note gets 400, even if the note is only spaces. With none, or with `""`, it withdraws
+  the finding.
 - Deleting from the scope gets 409 if the item has findings, or is on a page or in a journey.
 - There's no limit on audits or rounds, and none can be deleted. Each new round copies the scope, which
   is up to 71,000 rows.

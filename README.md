@@ -55,7 +55,7 @@ page's own content, and a *check* is one criterion on one part.
 | `PUT`, `DELETE R/pages/:key` | lead | `title`, the `components` that it shows, and an optional `url` |
 | `PUT`, `DELETE R/journeys/:key` | lead | `title` and `pages` |
 | `GET R/scope` | member | All four lists |
-| `PATCH R/pages/:key/findings`, `R/components/:key/findings` | auditor, lead | `findings`, each with a `criterion`, an optional `note`, and an `outcome` of `passed`, `failed`, `not_applicable`, or `untested` to withdraw it |
+| `PATCH R/pages/:key/findings`, `R/components/:key/findings` | auditor, lead | `findings`, each with a `criterion`, an optional `note`, and an `outcome` of `passed`, `failed`, `not_applicable`, or `untested` to withdraw it. An untested check can't have a note |
 | `GET` the same two | member | The part's outcome on each criterion |
 | `GET R/rollup` | member | The number of defects, and a verdict on each criterion, journey and page |
 | `GET R/ranking` | member | The broken components, by the journeys that each repair alone would unblock |

@@ -63,7 +63,10 @@ fn show(reader: Reader, edit tx: Tx, part: Part) -> Worksheet {
 
 // ## Recording
 
+// An untested check has no row, so there's nowhere to keep a note on it.
 data NewFinding is Json { criterion: Slug, outcome: Outcome, note: Note = "" }
+  where outcome is not :untested or note.is_empty(), "an untested check can't have a note"
+
 type NewFindings = List<NewFinding> where it.size <= scope.max_criteria
 data Changes is Json { findings: NewFindings }
 
