@@ -114,15 +114,23 @@ fn Model.moved_to(self, verdict: Str, part: Int) -> List<Text> {
     .map(journey => "j{journey}")
 }
 
+// The fewest broken parts on any journey that meets the part. No journey has as many as 7.
+fn Model.nearness(self, part: Int) -> Int {
+  journeys = @pages().map(journey => @parts_on(@pages_of(journey))).filter(met => met.has(part))
+  journeys.map(met => @broken_parts().count(broken => met.has(broken))).min() else 7
+}
+
 // The broken parts, the most useful repair first, with ties broken as NOTES.md says.
-fn Model.by_usefulness(self) -> List<Int> {
+fn Model.by_usefulness(self, weighs_nearness: Bool) -> List<Int> {
   broken = @parts.filter(part => @broken_parts().has(part))
   broken.sorted_by(part => {
     unblocked = @moved_to("passed", part).size
     cleared = unblocked + @moved_to("untested", part).size
+    nearness = if weighs_nearness { @nearness(part) } else { 0 }
     blocked = cleared + @moved_to("failed", part).size
+    (pages, criteria) = (@pages_affected(part), @failed_criteria(part).size)
     is_page = part >= 3
-    (-unblocked, -cleared, -blocked, -@pages_affected(part), -@failed_criteria(part).size, is_page)
+    (-unblocked, -cleared, nearness, -blocked, -pages, -criteria, is_page)
   })
 }
 
@@ -237,7 +245,7 @@ fn check_ranking(shown: Reply, model: Model) {
 
   expect ranked.sorted() == model.broken_parts().filter(part => part < 3)
   expect ranked.map(part => -model.moved_to("passed", part).size).is_sorted()
-  expect ranked == model.by_usefulness().filter(part => part < 3)
+  expect ranked == model.by_usefulness(weighs_nearness: false).filter(part => part < 3)
 }
 
 fn check_repair_order(shown: Reply, take model: Model) {
@@ -245,7 +253,7 @@ fn check_repair_order(shown: Reply, take model: Model) {
     part = check_fix(shown, "fixes.{at}", model)
     gain = model.moved_to("passed", part).size
     for other in 0..6 { expect model.moved_to("passed", other).size <= gain }
-    expect part == model.by_usefulness()[0]
+    expect part == model.by_usefulness(weighs_nearness: true)[0]
     model = model.repaired(part)
   }
 

@@ -151,7 +151,7 @@ fn ranked_components(rollup: Rollup, hurdles: [Hurdles]) -> List<Candidate> {
       }
   }
 
-  components.sorted_by(candidate => rank(hurdles, candidate))
+  components.sorted_by(candidate => (gain(hurdles, candidate), reach(candidate)))
 }
 
 // ## The repair order
@@ -218,7 +218,10 @@ fn take_best(edit waiting: List<Candidate>, hurdles: [Hurdles]) -> Fix {
       == (old waiting).count(candidate => candidate.part == part)
   }
 
-  best = waiting.find_min_by(candidate => rank(hurdles, candidate)) else panic("one is waiting")
+  best = waiting.find_min_by(candidate => {
+    (gain(hurdles, candidate), distance(hurdles, candidate), reach(candidate))
+  }) else panic("one is waiting")
+
   fix_for(hurdles, waiting.remove(best))
 }
 
@@ -331,7 +334,12 @@ spec fn Fix.follows_from(self, hurdles: [Hurdles]) -> Bool {
 // ## Weighing a repair
 
 // A broken part, with what doesn't change as other parts are repaired.
-data Candidate { part: Part, criteria: List<Text>, pages_affected: Size, journeys_blocked: Size }
+data Candidate {
+  part: Part,
+  criteria: List<Text>,
+  pages_affected: Size,
+  journeys: List<Int>,  // the positions of those that it blocks
+}
 
 spec fn Candidate.describes(self, round: Round) -> Bool {
   @criteria == failed_criteria(round, @part) and @pages_affected == pages_showing(round, @part)
@@ -353,22 +361,28 @@ fn all_candidates(rollup: Rollup, hurdles: [Hurdles]) -> List<Candidate> {
     part,
     criteria: round.criteria.filter(criterion => round.outcome(part, criterion) is :failed),
     pages_affected: round.pages.count(page => page.parts.has(part)),
-    journeys_blocked: hurdles.count(each => each.blockers.has(part)),
+    journeys: List.filled_by(hurdles.size, at => at).filter(at => hurdles[at].blockers.has(part)),
   })
 }
 
-// The lowest rank is the most useful. The later terms break ties, which are the rule while each
-// journey has several blockers.
-fn rank(hurdles: [Hurdles], candidate: Candidate) -> (Int, Int, Int, Int, Int) {
+// Repairs are sorted by these three, and lower is more useful in each. The last two break ties,
+// which are the rule while each journey has several blockers.
+fn gain(hurdles: [Hurdles], candidate: Candidate) -> (Int, Int) {
   claim result.0 == -unblocked(hurdles, candidate.part).size
 
   (
     -hurdles.count(each => each.is_unblocked_by(candidate.part)),
     -hurdles.count(each => each.is_cleared_by(candidate.part)),
-    -candidate.journeys_blocked,
-    -candidate.pages_affected,
-    -candidate.criteria.size,
   )
+}
+
+// The fewest repairs that any journey it blocks still needs. A part that blocks none comes last.
+fn distance(hurdles: [Hurdles], candidate: Candidate) -> Int {
+  candidate.journeys.map(at => hurdles[at].blockers.size).min() else Int.max_value()
+}
+
+fn reach(candidate: Candidate) -> (Int, Int, Int) {
+  (-candidate.journeys.size, -candidate.pages_affected, -candidate.criteria.size)
 }
 
 fn fix_for(hurdles: [Hurdles], candidate: Candidate) -> Fix {

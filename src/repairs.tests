@@ -74,3 +74,53 @@ test "ties go by journeys cleared, journeys blocked, pages affected and criteria
   )
   expect part_keys(ranking(Rollup(round))) == ["clears", "blocks", "pages", "criteria", "least"]
 }
+
+test "the journey that's nearest to passing is mended first" {
+  pages: List<Str> = ["n1", "n2", "n3", "p1", "p2"]
+  round = sample(["n1 F", "n2 F", "n3 F", "p1 F", "p2 F"], pages, ["news n1 n2 n3", "pay p1 p2"])
+  order = repair_order(Rollup(round))
+  expect part_keys(order) == ["p1", "p2", "n1", "n2", "n3"]
+  expect order.map(fix => fix.unblocks.join(" ")) == ["", "pay", "", "", "news"]
+}
+
+test "an untested page doesn't put a journey further off" {
+  round = sample(
+    ["n1 F", "n2 F", "n3 F", "p1 F", "p2 F", "p3 -"],
+    ["n1", "n2", "n3", "p1", "p2", "p3"],
+    ["news n1 n2 n3", "pay p1 p2 p3"],
+  )
+  order = repair_order(Rollup(round))
+  expect part_keys(order) == ["p1", "p2", "n1", "n2", "n3"]
+  expect order[1].unblocks == [] and order[1].leaves_untested == ["pay"]
+}
+
+test "nearness outweighs the journeys blocked in the repair order, but not in the ranking" {
+  round = sample(
+    ["*banner F", "*carousel F", "*form F", "a1 F", "a2 F", "b1 F", "b2 F", "bill F"],
+    ["a1 *carousel", "a2", "b1 *carousel", "b2", "bill *form"],
+    ["a a1 a2", "b b1 b2", "pay bill"],
+  )
+  order = repair_order(Rollup(round))
+  expect part_keys(order) == ["form", "bill", "carousel", "a1", "a2", "b1", "b2", "banner"]
+  expect order.map(fix => fix.unblocks.join(" ")) == ["", "pay", "", "", "a", "", "b", ""]
+  expect part_keys(ranking(Rollup(round))) == ["carousel", "form", "banner"]
+}
+
+test "a part counts once, however many pages show it and criteria it fails" {
+  round = sample(
+    ["n1 FP", "n2 FP", "n3 FP", "*menu FF", "p1 FF", "p2 PP", "p3 PP"],
+    ["n1", "n2", "n3", "p1 *menu", "p2 *menu", "p3 *menu"],
+    ["news n1 n2 n3", "pay p1 p2 p3"],
+  )
+  expect part_keys(repair_order(Rollup(round))) == ["menu", "p1", "n1", "n2", "n3"]
+}
+
+// At first `pay` is further off than `news`, but it shares two repairs with `find`.
+test "the counts are taken afresh at each step" {
+  round = sample(
+    ["n1 F", "n2 F", "n3 F", "p1 F", "p2 F", "f1 F", "f2 F"],
+    ["n1", "n2", "n3", "p1", "p2", "f1", "f2"],
+    ["news n1 n2 n3", "pay f1 f2 p1 p2", "find f1 f2"],
+  )
+  expect part_keys(repair_order(Rollup(round))) == ["f1", "f2", "p1", "p2", "n1", "n2", "n3"]
+}
