@@ -60,8 +60,13 @@ page's own content, and a *check* is one criterion on one part.
 | `GET R/rollup` | member | The number of defects, and a verdict on each criterion, journey and page |
 | `GET R/ranking` | member | The broken components, by the journeys that each repair alone would unblock |
 | `GET R/repair-order` | member | Every broken part, each the most useful once those before it are repaired |
-| `GET A/progress?from=1&to=2` | member | What was fixed, still fails or has regressed |
+| `GET A/progress?from=1&to=2` | member | What was fixed, still fails or has regressed, and what fails that wasn't checked before |
 | `GET /healthz` | anyone | 200 when the server is ready |
+
+Progress matches checks by their keys, so a page is the same page whatever its `url`. A check that
+failed in the later round and wasn't made in the earlier is in `failing_only_after`. So a defect that
+moves to another part, as when a page's form is entered as a component, shows both in `fixed` and in
+that list.
 
 The lists of audits, members and rounds come in pages: pass a reply's `next` as `?after=`. A write to
 an audit that's repeated with the same `Idempotency-Key` header is done once.

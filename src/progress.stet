@@ -1,4 +1,5 @@
-// Compares two rounds, on the checks that were made in both.
+// Compares two rounds, on the checks that were made in both. The later round's other failures are
+// listed apart.
 part proofs/progress
 
 import json { Json }
@@ -28,6 +29,7 @@ pub data Progress is Json {
   defects_after: Int,
   only_before: Int,  // These two count the checks that weren't compared.
   only_after: Int,
+  failing_only_after: List<Check>,  // those of `only_after` that failed
 }
 
 spec fn was(round: Round, check: Check, outcome: Outcome) -> Bool {
@@ -104,6 +106,9 @@ pub fn compare(before: Round, after: Round) -> Progress {
     defects_after: checks.count(check => after.outcome_of(check) == :failed),
     only_before: count_made(before) - checks.size,
     only_after: count_made(after) - checks.size,
+    failing_only_after: after.findings.keys().filter(check => {
+      after.outcome_of(check) == :failed and before.outcome_of(check) == :untested
+    }),
   }
 }
 

@@ -16,6 +16,7 @@ test "each pair of outcomes is put in its place" {
     defects_after: 3,
     only_before: 3,
     only_after: 3,
+    failing_only_after: on_home(["c13"]),
   }
 }
 
@@ -26,4 +27,11 @@ test "dropping a broken page from the sample isn't progress" {
 
 test "a page isn't compared with a component that has its key" {
   expect compare(sample(["*menu F"]), sample(["menu P"])).compared == 0
+}
+
+test "a new failure has regressed if the check was made before, and is listed apart if not" {
+  found = compare(sample(["x N", "y -", "z -"]), sample(["x F", "y F", "z P"]))
+  expect found.regressed == [Check { part: part("x"), criterion: "c0" }]
+  expect found.failing_only_after == [Check { part: part("y"), criterion: "c0" }]
+  expect found.compared == 1 and found.defects_after == 1 and found.only_after == 2
 }

@@ -1,6 +1,6 @@
 import keys { KeyChecks }
 import server/scenarios
-import ./scenes { Team, planned_team, with_server }
+import ./scenes { Team, new_team, planned_team, with_server }
 
 with scenarios
 with Keys, KeyChecks = scenes.fake_keys()
@@ -105,7 +105,27 @@ test "progress counts a menu's repair once, and leaves out what wasn't tested ag
     expect shown.json_at("fixed")
       == `[{"part":{"kind":"component","key":"menu"},"criterion":"2.1.1"}]`
     expect shown.int_at("defects_before") == 1 and shown.int_at("only_before") == 1
+    expect shown.json_at("failing_only_after") == "[]"
     expect team.client.get("{team.path}/progress?from=2&to=1").status() == 400
     expect team.client.get("{team.path}/progress?from=1&to=3").status() == 404
+  })
+}
+
+test "a defect that moves into a new component shows as fixed, and as failing only after" {
+  with_server(() => {
+    team = new_team()
+    _ = (team.enter("criteria/c"), team.enter_page("bill", []))
+    _ = team.record("pages/bill", [("c", "failed")])
+    _ = (team.close(), team.start_round())
+    _ = (team.enter("components/form", round: 2), team.enter_page("bill", ["form"], round: 2))
+    _ = team.record("pages/bill", [("c", "passed")], round: 2)
+    _ = team.record("components/form", [("c", "failed")], round: 2)
+
+    shown = team.client.get("{team.path}/progress?from=1&to=2")
+    expect shown.json_at("fixed") == `[{"part":{"kind":"page","key":"bill"},"criterion":"c"}]`
+    expect shown.json_at("failing_only_after")
+      == `[{"part":{"kind":"component","key":"form"},"criterion":"c"}]`
+    counts = ["compared", "defects_before", "defects_after", "only_before", "only_after"]
+    expect counts.map(field => shown.int_at(field)) == [1, 1, 0, 0, 1]
   })
 }

@@ -117,7 +117,7 @@ def check_others_can_work(audit):
     client, lead = new_account("dan", "client"), new_account("ana", "consultant")
     call("PUT", f"{audit}/members/dan", {"role": "client"})
     other = "/audits/" + call("POST", "/audits", {"title": TITLE}, 201, lead)["id"]
-    report = f"{audit}/rounds/1/repair-order"
+    report = f"{audit}/rounds/2/repair-order"
     one_report = seconds_for("GET", report, None, 200)
 
     waiting = [send("GET", report, token=client) for _ in range(32)]  # twice the pool's connections
@@ -136,12 +136,12 @@ def check_others_can_work(audit):
 
 
 def check_all_passed(audit):
-    rollup = timed("GET", f"{audit}/rounds/2/rollup")
+    rollup = timed("GET", f"{audit}/rounds/3/rollup")
     assert [journey["verdict"] for journey in rollup["journeys"]] == ["passed"] * len(JOURNEYS)
-    assert len(timed("GET", f"{audit}/progress?from=1&to=2")["fixed"]) == CHECKS
+    assert len(timed("GET", f"{audit}/progress?from=2&to=3")["fixed"]) == CHECKS
 
     # Several clients read the heaviest reports at once.
-    paths = [f"{audit}/progress?from=1&to=2", f"{audit}/rounds/1/repair-order"] * 2
+    paths = [f"{audit}/progress?from=2&to=3", f"{audit}/rounds/2/repair-order"] * 2
     with ThreadPoolExecutor(len(paths)) as pool:
         list(pool.map(lambda path: timed("GET", path), paths))
 
@@ -151,15 +151,20 @@ def main():
     try:
         wait_until_up()
         audit = "/audits/" + call("POST", "/audits", {"title": TITLE}, 201)["id"]
-        enter_scope(f"{audit}/rounds/1")
-        record_everything(f"{audit}/rounds/1", "failed")
-        check_all_failed(f"{audit}/rounds/1")
+
+        # Round 1 is left empty, so that each of round 2's failures is a new one.
+        call("POST", f"{audit}/rounds/1/close")
+        call("POST", f"{audit}/rounds", status=201)
+        enter_scope(f"{audit}/rounds/2")
+        record_everything(f"{audit}/rounds/2", "failed")
+        check_all_failed(f"{audit}/rounds/2")
+        assert len(timed("GET", f"{audit}/progress?from=1&to=2")["failing_only_after"]) == CHECKS
         check_others_can_work(audit)
 
         if "TWO_ROUNDS" in os.environ:
-            call("POST", f"{audit}/rounds/1/close")
+            call("POST", f"{audit}/rounds/2/close")
             timed("POST", f"{audit}/rounds", status=201)
-            record_everything(f"{audit}/rounds/2", "passed")
+            record_everything(f"{audit}/rounds/3", "passed")
             check_all_passed(audit)
     finally:
         server.terminate()
