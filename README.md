@@ -92,8 +92,11 @@ The numbers are those of the rules in NOTES.md. These hold for any rows that wer
   those before it are made. (4)
 - A fix's `criteria`, `pages_affected`, `unblocks`, `leaves_untested` and `still_blocked` are exact,
   in both reports. (4)
-- In progress, `only_before` and `only_after` count the checks that were made in just one round. Every
-  other field goes by exactly the checks that were made in both, and the numbers add up. (5)
+- In progress, `only_before` and `only_after` count the checks that were made in just one round, and
+  `failing_only_after` has exactly those of the later round that failed. Every other field goes by exactly
+  the checks that were made in both, and the numbers add up. (5)
+- Each defect of the later round is in `still_failing`, `regressed` or `failing_only_after`, just once,
+  and nothing else is. (9)
 
 It's also proved that a report reads its rounds and computes only once it has been given a turn.
 

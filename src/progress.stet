@@ -75,6 +75,15 @@ pub fn compare(before: Round, after: Round) -> Progress {
         and was(after, check, :failed))
   }
 
+  claim every check: Check {
+    result.failing_only_after.has(check)
+      == (not was_made(before, check) and was(after, check, :failed))
+  }
+
+  claim result.still_failing.all_distinct(check => check)
+  claim result.regressed.all_distinct(check => check)
+  claim result.failing_only_after.all_distinct(check => check)
+
   // Leaving a check out of a round can't make the numbers look better, or worse.
   spec common = made_in_both(before, after)
   claim result.compared == common.size
@@ -106,16 +115,39 @@ pub fn compare(before: Round, after: Round) -> Progress {
     defects_after: checks.count(check => after.outcome_of(check) == :failed),
     only_before: count_made(before) - checks.size,
     only_after: count_made(after) - checks.size,
-    failing_only_after: after.findings.keys().filter(check => {
-      after.outcome_of(check) == :failed and before.outcome_of(check) == :untested
-    }),
+    failing_only_after: new_failures(before, after),
   }
+}
+
+// No defect of the later round is hidden from the client, or shown twice.
+pub proof fn shows_each_defect_once(before: Round, after: Round, check: Check) {
+  spec shown = compare(before, after)
+  claim shown.still_failing.count(listed => listed == check)
+      + shown.regressed.count(listed => listed == check)
+      + shown.failing_only_after.count(listed => listed == check)
+    == Int(was(after, check, :failed))
+
+  listed_once(shown.still_failing, check)
+  listed_once(shown.regressed, check)
+  listed_once(shown.failing_only_after, check)
 }
 
 fn common_checks(before: Round, after: Round) -> List<Check> {
   claim identical(result, made_in_both(before, after))
+  claim result.all_distinct(check => check)
 
   before.findings.keys().filter(check => change_of(check, before, after) is not none)
+}
+
+fn new_failures(before: Round, after: Round) -> List<Check> {
+  claim result.all_distinct(check => check)
+  claim every check: Check {
+    result.has(check) == (not was_made(before, check) and was(after, check, :failed))
+  }
+
+  after.findings.keys().filter(check => {
+    after.outcome_of(check) == :failed and before.outcome_of(check) == :untested
+  })
 }
 
 fn change_of(check: Check, before: Round, after: Round) -> Change? {

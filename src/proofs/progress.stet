@@ -49,3 +49,11 @@ proof fn changes_add_up(progress: Progress, checks: [Check], before: Round, afte
 
   counts_add_up(checks, before, after)
 }
+
+proof fn listed_once(checks: [Check], check: Check) {
+  require checks.all_distinct(listed => listed)
+
+  claim checks.count(listed => listed == check) == Int(checks.has(check))
+
+  if checks.size > 0 { listed_once(checks[..checks.size - 1], check) }
+}
