@@ -90,6 +90,8 @@ The numbers are those of the rules in NOTES.md. These hold for any rows that wer
 - The repair order has each broken part once, and nothing else. At each step, no other repair would
   unblock more journeys. A journey that a fix `unblocks` was failing, and passes once that fix and
   those before it are made. (4)
+- From any point in the repair order, no other choice of repairs would leave a journey with no known
+  defect sooner than the order does. (8)
 - A fix's `criteria`, `pages_affected`, `unblocks`, `leaves_untested` and `still_blocked` are exact,
   in both reports. (4)
 - In progress, `only_before` and `only_after` count the checks that were made in just one round, and
@@ -106,8 +108,9 @@ don't cover saving or selecting the rows, which round a handler reads, or writin
 on the database's keys: no item is in a round twice, a check has at most one finding, and each row names
 only what's in its round. They say what a report holds if it's made, and not that it's made in time.
 
-"Most useful" is proved only as a count of journeys unblocked. While no single repair would unblock
-any, as when every journey has two broken parts or an untested check, any order meets the proofs.
+"Most useful" is proved only as a count of journeys unblocked, and as how soon the next journey loses its
+last known defect. That journey may still have untested checks, so it needn't be the one that could pass
+soonest. Among repairs that are equal in both, any order meets the proofs.
 
 ## What's checked at run time
 The database refuses to commit a write that would break one of these, whichever route sent it:
@@ -118,7 +121,8 @@ The database refuses to commit a write that would break one of these, whichever 
 ## What's only tested
 - All that's outside the proofs, from a request to its report. The server's reports are compared with
   a slow model, on generated audits whose criteria, components and pages come and go between rounds.
-- How ties between repairs are broken, which the model checks too.
+- How the other ties between repairs are broken, and all of the ranking's, which the model checks too.
+- That a finding is read back with its note, or else is refused.
 - That every route that writes to a round refuses a closed one, and that a write that races the closing
   is in the round or refused. The database's rules are tried on every table of a round's rows. (6)
 - Who may see and change what. Every route of an audit is tried in each role, from another audit, and

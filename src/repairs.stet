@@ -1,6 +1,6 @@
 // Works out what each repair would do for the journeys. One repair mends all the defects of one
 // part.
-part proofs/repairs
+part proofs/repairs, proofs/nearness
 
 import json { Json }
 import ./round { Journey, Part, Round }
@@ -138,10 +138,7 @@ fn ranked_components(rollup: Rollup, hurdles: [Hurdles]) -> List<Candidate> {
 
   candidates = all_candidates(rollup, hurdles)
   components = candidates.filter(candidate => candidate.part.kind == :component)
-  prove every part in rollup.round.parts {
-    candidates.count(candidate => candidate.part == part) == Int(rollup.round.has_defect(part))
-  }
-
+  proof one_for_each_broken_part(candidates, rollup.round)
   prove every part in rollup.round.parts {
     components.count(candidate => candidate.part == part)
       == if part.kind == :component {
@@ -164,6 +161,22 @@ pub spec fn is_best_next(round: Round, done: [Fix], fix: Fix) -> Bool {
   }
 }
 
+pub spec fn repairs_left(round: Round, done: [Fix], journey: Journey) -> Int {
+  round.parts.count(part => blocks(round, done, part, journey))
+}
+
+// Whether no journey that still has a defect after `done` needs fewer repairs than one that the
+// part blocks.
+pub spec fn helps_nearest(round: Round, done: [Fix], part: Part) -> Bool {
+  opaque
+  every journey in round.journeys {
+    repairs_left(round, done, journey) == 0 or any near in round.journeys {
+      blocks(round, done, part, near)
+        and repairs_left(round, done, near) <= repairs_left(round, done, journey)
+    }
+  }
+}
+
 // Every broken part, with each chosen as the most useful once those before it are repaired.
 pub fn repair_order(rollup: Rollup) -> List<Fix> {
   // No defect is left out, and nothing is repaired twice or for no reason.
@@ -174,10 +187,14 @@ pub fn repair_order(rollup: Rollup) -> List<Fix> {
   claim every fix in result { rollup.round.parts.has(fix.part) }
   claim every at, fix in result { is_best_next(rollup.round, result[..at], fix) }
   claim every at, fix in result { has_true_details(rollup.round, result[..at], fix) }
+  claim if rollup.round.lists_all_parts() {
+    every at, fix in result { helps_nearest(rollup.round, result[..at], fix.part) }
+  }
 
   spec round = rollup.round
   var hurdles = all_hurdles(rollup), order = List<Fix>()
   var waiting = all_candidates(rollup, hurdles)
+  proof one_for_each_broken_part(waiting, round)
   while not waiting.is_empty() {
     invariant describe_all(hurdles, round, order, round.journeys)
     invariant every part in round.parts {
@@ -190,12 +207,22 @@ pub fn repair_order(rollup: Rollup) -> List<Fix> {
     invariant every at, fix in order { is_best_next(round, order[..at], fix) }
     invariant every candidate in waiting { candidate.describes(round) }
     invariant every at, fix in order { has_true_details(round, order[..at], fix) }
+    invariant every each in hurdles { each.blockers.all_distinct(part => part) }
+    invariant every candidate in waiting { candidate.is_placed_in(hurdles) }
+    invariant if round.lists_all_parts() {
+      every at, fix in order { helps_nearest(round, order[..at], fix.part) }
+    }
 
+    spec candidates = waiting
     fix = take_best(edit waiting, hurdles)
+    proof is_nearest(hurdles, round, order, candidates, fix.part)
     proof is_best(hurdles, round, order, fix)
     proof details_are_true(hurdles, round, order, fix)
 
+    spec before = hurdles
     remove_blocker(edit hurdles, fix.part)
+    prove waiting.count(candidate => candidate.part == fix.part) == 0
+    proof stay_placed(waiting, before, hurdles, fix.part)
     order.push(fix)
   }
 
@@ -205,6 +232,8 @@ pub fn repair_order(rollup: Rollup) -> List<Fix> {
 // Of those that tie, this takes the first.
 fn take_best(edit waiting: List<Candidate>, hurdles: [Hurdles]) -> Fix {
   require not waiting.is_empty()
+  proved require every each in hurdles { each.blockers.all_distinct(part => part) }
+  proved require every candidate in waiting { candidate.is_placed_in(hurdles) }
 
   claim any candidate in old waiting { result.is_for(candidate) }
   claim result.follows_from(hurdles)
@@ -213,6 +242,7 @@ fn take_best(edit waiting: List<Candidate>, hurdles: [Hurdles]) -> Fix {
     unblocked(hurdles, candidate.part).size <= result.unblocks.size
   }
 
+  claim every candidate in old waiting { is_as_near(hurdles, result.part, candidate.part) }
   claim every part: Part {
     waiting.count(candidate => candidate.part == part) + Int(result.part == part)
       == (old waiting).count(candidate => candidate.part == part)
@@ -222,12 +252,21 @@ fn take_best(edit waiting: List<Candidate>, hurdles: [Hurdles]) -> Fix {
     (gain(hurdles, candidate), distance(hurdles, candidate), reach(candidate))
   }) else panic("one is waiting")
 
+  prove every candidate in waiting { is_as_near(hurdles, waiting[best].part, candidate.part) } by {
+    lower_is_nearer(hurdles, waiting[best], candidate)
+  }
+
   fix_for(hurdles, waiting.remove(best))
 }
 
 fn remove_blocker(edit hurdles: List<Hurdles>, part: Part) {
   claim hurdles.size == (old hurdles).size
   claim every at, each in hurdles { each.is_without(part, (old hurdles)[at]) }
+  claim every at, each in hurdles {
+    if (old hurdles)[at].blockers.all_distinct(blocker => blocker) {
+      each.blockers.all_distinct(blocker => blocker)
+    }
+  }
 
   for edit each in hurdles { each.blockers.retain(blocker => blocker != part) }
 }
@@ -263,6 +302,34 @@ pub proof fn promise_is_kept(
   claim after.journey_verdict(journey) == :passed
 }
 
+// No other order would have a journey lose its last defect sooner. Suppose that a client makes the
+// first `at` fixes, and that making `others` next would clear a journey. Then going on in order
+// clears one too, in no more repairs.
+pub proof fn no_order_is_sooner(rollup: Rollup, at: Size, others: [Fix], journey: Journey) {
+  spec round = rollup.round
+  spec order = repair_order(rollup)
+
+  require round.lists_all_parts() and round.journeys.has(journey) and at <= order.size
+  require clears(round, order[..at], order[..at] + others, journey)
+
+  claim clears_within(round, order, at, others.size)
+
+  each_mends_one(round, order[..at], others, journey)
+  nearest_is_cleared(round, order, at, others.size, journey)
+}
+
+// Whether the journey has a defect after `done`, and none after `later`.
+pub spec fn clears(round: Round, done: [Fix], later: [Fix], journey: Journey) -> Bool {
+  repairs_left(round, done, journey) > 0 and repairs_left(round, later, journey) == 0
+}
+
+// Whether, after its first `at` fixes, the order clears a journey in at most `most` more.
+pub spec fn clears_within(round: Round, order: [Fix], at: Int, most: Int) -> Bool {
+  0 <= at <= order.size and most >= 0 and any journey in round.journeys {
+    clears(round, order[..at], order[..min(at + most, order.size)], journey)
+  }
+}
+
 // ## What stands in each journey's way
 
 data Hurdles { journey: Text, is_tested: Bool, blockers: List<Part> }
@@ -282,12 +349,14 @@ spec fn describe_all(hurdles: [Hurdles], round: Round, done: [Fix], journeys: [J
 
 fn all_hurdles(rollup: Rollup) -> List<Hurdles> {
   claim describe_all(result, rollup.round, [], rollup.round.journeys)
+  claim every each in result { each.blockers.all_distinct(part => part) }
 
   rollup.round.journeys.map(journey => hurdles_of(rollup, journey))
 }
 
 fn hurdles_of(rollup: Rollup, journey: Journey) -> Hurdles {
   claim result.describes(rollup.round, [], journey)
+  claim result.blockers.all_distinct(part => part)
 
   var parts = Set<Part>()
   for at, page in journey.pages {
@@ -345,6 +414,20 @@ spec fn Candidate.describes(self, round: Round) -> Bool {
   @criteria == failed_criteria(round, @part) and @pages_affected == pages_showing(round, @part)
 }
 
+spec fn Candidate.is_placed_in(self, hurdles: [Hurdles]) -> Bool {
+  (every at in @journeys { 0 <= at < hurdles.size })
+    and every at in 0..hurdles.size { @journeys.has(at) == hurdles[at].blockers.has(@part) }
+}
+
+// Whether, for each journey that `other` blocks, `part` blocks one that has no more blockers.
+spec fn is_as_near(hurdles: [Hurdles], part: Part, other: Part) -> Bool {
+  every far in hurdles {
+    not far.blockers.has(other) or any near in hurdles {
+      near.blockers.has(part) and near.blockers.size <= far.blockers.size
+    }
+  }
+}
+
 spec fn Fix.is_for(self, candidate: Candidate) -> Bool {
   @part == candidate.part
     and @criteria == candidate.criteria
@@ -355,6 +438,7 @@ fn all_candidates(rollup: Rollup, hurdles: [Hurdles]) -> List<Candidate> {
   claim result.map(candidate => candidate.part)
     == rollup.round.parts.filter(part => rollup.round.has_defect(part))
   claim every candidate in result { candidate.describes(rollup.round) }
+  claim every candidate in result { candidate.is_placed_in(hurdles) }
 
   round = rollup.round
   round.parts.filter(part => rollup.standing(part).has_defect).map(part => Candidate {

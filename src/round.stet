@@ -60,3 +60,12 @@ pub spec fn Round.page_passes(self, page: Page) -> Bool {
 pub spec fn Round.page_fails(self, page: Page) -> Bool {
   any part in page.parts { @has_defect(part) }
 }
+
+// Whether each part that a journey meets is one of the round's. The database's keys see to that.
+pub spec fn Round.lists_all_parts(self) -> Bool {
+  every journey in @journeys {
+    every page in journey.pages {
+      every part in page.parts { @parts.has(part) }
+    }
+  }
+}

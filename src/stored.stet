@@ -115,6 +115,20 @@ pub proof fn pass_rests_on_findings(rows: Stored, rollup: Rollup, at: Size, ente
   prove any page in rollup.round.journeys[at].pages { is_page_for(page, entered) }
 }
 
+// What's proved of the repair order's nearness supposes this of the round.
+pub proof fn journeys_meet_listed_parts(rows: Stored, linked: Round) {
+  require identical(linked, rows.round())
+
+  // A foreign key sees to this.
+  require every page in rows.scope.pages {
+    every key in page.components {
+      any component in rows.scope.components { component.key == key }
+    }
+  }
+
+  claim linked.lists_all_parts()
+}
+
 // Whether there's a checklist, and a row that clears the part on each of its criteria.
 spec fn Stored.is_clear(self, part: Part) -> Bool {
   @scope.criteria.size > 0 and every criterion in @scope.criteria {

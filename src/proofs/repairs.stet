@@ -80,3 +80,12 @@ proof fn details_are_true(hurdles: [Hurdles], round: Round, done: [Fix], fix: Fi
 
   same_leftovers(hurdles, round, done, fix.part, round.journeys)
 }
+
+proof fn one_for_each_broken_part(candidates: [Candidate], round: Round) {
+  require candidates.map(candidate => candidate.part)
+    == round.parts.filter(part => round.has_defect(part))
+
+  claim every part in round.parts {
+    candidates.count(candidate => candidate.part == part) == Int(round.has_defect(part))
+  }
+}

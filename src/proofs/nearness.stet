@@ -1,0 +1,130 @@
+// The lemmas that show that the repair order clears a journey as soon as any order could.
+part of repairs
+
+// ## One step
+
+proof fn lower_is_nearer(hurdles: [Hurdles], best: Candidate, other: Candidate) {
+  require every each in hurdles { each.blockers.all_distinct(part => part) }
+  require best.is_placed_in(hurdles) and other.is_placed_in(hurdles)
+  require (gain(hurdles, best), distance(hurdles, best))
+    <= (gain(hurdles, other), distance(hurdles, other))
+
+  claim is_as_near(hurdles, best.part, other.part)
+
+  // A journey that one repair clears is as near as any can be.
+  prove every each in hurdles { not each.is_cleared_by(best.part) or each.blockers.size == 1 }
+}
+
+proof fn stay_placed(waiting: [Candidate], before: [Hurdles], after: [Hurdles], repaired: Part) {
+  require after.size == before.size
+  require every at, each in after { each.is_without(repaired, before[at]) }
+  require every candidate in waiting {
+    candidate.part != repaired and candidate.is_placed_in(before)
+  }
+
+  claim every candidate in waiting { candidate.is_placed_in(after) }
+}
+
+proof fn counts_repairs_left(hurdles: Hurdles, round: Round, done: [Fix], journey: Journey) {
+  require round.lists_all_parts() and round.journeys.has(journey)
+  require hurdles.describes(round, done, journey) and hurdles.blockers.all_distinct(part => part)
+
+  claim hurdles.blockers.size == repairs_left(round, done, journey)
+
+  spec left = round.parts.filter(part => blocks(round, done, part, journey))
+  prove round.parts.all_distinct(part => part)
+  pigeonhole(left, part => part, hurdles.blockers)
+  pigeonhole(hurdles.blockers, part => part, left)
+}
+
+proof fn is_nearest(
+  hurdles: [Hurdles],
+  round: Round,
+  done: [Fix],
+  waiting: [Candidate],
+  part: Part,
+) {
+  require describe_all(hurdles, round, done, round.journeys)
+  require every each in hurdles { each.blockers.all_distinct(blocker => blocker) }
+  require every candidate in waiting { is_as_near(hurdles, part, candidate.part) }
+  require every other in round.parts {
+    done.count(fix => fix.part == other) + waiting.count(candidate => candidate.part == other)
+      == if round.has_defect(other) { 1 } else { 0 }
+  }
+
+  claim if round.lists_all_parts() { helps_nearest(round, done, part) }
+
+  if round.lists_all_parts() {
+    prove every at in 0..hurdles.size {
+      hurdles[at].blockers.size == repairs_left(round, done, round.journeys[at])
+    } by {
+      counts_repairs_left(hurdles[at], round, done, round.journeys[at])
+    }
+  }
+}
+
+// ## Many steps
+
+proof fn mends_one(round: Round, done: [Fix], fix: Fix, journey: Journey) {
+  claim repairs_left(round, done + [fix], journey)
+    == repairs_left(round, done, journey)
+      - Int(round.parts.has(fix.part) and blocks(round, done, fix.part, journey))
+
+  if round.parts.find(fix.part) is some(at) {
+    count_differs_at(
+      round.parts,
+      at,
+      part => blocks(round, done + [fix], part, journey),
+      part => blocks(round, done, part, journey),
+    )
+  } else {
+    count_same(
+      round.parts,
+      part => blocks(round, done + [fix], part, journey),
+      part => blocks(round, done, part, journey),
+    )
+  }
+}
+
+proof fn each_mends_one(round: Round, done: [Fix], more: [Fix], journey: Journey) {
+  claim 0
+    <= repairs_left(round, done, journey) - repairs_left(round, done + more, journey)
+    <= more.size
+
+  if more.size > 0 {
+    last = more.size - 1
+    each_mends_one(round, done, more[..last], journey)
+    mends_one(round, done + more[..last], more[last], journey)
+    prove done + more == done + more[..last] + [more[last]]
+  }
+}
+
+proof fn nearest_is_cleared(round: Round, order: [Fix], at: Int, most: Int, journey: Journey) {
+  decreases most
+  require round.lists_all_parts() and round.journeys.has(journey) and 0 <= at <= order.size
+  require every step, fix in order { helps_nearest(round, order[..step], fix.part) }
+  require every part in round.parts {
+    not round.has_defect(part) or any fix in order { fix.part == part }
+  }
+
+  require 0 < repairs_left(round, order[..at], journey) <= most
+
+  claim clears_within(round, order, at, most)
+
+  prove at < order.size
+
+  spec done = order[..at]
+  spec end = min(at + most, order.size)
+  near = round.journeys.first_where(each => {
+    blocks(round, done, order[at].part, each)
+      and repairs_left(round, done, each) <= repairs_left(round, done, journey)
+  }) else return
+
+  mends_one(round, done, order[at], near)
+  prove order[..at + 1] == done + [order[at]]
+  if repairs_left(round, order[..at + 1], near) == 0 {
+    prove clears(round, done, order[..end], near)
+  } else {
+    nearest_is_cleared(round, order, at + 1, most - 1, near)
+  }
+}
