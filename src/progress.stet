@@ -127,6 +127,7 @@ pub proof fn shows_each_defect_once(before: Round, after: Round, check: Check) {
       + shown.failing_only_after.count(listed => listed == check)
     == Int(was(after, check, :failed))
 
+  // No list has a check twice, and `compare` says which list has it.
   listed_once(shown.still_failing, check)
   listed_once(shown.regressed, check)
   listed_once(shown.failing_only_after, check)

@@ -196,6 +196,7 @@ pub fn repair_order(rollup: Rollup) -> List<Fix> {
   var waiting = all_candidates(rollup, hurdles)
   proof one_for_each_broken_part(waiting, round)
   while not waiting.is_empty() {
+    // The prover can find most of these. They're kept to say what holds at each step.
     invariant describe_all(hurdles, round, order, round.journeys)
     invariant every part in round.parts {
       order.count(fix => fix.part == part) + waiting.count(candidate => candidate.part == part)
@@ -221,7 +222,6 @@ pub fn repair_order(rollup: Rollup) -> List<Fix> {
 
     spec before = hurdles
     remove_blocker(edit hurdles, fix.part)
-    prove waiting.count(candidate => candidate.part == fix.part) == 0
     proof stay_placed(waiting, before, hurdles, fix.part)
     order.push(fix)
   }

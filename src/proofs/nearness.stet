@@ -77,12 +77,6 @@ proof fn mends_one(round: Round, done: [Fix], fix: Fix, journey: Journey) {
       part => blocks(round, done + [fix], part, journey),
       part => blocks(round, done, part, journey),
     )
-  } else {
-    count_same(
-      round.parts,
-      part => blocks(round, done + [fix], part, journey),
-      part => blocks(round, done, part, journey),
-    )
   }
 }
 
@@ -95,7 +89,6 @@ proof fn each_mends_one(round: Round, done: [Fix], more: [Fix], journey: Journey
     last = more.size - 1
     each_mends_one(round, done, more[..last], journey)
     mends_one(round, done + more[..last], more[last], journey)
-    prove done + more == done + more[..last] + [more[last]]
   }
 }
 
@@ -111,8 +104,7 @@ proof fn nearest_is_cleared(round: Round, order: [Fix], at: Int, most: Int, jour
 
   claim clears_within(round, order, at, most)
 
-  prove at < order.size
-
+  // The next fix is on a journey that's at least as near, and leaves it one repair nearer.
   spec done = order[..at]
   spec end = min(at + most, order.size)
   near = round.journeys.first_where(each => {
