@@ -90,8 +90,8 @@ The numbers are those of the rules in NOTES.md. These hold for any rows that wer
 - The repair order has each broken part once, and nothing else. At each step, no other repair would
   unblock more journeys. A journey that a fix `unblocks` was failing, and passes once that fix and
   those before it are made. (4)
-- From any point in the repair order, no other choice of repairs would leave a journey with no known
-  defect sooner than the order does. (8)
+- From any point in the repair order, the next journey to lose its last known defect does so after the
+  fewest repairs possible. No other choice of repairs would do that sooner for any journey. (8)
 - A fix's `criteria`, `pages_affected`, `unblocks`, `leaves_untested` and `still_blocked` are exact,
   in both reports. (4)
 - In progress, `only_before` and `only_after` count the checks that were made in just one round, and
@@ -121,7 +121,7 @@ The database refuses to commit a write that would break one of these, whichever 
 ## What's only tested
 - All that's outside the proofs, from a request to its report. The server's reports are compared with
   a slow model, on generated audits whose criteria, components and pages come and go between rounds.
-- How the other ties between repairs are broken, and all of the ranking's, which the model checks too.
+- How ties between repairs are broken, beyond what rule 8 needs. The model checks that too.
 - That a finding is read back with its note, or else is refused.
 - That every route that writes to a round refuses a closed one, and that a write that races the closing
   is in the round or refused. The database's rules are tried on every table of a round's rows. (6)
