@@ -18,6 +18,9 @@ None.
 9. Every defect of the later round is in my progress exactly once: still failing, regressed, or failing
    only after.
 10. Nobody but `admin` can get a new token for someone else's existing account, or make an admin.
+11. A carried finding is always the last one that was really made on its check, and never a failure.
+12. Carrying never changes my progress, or a finding that was recorded in this round.
+13. A defect stays on my retest list, round after round, until its check is made again or leaves the scope.
 
 ## Other rules
 - A component's defect is recorded once, on the component. A page's own findings cover only what isn't
@@ -44,7 +47,15 @@ None.
 - A check that goes from `not_applicable` to `failed` has regressed.
 - A check that failed in the later round and wasn't made in the earlier is listed in `failing_only_after`.
   It's counted in `only_after`, and not in `defects_after`. Progress never guesses that a defect moved.
-- A page that's given another `url` keeps its findings.
+- A page that's given another `url` or set of `components` keeps the findings that were recorded in this
+  round, and loses those carried on its own content. Changing it back doesn't restore them, but a new
+  carry does. A `url` is compared as it's spelled, and leaving it out of a PUT removes it.
+- A carry takes findings only from the round just before. So a pass that one round didn't carry, or
+  withdrew, has to be tested again.
+- A finding that's withdrawn counts as never made. So its check can be carried again, even if that finding
+  was a failure, and an earlier defect on it goes back on the retest list.
+- A defect whose check leaves the scope is on the retest list again if that check comes back.
+- A carry to an open round 1 gets 409 `first_round`.
 - Progress runs from an earlier round to a later one. They needn't be adjacent, or closed.
 - Clients see an open round as it stands, with the auditors' notes. A round may be closed with checks
   untested.
@@ -53,7 +64,8 @@ None.
 - A request that records findings is saved whole or not at all, and can't name a criterion twice.
 - `untested` with a note gets 400, even if the note is only spaces. With none, or with `""`, it withdraws
   the finding.
-- Deleting from the scope gets 409 if the item has findings, or is on a page or in a journey.
+- Deleting from the scope gets 409 if the item has findings that were recorded in this round, or is on a
+  page or in a journey. Its carried findings go with it.
 - There's no limit on audits or rounds, and none can be deleted. Each new round copies the scope, which
   is up to 71,000 rows.
 - A page's `components` is required, even if it's empty. A journey may come back to a page.
