@@ -164,5 +164,16 @@ pub Migrations is db.Schema {
     db_rules.on_insert("finding_added_while_open", "finding", new_is_open),
     db_rules.on_update("finding_edited_while_open", "finding", both_are_open),
     db_rules.on_delete("finding_deleted_while_open", "finding", old_is_open),
+
+    // `tested_in` is null unless the finding was carried. An older build would take a carried
+    // finding for one that was made in its round, so it mustn't start. No old row needs checking.
+    db.step(
+      "add_finding_tested_in",
+      """
+        alter table finding add column tested_in bigint,
+          add constraint carried_is_earlier_and_clear
+            check (tested_in is null or (tested_in < round and outcome <> 'failed')) not valid
+        """,
+    ).block_rollback(),
   ]
 }

@@ -126,3 +126,19 @@ test "a closed round can't be dated again, reopened or deleted" {
     }
   })
 }
+
+test "a carried finding can't be a failure, or have been made in its own round" {
+  with_server(() => {
+    set_up_two_rounds()
+    statements: List<Statement> = [
+      "update finding set tested_in = 1 where round = 2",
+      "update finding set tested_in = 2, outcome = 'passed' where round = 2",
+    ]
+
+    for statement in statements {
+      expect rows_written(statement) fails error.Error { status: 400, .. }
+    }
+
+    expect rows_written("update finding set tested_in = 1, outcome = 'passed' where round = 2") == 1
+  })
+}

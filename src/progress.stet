@@ -1,5 +1,5 @@
 // Compares two rounds, on the checks that were made in both. The later round's other failures are
-// listed apart.
+// listed apart. A carried finding counts as untested, since its check wasn't made in that round.
 part proofs/progress
 
 import json { Json }
@@ -33,7 +33,7 @@ pub data Progress is Json {
 }
 
 spec fn was(round: Round, check: Check, outcome: Outcome) -> Bool {
-  round.findings.get(check) == some(outcome)
+  round.findings.get(check) is some(found) and found.outcome == outcome and not found.is_carried
 }
 
 spec fn was_made(round: Round, check: Check) -> Bool {
@@ -111,8 +111,8 @@ pub fn compare(before: Round, after: Round) -> Progress {
     still_failing: checks.filter(check => change_of(check, before, after) == :still_failing),
     regressed: checks.filter(check => change_of(check, before, after) == :regressed),
     still_clear: checks.count(check => change_of(check, before, after) == :still_clear),
-    defects_before: checks.count(check => before.outcome_of(check) == :failed),
-    defects_after: checks.count(check => after.outcome_of(check) == :failed),
+    defects_before: checks.count(check => before.fresh_outcome(check) == :failed),
+    defects_after: checks.count(check => after.fresh_outcome(check) == :failed),
     only_before: count_made(before) - checks.size,
     only_after: count_made(after) - checks.size,
     failing_only_after: new_failures(before, after),
@@ -125,7 +125,7 @@ pub proof fn shows_each_defect_once(before: Round, after: Round, check: Check) {
   claim shown.still_failing.count(listed => listed == check)
       + shown.regressed.count(listed => listed == check)
       + shown.failing_only_after.count(listed => listed == check)
-    == Int(was(after, check, :failed))
+    == Int(after.findings.get(check)?.outcome == some(:failed))
 
   // No list has a check twice, and `compare` says which list has it.
   listed_once(shown.still_failing, check)
@@ -147,16 +147,16 @@ fn new_failures(before: Round, after: Round) -> List<Check> {
   }
 
   after.findings.keys().filter(check => {
-    after.outcome_of(check) == :failed and before.outcome_of(check) == :untested
+    after.fresh_outcome(check) == :failed and before.fresh_outcome(check) == :untested
   })
 }
 
 fn change_of(check: Check, before: Round, after: Round) -> Change? {
-  change(before.outcome_of(check), after.outcome_of(check))
+  change(before.fresh_outcome(check), after.fresh_outcome(check))
 }
 
 fn count_made(round: Round) -> Size {
   claim result == round.findings.keys().count(check => was_made(round, check))
 
-  round.findings.count((_, outcome) => outcome != :untested)
+  round.findings.count((_, found) => found.outcome != :untested and not found.is_carried)
 }

@@ -35,3 +35,8 @@ test "a new failure has regressed if the check was made before, and is listed ap
   expect found.failing_only_after == [Check { part: part("y"), criterion: "c0" }]
   expect found.compared == 1 and found.defects_after == 1 and found.only_after == 2
 }
+
+test "a carried finding counts as untested, in either round" {
+  expect compare(sample(["home PFNpnppp-"]), sample(["home ppnPFFn-p"]))
+    == compare(sample(["home PFN------"]), sample(["home ---PFF---"]))
+}

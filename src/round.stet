@@ -18,6 +18,10 @@ pub data Part is Json { kind: Kind, key: Text }
 // component, so a component's defect can only be recorded once.
 pub data Check is Json { part: Part, criterion: Text }
 
+// A finding is carried if its check was made in an earlier round, and not in this one.
+pub data Finding { outcome: Outcome, is_carried: Bool }
+  where not is_carried or outcome is :passed | :not_applicable
+
 // `parts` has the page's own content, and each component that it shows.
 pub data Page { key: Text, parts: List<Part> } where parts.has(Part { kind: :page, key })
 
@@ -28,18 +32,22 @@ pub data Round {
   parts: List<Part>,
   pages: List<Frozen<Page>>,
   journeys: List<Journey>,
-  findings: Map<Check, Outcome>,
+  findings: Map<Check, Finding>,
 } where every part in parts { parts.count(other => other == part) == 1 }
 
 pub fn Round.outcome(self, part: Part, criterion: Str) -> Outcome {
   // What nobody recorded is untested.
   claim if not @findings.has(Check { part, criterion }) { result == :untested }
-  claim if @findings.get(Check { part, criterion }) is some(found) { result == found }
+  claim if @findings.get(Check { part, criterion }) is some(found) { result == found.outcome }
 
-  @outcome_of(Check { part, criterion })
+  @findings.get(Check { part, criterion })?.outcome else :untested
 }
 
-pub fn Round.outcome_of(self, check: Check) -> Outcome { @findings.get(check) else :untested }
+// The outcome of making the check in this round, so a carried finding is untested.
+pub fn Round.fresh_outcome(self, check: Check) -> Outcome {
+  found = @findings.get(check) else return :untested
+  if found.is_carried { :untested } else { found.outcome }
+}
 
 // ## Terms for claims
 // These go back to the findings, and share no other code with what they judge.

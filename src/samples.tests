@@ -1,5 +1,5 @@
 // Builds small rounds for tests, from a few lines of text.
-import ./round { Check, Journey, Outcome, Page, Part, Round }
+import ./round { Check, Finding, Journey, Outcome, Page, Part, Round }
 
 // A name that begins with "*" is a component's.
 pub fn part(name: Str) -> Part {
@@ -8,18 +8,21 @@ pub fn part(name: Str) -> Part {
 }
 
 // - Each of `results` is a part and its outcomes, as in "home PFN-", for the criteria c0, c1 and so
-//   on. Those are passed, failed, not applicable and untested.
+//   on. Those are passed, failed, not applicable and untested. A small p or n is carried.
 // - Each of `pages` is a page and the components that it shows, as in "home *menu".
 // - Each of `journeys` is a key and its pages, as in "pay home bill".
 pub fn sample(results: [Str], pages: [Str] = [], journeys: [Str] = []) -> Round {
-  var criteria = List<Text>(), parts = List<Part>(), findings = Map<Check, Outcome>()
+  var criteria = List<Text>(), parts = List<Part>(), findings = Map<Check, Finding>()
   for line in results {
     (name, letters) = line.cut(' ')
     parts.push(part(name))
     for at, letter in (letters else "").bytes {
       criteria.push_unique("c{at}")
       if letter != '-' {
-        findings[Check { part: part(name), criterion: "c{at}" }] = outcome(letter)
+        findings[Check { part: part(name), criterion: "c{at}" }] = Finding {
+          outcome: outcome(letter),
+          is_carried: letter is 'p' | 'n',
+        }
       }
     }
   }
@@ -38,9 +41,9 @@ pub fn sample(results: [Str], pages: [Str] = [], journeys: [Str] = []) -> Round 
 }
 
 table outcome(letter: u8) -> Outcome {
-  'P'  => :passed
-  'F'  => :failed
-  else => :not_applicable
+  'P' or 'p' => :passed
+  'F'        => :failed
+  else       => :not_applicable
 }
 
 fn journey(line: Str, pages: [Frozen<Page>]) -> Journey {

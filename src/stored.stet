@@ -2,20 +2,27 @@
 import sql { Row }
 import server/db { Tx }
 import ./access { Reader }
-import ./round { Check, Journey, Kind, Outcome, Page, Part, Round }
+import ./round { Check, Finding, Journey, Kind, Outcome, Page, Part, Round }
 import ./scope { JourneyItem, PageItem, Scope }
 import ./verdicts { Rollup }
 
-data Finding is Row { kind: Kind, part: Text, criterion: Text, outcome: Outcome }
+data FindingRow is Row {
+  kind: Kind,
+  part: Text,
+  criterion: Text,
+  outcome: Outcome,
+  is_carried: Bool,
+}
 
 // A round's rows. Linking them is a step of its own, so that it can run off the request's core.
-pub type Stored { scope: Scope, findings: List<Finding> }
+pub type Stored { scope: Scope, findings: List<FindingRow> }
 
 pub fn read(reader: Reader, edit tx: Tx) -> Stored {
   Stored {
     scope: scope.show_scope(reader, edit tx),
-    findings: tx.all<Finding>("""
-      select kind, part, criterion, outcome from {reader.findings()} order by kind, part, criterion
+    findings: tx.all<FindingRow>("""
+      select kind, part, criterion, outcome, tested_in is not null as is_carried
+      from {reader.findings()} order by kind, part, criterion
       """),
   }
 }
@@ -41,7 +48,7 @@ spec fn is_journey_for(journey: Journey, entered: JourneyItem, pages: [Frozen<Pa
     and every page in journey.pages { entered.pages.has(page.key) and pages.has(page) }
 }
 
-spec fn Finding.is_of(self, check: Check) -> Bool {
+spec fn FindingRow.is_of(self, check: Check) -> Bool {
   @kind == check.part.kind and @part == check.part.key and @criterion == check.criterion
 }
 
@@ -67,8 +74,10 @@ pub fn Stored.round(self) -> Round {
     result.findings.has(check) == any row in @findings { row.is_of(check) }
   }
 
-  claim every check, outcome in result.findings {
-    any row in @findings { row.is_of(check) and row.outcome == outcome }
+  claim every check, found in result.findings {
+    any row in @findings {
+      row.is_of(check) and row.outcome == found.outcome and row.is_carried == found.is_carried
+    }
   }
 
   pages = @scope.pages.map(page => {
@@ -92,7 +101,7 @@ pub fn Stored.round(self) -> Round {
     findings: Map.of(@findings, row => {
       (
         Check { part: Part { kind: row.kind, key: row.part }, criterion: row.criterion },
-        row.outcome,
+        Finding { outcome: row.outcome, is_carried: row.is_carried },
       )
     }),
   }

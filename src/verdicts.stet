@@ -59,7 +59,8 @@ pub fn Rollup.journey_verdict(self, journey: Journey) -> Verdict {
     @round.findings.size > 0 and every page in journey.pages {
       every part in page.parts {
         every criterion in @round.criteria {
-          @round.findings.get(round.Check { part, criterion }) is some(:passed | :not_applicable)
+          @round.findings.get(round.Check { part, criterion }) is some(found)
+            and found.outcome is :passed | :not_applicable
         }
       }
     }

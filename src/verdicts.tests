@@ -38,3 +38,5 @@ test "a component doesn't fail a page that doesn't show it" {
   rollup = Rollup(sample(["home P", "*menu F"], ["home"]))
   expect rollup.page_verdict(rollup.round.pages[0]) == :passed
 }
+
+test "a journey can pass on carried findings" { expect verdict("pn", "pP", "pp") == :passed }

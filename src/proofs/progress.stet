@@ -21,14 +21,14 @@ spec fn count_of(checks: [Check], before: Round, after: Round, kind: Change) -> 
 proof fn counts_add_up(checks: [Check], before: Round, after: Round) {
   require every check in checks { change_of(check, before, after) is not none }
 
-  spec defects_before = checks.count(check => before.outcome_of(check) == :failed)
+  spec defects_before = checks.count(check => before.fresh_outcome(check) == :failed)
   spec still_failing = count_of(checks, before, after, :still_failing)
   spec regressed = count_of(checks, before, after, :regressed)
   claim defects_before
     == count_of(checks, before, after, :fixed)
       + count_of(checks, before, after, :no_longer_applies)
       + still_failing
-  claim checks.count(check => after.outcome_of(check) == :failed) == still_failing + regressed
+  claim checks.count(check => after.fresh_outcome(check) == :failed) == still_failing + regressed
   claim checks.size == defects_before + regressed + count_of(checks, before, after, :still_clear)
 
   if checks.size > 0 { counts_add_up(checks[..checks.size - 1], before, after) }
@@ -42,8 +42,8 @@ proof fn changes_add_up(progress: Progress, checks: [Check], before: Round, afte
   require progress.still_failing.size == count_of(checks, before, after, :still_failing)
   require progress.regressed.size == count_of(checks, before, after, :regressed)
   require progress.still_clear == count_of(checks, before, after, :still_clear)
-  require progress.defects_before == checks.count(check => before.outcome_of(check) == :failed)
-  require progress.defects_after == checks.count(check => after.outcome_of(check) == :failed)
+  require progress.defects_before == checks.count(check => before.fresh_outcome(check) == :failed)
+  require progress.defects_after == checks.count(check => after.fresh_outcome(check) == :failed)
 
   claim progress.adds_up()
 
