@@ -9,6 +9,7 @@ pub data Tally is Json {
   passed: Int,
   not_applicable: Int,
   untested: Int,
+  carried: Int,  // how many of those that passed or don't apply weren't made in this round
   defects: List<Part>,
   pages_affected: Int,  // how many pages show one of the defects
 }
@@ -48,6 +49,8 @@ pub fn tally(round: Round, criterion: Str) -> Tally {
   claim result.untested == parts_with(:untested, round, criterion)
   claim result.defects.size == parts_with(:failed, round, criterion)
 
+  claim result.carried == round.parts.count(part => round.is_carried(part, criterion))
+
   // No check is lost, or counted twice.
   claim result.passed + result.not_applicable + result.untested + result.defects.size
     == round.parts.size
@@ -65,6 +68,7 @@ pub fn tally(round: Round, criterion: Str) -> Tally {
     passed,
     not_applicable: round.parts.count(part => round.outcome(part, criterion) == :not_applicable),
     untested,
+    carried: round.parts.count(part => round.is_carried(part, criterion)),
     defects,
     pages_affected: round.pages.count(page => page.parts.any(part => broken.has(part))),
   }

@@ -8,6 +8,7 @@ test "a broken menu is one defect, on however many pages" {
     passed: 2,
     not_applicable: 0,
     untested: 1,
+    carried: 0,
     defects: [part("*menu"), part("c")],
     pages_affected: 3,
   }

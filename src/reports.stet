@@ -51,17 +51,25 @@ fn make_report<Report: Copy + Owned>(
 
 // ## The rollup
 
-data PageLine is Json { key: Text, verdict: Verdict, failed: List<Part>, untested: List<Part> }
+data PageLine is Json {
+  key: Text,
+  verdict: Verdict,
+  failed: List<Part>,
+  untested: List<Part>,
+  carried: Int,
+}
 
 data JourneyLine is Json {
   key: Text,
   verdict: Verdict,
   failed_pages: List<Text>,
   untested_pages: List<Text>,
+  carried: Int,
 }
 
 data RollupReport is Json {
   defects: Int,
+  carried: Int,
   criteria: List<Tally>,
   journeys: List<JourneyLine>,
   pages: List<PageLine>,
@@ -75,6 +83,8 @@ fn rollup_report(rollup: Rollup) -> RollupReport {
   // The total is of failed checks, so a component's defect counts once however many pages show it.
   spec round = rollup.round
   claim result.defects == round.criteria.sum(key => criteria.parts_with(:failed, round, key))
+  claim result.carried
+    == round.criteria.sum(key => round.parts.count(part => round.is_carried(part, key)))
 
   // Nothing is left out, and each line is about its own criterion, journey or page.
   claim result.criteria == round.criteria.map(key => criteria.tally(round, key))
@@ -84,22 +94,25 @@ fn rollup_report(rollup: Rollup) -> RollupReport {
   tallies = rollup.round.criteria.map(criterion => criteria.tally(rollup.round, criterion))
   RollupReport {
     defects: tallies.sum(tally => tally.defects.size),
+    carried: tallies.sum(tally => tally.carried),
     criteria: tallies,
     journeys: rollup.round.journeys.map(journey => journey_line(rollup, journey)),
     pages: rollup.round.pages.map(page => page_line(rollup, page)),
   }
 }
 
-fn page_line(rollup: Rollup, page: Page) -> PageLine {
+fn page_line(rollup: Rollup, page: Frozen<Page>) -> PageLine {
   claim result.key == page.key and result.verdict == rollup.page_verdict(page)
   claim result.failed == page.parts.filter(part => rollup.round.has_defect(part))
   claim result.untested == page.parts.filter(part => not rollup.round.is_tested(part))
+  claim result.carried == rollup.round.carried_on_pages([page])
 
   PageLine {
     key: page.key,
     verdict: rollup.page_verdict(page),
     failed: page.parts.filter(part => rollup.standing(part).has_defect),
     untested: page.parts.filter(part => not rollup.standing(part).is_tested),
+    carried: rollup.count_carried([page]),
   }
 }
 
@@ -112,12 +125,14 @@ fn journey_line(rollup: Rollup, journey: Journey) -> JourneyLine {
     == journey.pages
       .filter(page => not round.page_fails(page) and not round.page_passes(page))
       .map(page => page.key)
+  claim result.carried == round.carried_on_pages(journey.pages)
 
   JourneyLine {
     key: journey.key,
     verdict: rollup.journey_verdict(journey),
     failed_pages: pages_with(:failed, rollup, journey),
     untested_pages: pages_with(:untested, rollup, journey),
+    carried: rollup.count_carried(journey.pages),
   }
 }
 

@@ -1,5 +1,6 @@
 import keys { KeyChecks }
 import server/scenarios
+import ./samples { sample }
 import ./scenes { Team, new_team, planned_team, with_server }
 
 with scenarios
@@ -21,13 +22,13 @@ test "a journey's verdict follows the component on its pages" {
   with_server(() => {
     team = team_with_journeys()
     expect team.show("rollup").json_at("journeys.0")
-      == `{"key":"pay","verdict":"untested","failed_pages":[],"untested_pages":["home","bill"]}`
+      == `{"key":"pay","verdict":"untested","failed_pages":[],"untested_pages":["home","bill"],"carried":0}`
 
     _ = team.record("components/menu", [("1.1.1", "passed"), ("2.1.1", "failed")])
     shown = team.show("rollup")
     expect shown.json_at("journeys.0.failed_pages") == `["home","bill"]`
     expect shown.json_at("pages.1")
-      == `{"key":"bill","verdict":"failed","failed":[{"kind":"component","key":"menu"}],"untested":[]}`
+      == `{"key":"bill","verdict":"failed","failed":[{"kind":"component","key":"menu"}],"untested":[],"carried":0}`
 
     _ = team.record("components/menu", [("2.1.1", "passed")])
     expect team.show("rollup").text_at("journeys.0.verdict") == "passed"
@@ -66,6 +67,22 @@ test "a menu's defect is reported once, with how many pages it affects" {
     expect shown.json_at("criteria.1.defects") == `[{"kind":"component","key":"menu"}]`
     expect shown.int_at("criteria.1.pages_affected") == 2
   })
+}
+
+test "a menu's carried findings count on each page that shows it, and once in a journey" {
+  shown = rollup_report(
+    Rollup(
+      sample(
+        ["*menu pnF", "*unused p--", "home pPP", "bill Pnn"],
+        ["home *menu", "bill *menu"],
+        ["pay home bill", "visit home"],
+      )
+    )
+  )
+  expect shown.carried == 6
+  expect shown.criteria.map(tally => tally.carried) == [3, 2, 1]
+  expect shown.pages.map(page => page.carried) == [3, 4]
+  expect shown.journeys.map(journey => journey.carried) == [5, 3]
 }
 
 test "the ranking says what a component's repair would unblock" {

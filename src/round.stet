@@ -43,6 +43,12 @@ pub fn Round.outcome(self, part: Part, criterion: Str) -> Outcome {
   @findings.get(Check { part, criterion })?.outcome else :untested
 }
 
+pub fn Round.is_carried(self, part: Part, criterion: Str) -> Bool {
+  claim result == (@findings.get(Check { part, criterion }) is some(found) and found.is_carried)
+
+  @findings.get(Check { part, criterion })?.is_carried else false
+}
+
 // The outcome of making the check in this round, so a carried finding is untested.
 pub fn Round.fresh_outcome(self, check: Check) -> Outcome {
   found = @findings.get(check) else return :untested
@@ -67,6 +73,15 @@ pub spec fn Round.page_passes(self, page: Page) -> Bool {
 
 pub spec fn Round.page_fails(self, page: Page) -> Bool {
   any part in page.parts { @has_defect(part) }
+}
+
+pub spec fn Round.carried_on(self, part: Part) -> Int {
+  @criteria.count(criterion => @is_carried(part, criterion))
+}
+
+// Each part counts once, however many of the pages show it.
+pub spec fn Round.carried_on_pages(self, pages: [Frozen<Page>]) -> Int {
+  @parts.filter(part => any page in pages { page.parts.has(part) }).sum(part => @carried_on(part))
 }
 
 // Whether each part that a journey meets is one of the round's. The database's keys see to that.

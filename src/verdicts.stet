@@ -6,10 +6,12 @@ import ./round { Journey, Page, Part, Round }
 pub type Verdict = passed | failed | untested
 pub Verdict is Json
 
-pub data Standing { has_defect: Bool, is_tested: Bool }
+pub data Standing { has_defect: Bool, is_tested: Bool, carried: Int }
 
 spec fn Standing.describes(self, round: Round, part: Part) -> Bool {
-  @has_defect == round.has_defect(part) and @is_tested == round.is_tested(part)
+  @has_defect == round.has_defect(part)
+    and @is_tested == round.is_tested(part)
+    and @carried == round.carried_on(part)
 }
 
 fn standing_in(round: Round, part: Part) -> Standing {
@@ -19,6 +21,7 @@ fn standing_in(round: Round, part: Part) -> Standing {
     has_defect: round.criteria.any(criterion => round.outcome(part, criterion) is :failed),
     is_tested: not round.criteria.is_empty()
       and round.criteria.all(criterion => round.outcome(part, criterion) is not :untested),
+    carried: round.criteria.count(criterion => round.is_carried(part, criterion)),
   }
 }
 
@@ -37,6 +40,7 @@ pub fn Rollup.new(take round: Round) -> Rollup {
 pub fn Rollup.standing(self, part: Part) -> Standing {
   claim result.has_defect == @round.has_defect(part)
   claim result.is_tested == @round.is_tested(part)
+  claim result.carried == @round.carried_on(part)
 
   @standings.get(part) else standing_in(@round, part)
 }
@@ -69,4 +73,13 @@ pub fn Rollup.journey_verdict(self, journey: Journey) -> Verdict {
   if journey.pages.any(page => @page_verdict(page) is :failed) { return :failed }
   if journey.pages.is_empty() { return :untested }
   if journey.pages.all(page => @page_verdict(page) is :passed) { :passed } else { :untested }
+}
+
+// How many of the checks on these pages have a carried finding.
+pub fn Rollup.count_carried(self, pages: [Frozen<Page>]) -> Int {
+  claim result == @round.carried_on_pages(pages)
+
+  var shown = Set<Part>()
+  for page in pages { shown.extend(page.parts) }
+  @round.parts.filter(part => shown.has(part)).sum(part => @standing(part).carried)
 }
