@@ -281,6 +281,12 @@ pub fn Member.reader(self, edit tx: Tx, number: Int) -> Reader {
 
 pub fn Lead.reader(self, edit tx: Tx, number: Int) -> Reader { find_round(edit tx, @audit, number) }
 
+// Rounds are numbered without gaps, and only the latest can be open.
+pub fn Reader.previous(self) -> Reader? {
+  if @number == 1 { return none }
+  Reader { audit: @audit, number: @number - 1, is_closed: true }
+}
+
 pub fn Lead.planner(self, edit tx: Tx, number: Int) -> Planner {
   Planner { reader: find_open_round(edit tx, @audit, number) }
 }
@@ -388,4 +394,9 @@ pub fn Reader.findings(self) -> sql.Rows<Findings> {
 
 pub fn Recorder.findings(self) -> sql.Writable<Findings> {
   Findings.writable(@reader.audit).restrict_to("round = {@reader.number}")
+}
+
+// Neither a carry nor an edit to the scope can reach a finding that was recorded in this round.
+pub fn Planner.carried_findings(self) -> sql.Writable<Findings> {
+  Findings.writable(@reader.audit).restrict_to("round = {@reader.number} and tested_in is not null")
 }

@@ -3,6 +3,7 @@ import tasks
 import server/access_test { Customer }
 import server/scenarios { Reply, TestClient, wait }
 import server/two_worlds
+import ./samples { part }
 import ./scenes { admin, findings_body, new_account, planned_team, with_server, with_token }
 
 with scenarios
@@ -17,12 +18,13 @@ fn set_up_audit(name: Str) -> Customer {
   _ = team.enter("components/{name}-form")
   for number in 1..=2 {
     if number > 1 { _ = (team.close(), team.start_round()) }
-    for part in ["pages/home", "components/{name}-form"] {
+    for path in ["pages/home", "components/{name}-form"] {
       body = findings_body([("1.1.1", "failed")], note: "{name}'s note")
-      _ = team.auditor.patch("{team.round(number)}/{part}/findings", body)
+      _ = team.auditor.patch("{team.round(number)}/{path}/findings", body)
     }
   }
 
+  _ = team.carry([part("home"), part("*{name}-form")])
   _ = team.client.get("{team.path}/progress?from=1&to=2")
   _ = team.enter_page("spare", [], round: 2)
   for item in ["criteria/spare", "components/spare"] { _ = team.enter(item, round: 2) }

@@ -35,6 +35,7 @@ data Line is Json, Row {
   note: Text?,
   recorded_by: Text?,
   recorded_at: Moment?,
+  tested_in: Int?,  // the round in which a carried finding was made
 }
 
 // A line for each criterion of the checklist, so that it also shows what's left to test.
@@ -53,7 +54,7 @@ fn show(reader: Reader, edit tx: Tx, part: Part) -> Worksheet {
   Worksheet {
     findings: tx.all<Line>("""
       select criterion.key as criterion, coalesce(outcome, 'untested') as outcome,
-        note, recorded_by, recorded_at
+        note, recorded_by, recorded_at, tested_in
       from {reader.criteria()} left join {reader.findings()}
         on finding.criterion = criterion.key and kind = {part.kind} and part = {part.key}
       order by position
@@ -94,7 +95,7 @@ fn record(recorder: Recorder, edit tx: Tx, part: Part, findings: [NewFinding]) {
   reader = recorder.reader
   check_exists(reader, edit tx, part)
   criteria = findings.map(finding => finding.criterion)
-  scope.check_known("findings", criteria, tx.all<Text>("select key from {reader.criteria()}"))
+  scope.check_known<Text>("findings", criteria, tx.all<Text>("select key from {reader.criteria()}"))
   if Set.of(criteria).size < criteria.size {
     fail error.with_field(error.bad_request("A criterion is named twice."), "findings")
   }

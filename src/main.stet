@@ -15,6 +15,7 @@ import ./audits
 import ./database
 import ./findings
 import ./reports
+import ./retests
 import ./rounds
 import ./scope
 import ./stored
@@ -31,6 +32,7 @@ fn add_routes(edit router: http.Router<access.Bearer>) {
   scope.add_routes(edit router)
   findings.add_routes(edit router)
   reports.add_routes(edit router)
+  retests.add_routes(edit router)
   router.health("/healthz", () => true)
 }
 

@@ -7,6 +7,7 @@ import server/scenarios { Reply, TestClient, as_user, served_routes }
 import server/test_db
 import ./database
 import ./main as server
+import ./round { Part }
 
 const admin_token: Str = "the admin's token for tests"
 
@@ -97,6 +98,10 @@ pub fn findings_body(outcomes: [(Str, Str)], note: Str = "") -> Text {
 // The auditor records outcomes on a part such as "pages/home".
 pub fn Team.record(self, part: Str, outcomes: [(Str, Str)], round: Int = 1) -> Reply {
   @auditor.patch("{@round(round)}/{part}/findings", findings_body(outcomes))
+}
+
+pub fn Team.carry(self, changed: [Part] = [], round: Int = 2) -> Reply {
+  @lead.post("{@round(round)}/carry", json.object().put("changed", changed).finish())
 }
 
 // The method and a path of each route whose pattern begins with `prefix`, including any route

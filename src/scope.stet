@@ -44,6 +44,16 @@ pub data Scope is Json {
   journeys: List<JourneyItem>,
 }
 
+pub fn Scope.parts(self) -> List<Part> {
+  @components.map(component => Part { kind: :component, key: component.key })
+    + @pages.map(page => Part { kind: :page, key: page.key })
+}
+
+// Whether the page already has this address and this set of components.
+pub fn PageItem.is_unchanged_by(self, url: Str?, components: [Text]) -> Bool {
+  @url == url and Set.of(@components) == Set.of(components)
+}
+
 pub fn show_scope(reader: Reader, edit tx: Tx) -> Scope {
   Scope {
     criteria: tx.all<Item>("select key, title from {reader.criteria()} order by position"),
@@ -103,7 +113,7 @@ fn delete_component(planner: Planner, edit tx: Tx, key: Slug) {
 data NewPage is Json { title: Title, url: Address? = none, components: List<Slug> }
 
 fn put_page(planner: Planner, edit tx: Tx, key: Slug, new: NewPage) {
-  check_known("components", new.components, part_keys(planner, edit tx, :component))
+  check_known<Text>("components", new.components, part_keys(planner, edit tx, :component))
   put_part(planner, edit tx, Part { kind: :page, key }, new.title, new.url)
   tx.execute("delete from {planner.placements()} where page = {key}")
   _ = tx.insert_all(
@@ -157,7 +167,7 @@ data NewJourney is Json { title: Title, pages: Route }
 data Step is Row { round: Int, journey: Text, position: Int, page: Text }
 
 fn put_journey(planner: Planner, edit tx: Tx, key: Slug, new: NewJourney) {
-  check_known("pages", new.pages, part_keys(planner, edit tx, :page))
+  check_known<Text>("pages", new.pages, part_keys(planner, edit tx, :page))
   others = tx.one<Int>("select count(*) from {planner.journeys()} where key <> {key}")
   check_room(row.required(others), max_journeys)
 
@@ -220,7 +230,7 @@ fn check_no_findings(edit tx: Tx, findings: sql.Rows<Findings>) {
 }
 
 // Fails with 400 at the first of `keys` that isn't `known`, and says where it is in `field`.
-pub fn check_known(field: Str, keys: [Slug], known: [Text]) {
+pub fn check_known<Key: Equal>(field: Str, keys: [Key], known: [Key]) {
   at = keys.find_where(key => not known.has(key)) else return
   fail error.with_field(
     error.bad_request("The round has nothing with that key.", code: "unknown_key"),

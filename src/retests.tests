@@ -1,0 +1,218 @@
+import json
+import keys { KeyChecks }
+import tasks
+import server/scenarios { Reply, becomes_true, wait }
+import ./samples { part }
+import ./scenes { Team, findings_body, new_account, new_team, with_server }
+
+with scenarios
+with Keys, KeyChecks = scenes.fake_keys()
+
+const bill_url: Str = "https://example.ro/bill"
+
+fn put_bill(
+  team: Team,
+  title: Str = "Bill",
+  url: Str = bill_url,
+  components: [Str] = ["menu"],
+  round: Int = 2,
+) {
+  body = json.object().put("title", title).put("url", url).put("components", components).finish()
+  expect team.enter("pages/bill", body, round).status() == 204
+}
+
+// Round 1 is closed with two defects, on the menu's `c` and the bill's `d`, and round 2 is open.
+fn retesting_team() -> Team {
+  team = new_team()
+  for item in ["criteria/c", "criteria/d", "components/menu"] { _ = team.enter(item) }
+  _ = team.enter_page("home", ["menu"])
+  put_bill(team, round: 1)
+  _ = (team.enter_journey("pay", ["home", "bill"]), team.enter_journey("visit", ["home"]))
+  for (path, criterion, outcome, note) in [
+    ("components/menu", "c", "failed", "no focus"),
+    ("components/menu", "d", "passed", ""),
+    ("pages/home", "c", "passed", ""),
+    ("pages/home", "d", "not_applicable", ""),
+    ("pages/bill", "c", "passed", "by keyboard"),
+    ("pages/bill", "d", "failed", "no label"),
+  ] {
+    body = findings_body([(criterion, outcome)], note)
+    expect team.auditor.patch("{team.round()}/{path}/findings", body).status() == 204
+  }
+
+  wait(1m)  // so that round 2's times differ from round 1's
+  _ = (team.close(), team.start_round())
+  team
+}
+
+// A name that begins with "*" is a component's.
+fn carried(team: Team, changed: [Str] = [], round: Int = 2) -> Int {
+  team.carry(changed.map(name => part(name)), round).int_at("carried")
+}
+
+fn record(team: Team, path: Str, criterion: Str, outcome: Str, round: Int = 2) {
+  expect team.record(path, [(criterion, outcome)], round).status() == 204
+}
+
+// Each outcome on a part. One that's carried has its `tested_in`, as in "passed in 1".
+fn lines(team: Team, path: Str, round: Int = 2) -> List<Text> {
+  json.parse(team.show("{path}/findings", round).body).at("findings").items().map(line => {
+    outcome = line.at("outcome").text()
+    if line.at("tested_in").opt_int() is some(number) { "{outcome} in {number}" } else { outcome }
+  })
+}
+
+fn progress(team: Team, from: Int = 1, to: Int = 2) -> Reply {
+  team.client.get("{team.path}/progress?from={from}&to={to}")
+}
+
+fn ints(shown: Reply, paths: [Str]) -> List<Int> { paths.map(path => shown.int_at(path)) }
+
+fn one_check(name: Str, criterion: Str) -> Text {
+  json.encode([round.Check { part: part(name), criterion }])
+}
+
+test "a carry brings what was clear forward as it was recorded, and the rollup counts it" {
+  with_server(() => {
+    team = retesting_team()
+    expect team.show("rollup", 2).int_at("carried") == 0
+    expect team.carry().body == `{"carried":4}`
+
+    made_at = team.show("pages/bill/findings").json_at("findings.0.recorded_at")
+    expect team.show("pages/bill/findings", 2).json_at("findings")
+      == `[{"criterion":"c","outcome":"passed","note":"by keyboard","recorded_by":"bank-auditor",`
+        + `"recorded_at":`
+        + made_at
+        + `,"tested_in":1},{"criterion":"d","outcome":"untested"}]`
+
+    shown = team.show("rollup", 2)
+    expect ints(shown, ["defects", "carried", "criteria.0.passed", "criteria.0.untested"])
+      == [0, 4, 2, 1]
+    expect ints(shown, ["criteria.0.carried", "criteria.1.carried"]) == [2, 2]
+    expect ints(shown, ["pages.0.carried", "pages.1.carried"]) == [3, 2]
+    expect ints(shown, ["journeys.0.carried", "journeys.1.carried"]) == [4, 3]
+    for at in 0..2 { expect shown.text_at("journeys.{at}.verdict") == "untested" }
+    expect ints(progress(team), ["compared", "only_before", "only_after"]) == [0, 6, 0]
+  })
+}
+
+test "a journey passes on carried findings, and progress has only the checks that were retested" {
+  with_server(() => {
+    team = retesting_team()
+    _ = carried(team)
+    record(team, "components/menu", "c", "passed")
+    record(team, "pages/bill", "d", "failed")
+
+    rollup = team.show("rollup", 2)
+    expect rollup.text_at("journeys.0.verdict") == "failed"
+    expect rollup.text_at("journeys.1.verdict") == "passed"
+      and rollup.int_at("journeys.1.carried") == 3
+    order = team.show("repair-order", 2)
+    expect order.int_at("fixes.size") == 1 and order.text_at("fixes.0.part.key") == "bill"
+    expect order.json_at("fixes.0.unblocks") == `["pay"]`
+
+    shown = progress(team)
+    expect ints(shown, ["compared", "still_clear", "only_before", "only_after"]) == [2, 0, 4, 0]
+    expect shown.json_at("fixed") == one_check("*menu", "c")
+    expect shown.json_at("still_failing") == one_check("bill", "d")
+
+    record(team, "pages/home", "c", "passed")
+    expect lines(team, "pages/home") == ["passed", "not_applicable in 1"]
+    expect team.show("rollup", 2).int_at("journeys.1.carried") == 2
+    expect ints(progress(team), ["compared", "still_clear"]) == [3, 1]
+  })
+}
+
+test "each carry starts afresh, and leaves out the changed parts and what this round recorded" {
+  with_server(() => {
+    team = retesting_team()
+    record(team, "pages/home", "c", "failed")
+    before = progress(team)
+    expect before.int_at("compared") == 1 and before.json_at("regressed") == one_check("home", "c")
+
+    expect carried(team, ["*menu"]) == 2
+    expect lines(team, "pages/home") == ["failed", "not_applicable in 1"]
+    expect lines(team, "pages/bill") == ["passed in 1", "untested"]
+    expect progress(team).body == before.body
+
+    expect carried(team) == 3 and progress(team).body == before.body
+    record(team, "components/menu", "d", "untested")
+    expect lines(team, "components/menu") == ["untested", "untested"]
+
+    expect carried(team, ["home", "bill", "home"]) == 1
+    expect lines(team, "components/menu") == ["untested", "passed in 1"]
+    expect lines(team, "pages/home") == ["failed", "untested"]
+    expect lines(team, "pages/bill") == ["untested", "untested"]
+    expect progress(team).body == before.body
+  })
+}
+
+test "a carried finding is carried again, and still says where it was made" {
+  with_server(() => {
+    team = retesting_team()
+    _ = carried(team)
+    record(team, "components/menu", "c", "passed")
+    record(team, "pages/home", "d", "untested")
+    _ = (team.close(2), team.start_round())
+    expect carried(team, round: 3) == 4
+    expect lines(team, "components/menu", 3) == ["passed in 2", "passed in 1"]
+    expect lines(team, "pages/home", 3) == ["passed in 1", "untested"]
+    expect lines(team, "pages/bill", 3) == ["passed in 1", "untested"]
+
+    record(team, "pages/home", "c", "failed", 3)
+    expect ints(progress(team, 2, 3), ["compared", "only_before", "only_after"]) == [0, 1, 1]
+    expect progress(team, 2, 3).json_at("failing_only_after") == one_check("home", "c")
+    expect progress(team, 1, 3).int_at("compared") == 1
+    expect progress(team, 1, 3).json_at("regressed") == one_check("home", "c")
+  })
+}
+
+test "a carry that's refused changes nothing" {
+  with_server(() => {
+    team = retesting_team()
+    _ = carried(team)
+    (path, body) = ("{team.round(2)}/carry", `{"changed":[{"kind":"page","key":"home"}]}`)
+    for member in [team.auditor, team.client] { expect member.post(path, body).status() == 403 }
+    expect new_account("dan", "consultant").post(path, body).status() == 404
+    expect team.lead.post(path, "\{}").status() == 400
+
+    unknown = team.carry([part("home"), part("menu")])
+    expect unknown.status() == 400 and unknown.text_at("code") == "unknown_key"
+    expect unknown.text_at("field") == "changed[1]"
+    closed = team.carry(round: 1)
+    expect closed.status() == 409 and closed.text_at("code") == "round_closed"
+    expect team.show("rollup", 2).int_at("carried") == 4
+
+    first = new_team("shop").carry(round: 1)
+    expect first.status() == 409 and first.text_at("code") == "first_round"
+  })
+}
+
+test "a failure that's recorded during two carries is kept" {
+  with_server(() => {
+    team = retesting_team()
+    _ = simulate(
+      only: [],
+      () => tasks.all(
+        () => carried(team),
+        () => record(team, "pages/home", "c", "failed"),
+        () => carried(team),
+      ),
+    )
+    expect lines(team, "pages/home") == ["failed", "not_applicable in 1"]
+    expect team.show("rollup", 2).int_at("carried") == 3
+  })
+}
+
+test "a carry replaces the last one whole, or not at all, whatever fails on the way" {
+  set_time_limit(120s)
+  with_server(() => {
+    team = retesting_team()
+    expect carried(team, ["*menu"]) == 3
+    reply = simulate(() => team.carry([part("home")]))
+
+    expect becomes_true(1m, () => team.show("rollup", 2).end is :status(200))
+    count = team.show("rollup", 2).int_at("carried")
+    expect count == 2 or (count == 3 and reply.end is not :status(200))
+  })
+}
