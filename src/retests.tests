@@ -50,6 +50,8 @@ fn carried(team: Team, changed: [Str] = [], round: Int = 2) -> Int {
   team.carry(changed.map(name => part(name)), round).int_at("carried")
 }
 
+fn carried_in_rollup(team: Team) -> Int { team.show("rollup", 2).int_at("carried") }
+
 fn record(team: Team, path: Str, criterion: Str, outcome: Str, round: Int = 2) {
   expect team.record(path, [(criterion, outcome)], round).status() == 204
 }
@@ -75,7 +77,7 @@ fn one_check(name: Str, criterion: Str) -> Text {
 test "a carry brings what was clear forward as it was recorded, and the rollup counts it" {
   with_server(() => {
     team = retesting_team()
-    expect team.show("rollup", 2).int_at("carried") == 0
+    expect carried_in_rollup(team) == 0
     expect team.carry().body == `{"carried":4}`
 
     made_at = team.show("pages/bill/findings").json_at("findings.0.recorded_at")
@@ -167,6 +169,68 @@ test "a carried finding is carried again, and still says where it was made" {
   })
 }
 
+test "a page that changes loses its carried findings, until it's changed back and carried again" {
+  (url, components): (Str, List<Str>) = each((bill_url, []), ("https://example.ro/new", ["menu"]))
+  with_server(() => {
+    team = retesting_team()
+    _ = carried(team)
+    record(team, "pages/bill", "d", "passed")
+    put_bill(team, title: "Factură", components: ["menu", "menu"])
+    expect carried_in_rollup(team) == 4
+
+    put_bill(team, url: url, components: components)
+    expect lines(team, "pages/bill") == ["untested", "passed"]
+    expect carried_in_rollup(team) == 3 and carried(team) == 3
+
+    put_bill(team)
+    expect carried_in_rollup(team) == 3 and carried(team) == 4
+  })
+}
+
+test "a criterion's carried findings go with it, unless one was recorded in this round" {
+  with_server(() => {
+    team = retesting_team()
+    _ = team.enter("criteria/e", round: 2)
+    expect carried(team) == 4 and team.show("rollup", 2).int_at("criteria.2.untested") == 3
+    expect team.lead.delete("{team.round(2)}/criteria/d").status() == 204
+    expect carried_in_rollup(team) == 2
+
+    record(team, "pages/home", "c", "passed")
+    refused = team.lead.delete("{team.round(2)}/criteria/c")
+    expect refused.status() == 409 and refused.text_at("code") == "has_findings"
+    expect lines(team, "pages/bill") == ["passed in 1", "untested"]
+  })
+}
+
+test "a part's carried findings go with it, and no others do" {
+  with_server(() => {
+    team = retesting_team()
+    _ = carried(team)
+    _ = team.enter_page("menu", [], round: 2)
+    for item in ["pages/menu", "journeys/pay", "journeys/visit", "pages/home"] {
+      expect team.lead.delete("{team.round(2)}/{item}").status() == 204
+    }
+
+    expect carried_in_rollup(team) == 2
+    for item in ["pages/bill", "components/menu"] {
+      expect team.lead.delete("{team.round(2)}/{item}").status() == 204
+    }
+
+    expect carried(team) == 0
+  })
+}
+
+test "a carry that races a page's new address leaves nothing carried on that page" {
+  with_server(() => {
+    team = retesting_team()
+    _ = simulate(
+      only: [],
+      () => tasks.all(() => carried(team), () => put_bill(team, url: "https://example.ro/new")),
+    )
+    expect lines(team, "pages/bill") == ["untested", "untested"]
+  })
+}
+
 test "a carry that's refused changes nothing" {
   with_server(() => {
     team = retesting_team()
@@ -181,7 +245,7 @@ test "a carry that's refused changes nothing" {
     expect unknown.text_at("field") == "changed[1]"
     closed = team.carry(round: 1)
     expect closed.status() == 409 and closed.text_at("code") == "round_closed"
-    expect team.show("rollup", 2).int_at("carried") == 4
+    expect carried_in_rollup(team) == 4
 
     first = new_team("shop").carry(round: 1)
     expect first.status() == 409 and first.text_at("code") == "first_round"
@@ -200,7 +264,7 @@ test "a failure that's recorded during two carries is kept" {
       ),
     )
     expect lines(team, "pages/home") == ["failed", "not_applicable in 1"]
-    expect team.show("rollup", 2).int_at("carried") == 3
+    expect carried_in_rollup(team) == 3
   })
 }
 
@@ -212,7 +276,7 @@ test "a carry replaces the last one whole, or not at all, whatever fails on the 
     reply = simulate(() => team.carry([part("home")]))
 
     expect becomes_true(1m, () => team.show("rollup", 2).end is :status(200))
-    count = team.show("rollup", 2).int_at("carried")
+    count = carried_in_rollup(team)
     expect count == 2 or (count == 3 and reply.end is not :status(200))
   })
 }

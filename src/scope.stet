@@ -91,6 +91,7 @@ fn put_criterion(planner: Planner, edit tx: Tx, key: Slug, new: Titled) {
 
 fn delete_criterion(planner: Planner, edit tx: Tx, key: Slug) {
   check_no_findings(edit tx, planner.reader.findings().where("finding.criterion = {key}"))
+  tx.execute("delete from {planner.carried_findings()} where finding.criterion = {key}")
   tx.must_change("delete from {planner.criteria()} where key = {key}")
 }
 
@@ -114,7 +115,13 @@ data NewPage is Json { title: Title, url: Address? = none, components: List<Slug
 
 fn put_page(planner: Planner, edit tx: Tx, key: Slug, new: NewPage) {
   check_known<Text>("components", new.components, part_keys(planner, edit tx, :component))
-  put_part(planner, edit tx, Part { kind: :page, key }, new.title, new.url)
+  part = Part { kind: :page, key }
+  if find_page(planner, edit tx, key) is some(page)
+      and not page.is_unchanged_by(new.url, new.components) {
+    drop_carried(planner, edit tx, part)
+  }
+
+  put_part(planner, edit tx, part, new.title, new.url)
   tx.execute("delete from {planner.placements()} where page = {key}")
   _ = tx.insert_all(
     planner.placements(),
@@ -124,6 +131,14 @@ fn put_page(planner: Planner, edit tx: Tx, key: Slug, new: NewPage) {
 }
 
 data Placement is Row { round: Int, page: Text, component: Text }
+
+fn find_page(planner: Planner, edit tx: Tx, key: Str) -> PageItem? {
+  tx.one<PageItem>("""
+    select key, title, url,
+      array(select component from {planner.placements()} where page = {key}) as components
+    from {planner.parts()} where kind = 'page' and key = {key}
+    """)
+}
 
 fn delete_page(planner: Planner, edit tx: Tx, key: Slug) {
   if tx.one<Int>("select 1 from {planner.steps()} where page = {key} limit 1") is not none {
@@ -152,7 +167,14 @@ fn delete_part(planner: Planner, edit tx: Tx, part: Part) {
     edit tx,
     planner.reader.findings().where("kind = {part.kind} and finding.part = {part.key}"),
   )
+  drop_carried(planner, edit tx, part)
   tx.must_change("delete from {planner.parts()} where kind = {part.kind} and key = {part.key}")
+}
+
+fn drop_carried(planner: Planner, edit tx: Tx, part: Part) {
+  tx.execute("""
+    delete from {planner.carried_findings()} where kind = {part.kind} and finding.part = {part.key}
+    """)
 }
 
 fn part_keys(planner: Planner, edit tx: Tx, kind: Kind) -> List<Text> {
@@ -222,9 +244,9 @@ fn check_room(others: Int, limit: Int) {
   }
 }
 
-// An edit to the scope never discards an auditor's work.
+// An edit to the scope never discards an auditor's work. A carried finding is only a copy.
 fn check_no_findings(edit tx: Tx, findings: sql.Rows<Findings>) {
-  if tx.one<Int>("select 1 from {findings} limit 1") is not none {
+  if tx.one<Int>("select 1 from {findings} where tested_in is null limit 1") is not none {
     fail error.conflict("That has findings. Set them to untested first.", code: "has_findings")
   }
 }
