@@ -358,6 +358,15 @@ pub fn Reader.journeys(self) -> sql.Rows<Journeys> {
 
 pub fn Reader.steps(self) -> sql.Rows<Steps> { Steps.readable(@audit).where("round = {@number}") }
 
+// In this round and all those before it.
+pub fn Reader.criteria_so_far(self) -> sql.Rows<Criteria> {
+  Criteria.readable(@audit).where("round <= {@number}")
+}
+
+pub fn Reader.parts_so_far(self) -> sql.Rows<Parts> {
+  Parts.readable(@audit).where("round <= {@number}")
+}
+
 pub fn Planner.criteria(self) -> sql.Writable<Criteria> {
   Criteria.writable(@reader.audit).restrict_to("round = {@reader.number}")
 }
@@ -390,6 +399,10 @@ Findings is tables.OfTenant {
 
 pub fn Reader.findings(self) -> sql.Rows<Findings> {
   Findings.readable(@audit).where("round = {@number}")
+}
+
+pub fn Reader.findings_so_far(self) -> sql.Rows<Findings> {
+  Findings.readable(@audit).where("round <= {@number}")
 }
 
 pub fn Recorder.findings(self) -> sql.Writable<Findings> {

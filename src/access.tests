@@ -16,6 +16,8 @@ fn set_up_audit(name: Str) -> Customer {
   _ = team.set_role(spare.name, "lead")
   _ = team.enter_journey("pay", ["home", "bill"])
   _ = team.enter("components/{name}-form")
+  unrepaired = findings_body([("2.1.1", "failed")], note: "{name}'s old note")
+  _ = team.auditor.patch("{team.round()}/pages/bill/findings", unrepaired)
   for number in 1..=2 {
     if number > 1 { _ = (team.close(), team.start_round()) }
     for path in ["pages/home", "components/{name}-form"] {
@@ -25,6 +27,7 @@ fn set_up_audit(name: Str) -> Customer {
   }
 
   _ = team.carry([part("home"), part("*{name}-form")])
+  _ = team.show("retest", 2)
   _ = team.client.get("{team.path}/progress?from=1&to=2")
   _ = team.enter_page("spare", [], round: 2)
   for item in ["criteria/spare", "components/spare"] { _ = team.enter(item, round: 2) }

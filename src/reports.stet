@@ -31,6 +31,11 @@ const max_running = 4
 const max_running_per_account = 2
 const max_wait = 30s
 
+pub fn in_turn<Report>(make: fn() -> Report fails error.Error) -> Report {
+  slots.run_when_free("reports", () => max_running, max_wait, max_running_per_account, make)
+    else fail error.unavailable("Too many reports are being made.", code: "busy")
+}
+
 // Waits for a turn, reads the rounds that have these numbers, and makes a report from their rows.
 // Only the reading holds one of the database's connections.
 fn make_report<Report: Copy + Owned>(
@@ -39,14 +44,14 @@ fn make_report<Report: Copy + Owned>(
   numbers: [Int],
   make: pure fn([Stored]) -> Report,
 ) -> Report {
-  slots.run_when_free("reports", () => max_running, max_wait, max_running_per_account, () => {
+  in_turn(() => {
     rows = db.snapshot(tx => {
       admitted = member.admit_again(edit tx)
       numbers.map(number => stored.read(admitted.reader(edit tx, number), edit tx))
     })
 
     request.compute(() => make(rows))
-  }) else fail error.unavailable("Too many reports are being made.", code: "busy")
+  })
 }
 
 // ## The rollup

@@ -22,8 +22,8 @@ fn put_bill(
 }
 
 // Round 1 is closed with two defects, on the menu's `c` and the bill's `d`, and round 2 is open.
-fn retesting_team() -> Team {
-  team = new_team()
+fn retesting_team(name: Str = "bank") -> Team {
+  team = new_team(name)
   for item in ["criteria/c", "criteria/d", "components/menu"] { _ = team.enter(item) }
   _ = team.enter_page("home", ["menu"])
   put_bill(team, round: 1)
@@ -278,5 +278,116 @@ test "a carry replaces the last one whole, or not at all, whatever fails on the 
     expect becomes_true(1m, () => team.show("rollup", 2).end is :status(200))
     count = carried_in_rollup(team)
     expect count == 2 or (count == 3 and reply.end is not :status(200))
+  })
+}
+
+// ## The retest list
+
+// Each entry on a page of the list, as in "page bill d 1".
+fn entries(shown: Reply) -> List<Text> {
+  List.filled_by(shown.int_at("items.size"), at => {
+    words = ["part.kind", "part.key", "criterion"].map(path => shown.text_at("items.{at}.{path}"))
+    "{words.join(" ")} {shown.int_at("items.{at}.failed_in")}"
+  })
+}
+
+fn to_retest(team: Team, round: Int = 2) -> List<Text> { entries(team.show("retest", round)) }
+
+test "any member sees the defects to retest, whether or not anything was carried" {
+  with_server(() => {
+    team = retesting_team()
+    if each(false, true) { _ = carried(team) }
+    for member in [team.lead, team.auditor, team.client] {
+      expect member.get("{team.round(2)}/retest").json_at("items")
+        == `[{"part":{"kind":"component","key":"menu"},"criterion":"c","failed_in":1,"note":"no focus"},`
+          + `{"part":{"kind":"page","key":"bill"},"criterion":"d","failed_in":1,"note":"no label"}]`
+    }
+
+    expect new_account("dan", "consultant").get("{team.round(2)}/retest").status() == 404
+    expect team.show("retest", 3).status() == 404
+    expect to_retest(team, 1) == [] and to_retest(new_team("shop"), 1) == []
+  })
+}
+
+test "a defect leaves the list when its check is made, and is back if that's withdrawn" {
+  with_server(() => {
+    team = retesting_team()
+    _ = carried(team)
+    record(team, "components/menu", "c", "passed")
+    record(team, "pages/bill", "d", "failed")
+    expect to_retest(team) == []
+    record(team, "components/menu", "c", "untested")
+    expect to_retest(team) == ["component menu c 1"]
+
+    _ = (team.close(2), team.start_round())
+    expect to_retest(team, 3) == ["component menu c 1", "page bill d 2"]
+    expect team.show("retest", 3).text_at("items.1.note") == ""
+  })
+}
+
+test "a defect stays on the list round after round, and a closed round's list stays as it was" {
+  with_server(() => {
+    team = retesting_team()
+    _ = carried(team)
+    record(team, "components/menu", "c", "passed")
+    record(team, "pages/home", "d", "untested")
+    _ = (team.close(2), team.start_round(), carried(team, round: 3))
+    expect to_retest(team, 3) == ["page bill d 1"]
+    record(team, "pages/bill", "d", "passed", 3)
+    expect to_retest(team, 3) == [] and to_retest(team, 2) == ["page bill d 1"]
+  })
+}
+
+test "a defect is off the list while its check is out of the scope" {
+  with_server(() => {
+    team = retesting_team()
+    _ = (team.enter("criteria/e", round: 2), carried(team))
+    expect team.lead.delete("{team.round(2)}/criteria/d").status() == 204
+    expect to_retest(team) == ["component menu c 1"]
+
+    _ = (team.close(2), team.start_round(), team.enter("criteria/d", round: 3))
+    expect to_retest(team, 3) == ["component menu c 1", "page bill d 1"]
+  })
+}
+
+test "the list's pages have each defect once, in order, even if each page is retested in turn" {
+  set_time_limit(120s)
+  is_retested = each(false, true)
+  with_server(() => {
+    team = new_team()
+    criteria = List.filled_by(150, at => "c{149 - at}")
+    for key in criteria { _ = team.enter("criteria/{key}") }
+    _ = team.enter_page("home", [])
+    _ = team.record("pages/home", criteria.map(key => (key[..], "failed")))
+    _ = (team.close(), team.start_round())
+
+    first = team.show("retest", 2)
+    expect entries(first) == criteria[..100].map(key => "page home {key} 1")
+    if is_retested {
+      expect team.record("pages/home", criteria[..100].map(key => (key[..], "passed")), 2).status()
+        == 204
+    }
+
+    second = team.show("retest?after={first.text_at("next")}", 2)
+    expect entries(second) == criteria[100..].map(key => "page home {key} 1")
+    expect json.parse(second.body).at("next").opt_text() is none
+  })
+}
+
+test "deleting what was already listed doesn't make the next page skip a defect" {
+  item = each("criteria/c", "components/menu")
+  with_server(() => {
+    team = retesting_team()
+    first = team.show("retest?limit=1", 2)
+    for page in ["home", "bill"] { _ = team.enter_page(page, [], 2) }
+    expect team.lead.delete("{team.round(2)}/{item}").status() == 204
+    expect entries(team.show("retest?after={first.text_at("next")}", 2)) == ["page bill d 1"]
+  })
+}
+
+test "a page's `next` doesn't tell how much other audits have entered" {
+  with_server(() => {
+    (first, second) = (retesting_team(), retesting_team("shop"))
+    expect first.show("retest?limit=1", 2).body == second.show("retest?limit=1", 2).body
   })
 }
