@@ -56,6 +56,7 @@ None.
   was a failure, and an earlier defect on it goes back on the retest list.
 - A defect whose check leaves the scope is on the retest list again if that check comes back.
 - A carry to an open round 1 gets 409 `first_round`.
+- A carry's `Idempotency-Key` is compared only with those of the caller's other carries.
 - Progress runs from an earlier round to a later one. They needn't be adjacent, or closed.
 - Clients see an open round as it stands, with the auditors' notes. A round may be closed with checks
   untested.

@@ -247,6 +247,25 @@ pub Planner is verbs.Caller<Bearer> {
   }
 }
 
+// A lead, in the open round, whose write has to wait for a turn. They can reach no rows until
+// they're admitted again, in that write's transaction.
+pub check WaitingPlanner { member: Member, number: Int }
+
+pub WaitingPlanner is verbs.Caller<Bearer> {
+  checks = ["token", "member", "auditor", "lead", "open round"]
+  fn admit(take by: SignedIn<Bearer>, given: InRound, edit tx: Tx) -> WaitingPlanner {
+    waiting = WaitingPlanner { member: admit_member(edit tx, by, given.audit), number: given.round }
+    _ = waiting.admit_again(edit tx)
+    waiting
+  }
+}
+
+pub fn WaitingPlanner.admit_again(self, edit tx: Tx) -> Planner {
+  @member.admit_again(edit tx).into_lead().planner(edit tx, @number)
+}
+
+pub fn WaitingPlanner.owner(self) -> auth.Owner { @member.by.owner() }
+
 // An auditor or a lead, in the open round.
 pub check Recorder { pub readonly reader: Reader, pub readonly name: Text }
 

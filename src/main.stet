@@ -20,9 +20,10 @@ import ./rounds
 import ./scope
 import ./stored
 
-// Reading a whole round and computing on it are the slow work. Each waits for its turn, so that no
-// number of requests can take all of the database's connections or the cores.
+// Reading a whole round, computing on it and carrying it are the slow work. Each waits for its
+// turn, so that no number of requests can take all of the database's connections or the cores.
 claim before stored.read(_, _) inside slots.run_when_free { true }
+claim before retests.carry(_, _, _) inside slots.run_when_free { true }
 claim before http.Request.compute(_, _) inside slots.run_when_free { true }
 
 fn add_routes(edit router: http.Router<access.Bearer>) {

@@ -5,9 +5,10 @@ import sql { Row }
 import server/db { Page, Tx }
 import server/http
 import server/owned
+import server/repeats
 import server/row
 import server/verbs { Verbs }
-import ./access { Member, Planner, Reader }
+import ./access { Member, Planner, Reader, WaitingPlanner }
 import ./reports
 import ./round { Kind, Part }
 import ./scope { Scope }
@@ -15,7 +16,7 @@ import ./scope { Scope }
 pub fn add_routes(edit router: http.Router<access.Bearer>) {
   // `changed` can name every part many times, and the notes to copy can come to a gigabyte.
   router.with(http.Options { max_body: 1_000_000, cpu: 2s, time_limit: 5m }, group => {
-    group.change("POST /audits/:audit/rounds/:round/carry", carry)
+    group.write("POST /audits/:audit/rounds/:round/carry", carry_in_turn)
   })
 
   router.with(http.Options { time_limit: 60s }, group => {
@@ -27,7 +28,23 @@ pub fn add_routes(edit router: http.Router<access.Bearer>) {
 
 // `changed` is required, since leaving it out by mistake would pass parts that need testing afresh.
 data Changes is Json { changed: List<Part> }
-data Carried is Json { carried: Int }
+data Carried { carried: Int }
+Carried is Json { is_saved = true }
+
+// A carry can hold its audit's lock for seconds, and each one behind it would hold a connection. So
+// it waits for a turn before its transaction begins, and handles a repeated request itself.
+fn carry_in_turn(waiting: WaitingPlanner, request: http.Request, changes: Changes) -> Carried {
+  key = request.header("idempotency-key")
+    .map(text => repeats.key(request, waiting.owner(), text, changes))
+  reports.in_turn(() => db.transaction(tx => {
+    planner = waiting.admit_again(edit tx)
+    match tx.once(key, same => carry(planner, edit same, changes)) {
+      :first(reply) | :repeat(reply) => reply
+      :different => fail error.conflict("That key was for another request.", code: "key_reused")
+      :running => fail repeats.still_running()
+    }
+  }))
+}
 
 fn carry(planner: Planner, edit tx: Tx, changes: Changes) -> Carried {
   reader = planner.reader

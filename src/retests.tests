@@ -252,6 +252,38 @@ test "a carry that's refused changes nothing" {
   })
 }
 
+test "a carry that's repeated under its idempotency key is done once" {
+  with_server(() => {
+    team = retesting_team()
+    (lead, path) = (team.lead.with_header("idempotency-key", "first"), "{team.round(2)}/carry")
+    expect lead.post(path, `{"changed":[]}`).body == `{"carried":4}`
+    record(team, "pages/home", "c", "untested")
+
+    expect lead.post(path, `{"changed":[]}`).body == `{"carried":4}`
+    other = `{"changed":[{"kind":"page","key":"bill"}]}`
+    expect lead.post(path, other).text_at("code") == "key_reused"
+    expect carried_in_rollup(team) == 3
+  })
+}
+
+test "a carry that races the close is in the round by the time it's closed, or is refused" {
+  with_server(() => {
+    team = retesting_team()
+    ends = simulate(
+      only: [],
+      () => tasks.all(
+        () => team.carry().status(),
+        () => {
+          expect team.close(2).status() == 204
+          carried_in_rollup(team)
+        },
+      ),
+    )
+    expect ends is (200, 4) | (409, 0)
+    expect carried_in_rollup(team) == ends.1
+  })
+}
+
 test "a failure that's recorded during two carries is kept" {
   with_server(() => {
     team = retesting_team()

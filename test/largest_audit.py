@@ -1,7 +1,8 @@
 #!/usr/bin/env python3
 """Enters the largest round that the limits allow into the built server, and reads its reports.
 
-slow/two_largest_rounds.sh sets TWO_ROUNDS, which adds a second such round and compares the two.
+slow/two_largest_rounds.sh sets TWO_ROUNDS, which adds a second such round, compares the two, and
+carries the second into a third.
 """
 import http.client
 import json
@@ -112,20 +113,34 @@ def seconds_for(*request):
     return time.monotonic() - start
 
 
+def check_retest_list(round_path):
+    first = timed("GET", f"{round_path}/retest")
+    second = timed("GET", f"{round_path}/retest?after={first['next']}")
+    listed = [(item["part"]["key"], item["criterion"]) for item in first["items"] + second["items"]]
+    assert listed == [(COMPONENTS[0], key) for key in CRITERIA]
+
+
+def slowest_write_beside(waiting, writer):
+    """Another audit's lead keeps writing, until the first of these requests is answered."""
+    lead = new_account(writer, "consultant")
+    other = "/audits/" + call("POST", "/audits", {"title": TITLE}, 201, lead)["id"]
+    writes = []
+    while not select.select([each.sock for each in waiting], [], [], 0.05)[0]:
+        writes.append(seconds_for("PUT", f"{other}/rounds/1/criteria/a", {"title": "A"}, 204, lead))
+    return max(writes)
+
+
 def check_others_can_work(audit):
     """While a client asks for a report many times at once, another audit's lead keeps writing."""
-    client, lead = new_account("dan", "client"), new_account("ana", "consultant")
+    client = new_account("dan", "client")
     call("PUT", f"{audit}/members/dan", {"role": "client"})
-    other = "/audits/" + call("POST", "/audits", {"title": TITLE}, 201, lead)["id"]
     report = f"{audit}/rounds/2/repair-order"
     one_report = seconds_for("GET", report, None, 200)
 
     waiting = [send("GET", report, token=client) for _ in range(32)]  # twice the pool's connections
-    writes = []
-    while not select.select([each.sock for each in waiting], [], [], 0.05)[0]:
-        writes.append(seconds_for("PUT", f"{other}/rounds/1/criteria/a", {"title": "A"}, 204, lead))
-    print(f"{max(writes):5.2f} s  the slowest write, beside reports of {one_report:.2f} s")
-    assert max(writes) < one_report
+    slowest = slowest_write_beside(waiting, "ana")
+    print(f"{slowest:5.2f} s  the slowest write, beside reports of {one_report:.2f} s")
+    assert slowest < one_report
 
     # Most are still waiting for a turn, and mustn't be answered once the client's token is ended.
     call("POST", "/accounts/dan/token", status=201)
@@ -146,6 +161,32 @@ def check_all_passed(audit):
         list(pool.map(lambda path: timed("GET", path), paths))
 
 
+def check_all_carried(audit):
+    round_path = f"{audit}/rounds/4"
+    one_carry = seconds_for("POST", f"{round_path}/carry", {"changed": []}, 200)
+    rollup = timed("GET", f"{round_path}/rollup")
+    assert rollup["carried"] == CHECKS
+    for journey in rollup["journeys"]:
+        assert (journey["verdict"], journey["carried"]) == ("passed", 200 * len(CRITERIA))
+    assert timed("GET", f"{round_path}/repair-order")["fixes"] == []
+    assert timed("GET", f"{round_path}/retest")["items"] == []
+    assert timed("GET", f"{audit}/progress?from=3&to=4")["only_before"] == CHECKS
+
+    changed = [{"kind": "page", "key": PAGES[-1]}] * 10_000
+    again = timed("POST", f"{round_path}/carry", {"changed": changed})
+    assert again["carried"] == CHECKS - len(CRITERIA)
+
+    # A lead who sends many carries at once doesn't hold up another audit.
+    lead = new_account("ion", "consultant")
+    call("PUT", f"{audit}/members/ion", {"role": "lead"})
+    waiting = [send("POST", f"{round_path}/carry", {"changed": []}, lead) for _ in range(32)]
+    slowest = slowest_write_beside(waiting, "ioana")
+    print(f"{slowest:5.2f} s  the slowest write, beside carries of {one_carry:.2f} s")
+    assert slowest < one_carry / 2
+    call("POST", "/accounts/ion/token", status=201)
+    assert {each.getresponse().status for each in waiting} == {200, 401}
+
+
 def main():
     server = subprocess.Popen([os.environ["PROGRAM"]], env={**os.environ, "ADMIN_TOKEN": ADMIN_TOKEN})
     try:
@@ -161,11 +202,16 @@ def main():
         assert len(timed("GET", f"{audit}/progress?from=1&to=2")["failing_only_after"]) == CHECKS
         check_others_can_work(audit)
 
+        call("POST", f"{audit}/rounds/2/close")
+        timed("POST", f"{audit}/rounds", status=201)
+        check_retest_list(f"{audit}/rounds/3")
+
         if "TWO_ROUNDS" in os.environ:
-            call("POST", f"{audit}/rounds/2/close")
-            timed("POST", f"{audit}/rounds", status=201)
             record_everything(f"{audit}/rounds/3", "passed")
             check_all_passed(audit)
+            call("POST", f"{audit}/rounds/3/close")
+            call("POST", f"{audit}/rounds", status=201)
+            check_all_carried(audit)
     finally:
         server.terminate()
         server.wait()
