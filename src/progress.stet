@@ -133,6 +133,32 @@ pub proof fn shows_each_defect_once(before: Round, after: Round, check: Check) {
   listed_once(shown.failing_only_after, check)
 }
 
+// Whether the rounds differ only in what was carried into them.
+spec fn has_same_work(round: Round, other: Round) -> Bool {
+  identical(made_in(round), made_in(other))
+    and every check in made_in(round) { round.findings.get(check) == other.findings.get(check) }
+}
+
+spec fn made_in(round: Round) -> [Check] {
+  round.findings.keys().filter(check => was_made(round, check))
+}
+
+// Whatever is carried into either round, the client's progress stays as it was.
+pub proof fn ignores_carried(before: Round, after: Round, new_before: Round, new_after: Round) {
+  require has_same_work(before, new_before) and has_same_work(after, new_after)
+
+  claim compare(before, after) == compare(new_before, new_after)
+
+  // Each list in the progress is picked from the checks that were made, and those are the same.
+  same_outcomes(before, new_before)
+  same_outcomes(after, new_after)
+  same_common(before, after, new_before, new_after)
+  same_new_failures(before, after, new_before, new_after)
+  picks_from_made(before, after)
+  picks_from_made(new_before, new_after)
+  same_changes(made_in_both(before, after), before, after, new_before, new_after)
+}
+
 fn common_checks(before: Round, after: Round) -> List<Check> {
   claim identical(result, made_in_both(before, after))
   claim result.all_distinct(check => check)

@@ -80,6 +80,13 @@ pub fn Rollup.count_carried(self, pages: [Frozen<Page>]) -> Int {
   claim result == @round.carried_on_pages(pages)
 
   var shown = Set<Part>()
-  for page in pages { shown.extend(page.parts) }
+  for at, page in pages {
+    invariant every part: Part {
+      shown.has(part) == any done in pages[..at] { done.parts.has(part) }
+    }
+
+    shown.extend(page.parts)
+  }
+
   @round.parts.filter(part => shown.has(part)).sum(part => @standing(part).carried)
 }

@@ -57,3 +57,83 @@ proof fn listed_once(checks: [Check], check: Check) {
 
   if checks.size > 0 { listed_once(checks[..checks.size - 1], check) }
 }
+
+proof fn same_outcomes(round: Round, other: Round) {
+  require has_same_work(round, other)
+
+  claim every check: Check { round.fresh_outcome(check) == other.fresh_outcome(check) }
+
+  prove every check: Check { was_made(round, check) == made_in(round).has(check) }
+  prove every check: Check { was_made(other, check) == made_in(other).has(check) }
+}
+
+proof fn picked_from_made(checks: [Check], round: Round, other: Round) {
+  spec made = checks.filter(check => was_made(round, check))
+  claim checks.filter(check => was_made(round, check) and was_made(other, check))
+    == made.filter(check => was_made(other, check))
+  claim checks.filter(
+    check => round.fresh_outcome(check) == :failed and other.fresh_outcome(check) == :untested
+  )
+    == made.filter(
+      check => round.fresh_outcome(check) == :failed and other.fresh_outcome(check) == :untested
+    )
+
+  if checks.size > 0 { picked_from_made(checks[..checks.size - 1], round, other) }
+}
+
+proof fn same_common(before: Round, after: Round, new_before: Round, new_after: Round) {
+  require has_same_work(before, new_before) and has_same_work(after, new_after)
+
+  claim made_in_both(before, after) == made_in_both(new_before, new_after)
+
+  same_outcomes(after, new_after)
+  picked_from_made(before.findings.keys(), before, after)
+  picked_from_made(new_before.findings.keys(), new_before, new_after)
+}
+
+proof fn same_new_failures(before: Round, after: Round, new_before: Round, new_after: Round) {
+  require has_same_work(before, new_before) and has_same_work(after, new_after)
+
+  claim new_failures(before, after) == new_failures(new_before, new_after)
+
+  same_outcomes(before, new_before)
+  same_outcomes(after, new_after)
+  picked_from_made(after.findings.keys(), after, before)
+  picked_from_made(new_after.findings.keys(), new_after, new_before)
+}
+
+spec fn with_change(checks: [Check], before: Round, after: Round, kind: Change) -> [Check] {
+  checks.filter(check => change_of(check, before, after) == kind)
+}
+
+proof fn picks_from_made(before: Round, after: Round) {
+  spec shown = compare(before, after)
+  spec common = made_in_both(before, after)
+  claim shown.fixed == with_change(common, before, after, :fixed)
+  claim shown.no_longer_applies == with_change(common, before, after, :no_longer_applies)
+  claim shown.still_failing == with_change(common, before, after, :still_failing)
+  claim shown.regressed == with_change(common, before, after, :regressed)
+  claim shown.failing_only_after == new_failures(before, after)
+  claim shown.only_before == made_in(before).size - common.size
+  claim shown.only_after == made_in(after).size - common.size
+}
+
+proof fn same_changes(
+  checks: [Check],
+  before: Round,
+  after: Round,
+  new_before: Round,
+  new_after: Round,
+) {
+  require has_same_work(before, new_before) and has_same_work(after, new_after)
+
+  claim every kind: Change {
+    with_change(checks, before, after, kind) == with_change(checks, new_before, new_after, kind)
+  }
+
+  same_outcomes(before, new_before)
+  same_outcomes(after, new_after)
+  if checks.size > 0 {
+    same_changes(checks[..checks.size - 1], before, after, new_before, new_after)
+  }
+}
