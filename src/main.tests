@@ -3,6 +3,7 @@
 import json
 import keys { KeyChecks }
 import server/scenarios { Reply }
+import ./round { Part }
 import ./scenes { Team, new_team, with_server }
 
 with scenarios
@@ -38,7 +39,21 @@ type Choice = in_a | in_b | in_c | left_out
 data Sample { criteria: [Choice; 2], parts: [Choice; 6] }
 const everything = Sample { criteria: [:in_a; 2], parts: [:in_a; 6] }
 
-data Plan { site: Site, sample: Sample, marks: Marks }
+// In a round that ends with a carry, what happens to each part.
+type Fate = kept_a | kept_b | retested | changed | changed_and_retested
+type Fates = [Fate; 6]
+
+data Plan { site: Site, sample: Sample, marks: Marks, fates: Fates? = none }
+
+fn Plan.is_recorded(self, part: Int) -> Bool {
+  fates = @fates else return true
+  fates[part] is :retested | :changed_and_retested
+}
+
+fn Plan.changed(self) -> List<Int> {
+  fates = @fates else return []
+  where_true(6, part => fates[part] is :changed | :changed_and_retested)
+}
 
 fn where_true(size: Size, test_at: fn(Int) -> Bool) -> List<Int> {
   List.filled_by(size, at => at).filter(at => test_at(at))
@@ -46,16 +61,40 @@ fn where_true(size: Size, test_at: fn(Int) -> Bool) -> List<Int> {
 
 // ## The model
 
-// A round. Its criteria and parts are in the order of entry.
-data Model { site: Site, marks: Marks, criteria: List<Int> = [], parts: List<Int> = [] }
+// A round. Its criteria and parts are in the order of entry. `marks` has what was recorded, and
+// `carried` the outcome of each (part, criterion) that was carried.
+data Model {
+  site: Site,
+  marks: Marks,
+  criteria: List<Int> = [],
+  parts: List<Int> = [],
+  carried: Map<(Int, Int), Mark> = Map(),
+}
 
 fn Model.followed_by(self, plan: Plan) -> Model {
-  Model {
+  var next = Model {
     site: plan.site,
     marks: plan.marks,
     criteria: kept_then_added(@criteria, plan.sample.criteria),
     parts: kept_then_added(@parts, plan.sample.parts),
   }
+
+  if plan.fates is none { return next }
+  for part in copy next.parts {
+    if not plan.is_recorded(part) { next.marks[part] = [:skipped; 2] }
+    if plan.changed().has(part) { continue }
+    if part >= 3 and next.components_of(part) != @components_of(part) { continue }
+    for criterion in copy next.criteria {
+      if next.marks[part][criterion] is not :skipped { continue }
+      match @outcome(part, criterion) {
+        "passed" => next.carried[(part, criterion)] = :pass_a
+        "not_applicable" => next.carried[(part, criterion)] = :exempt
+        else => {}
+      }
+    }
+  }
+
+  next
 }
 
 fn kept_then_added(earlier: [Int], choices: [Choice]) -> List<Int> {
@@ -79,6 +118,18 @@ fn Model.parts_on(self, pages: [Int]) -> List<Int> {
 }
 
 fn Model.outcome(self, part: Int, criterion: Int) -> Str {
+  if @carried.get((part, criterion)) is some(mark) {
+    mark.outcome
+  } else {
+    @recorded(part, criterion)
+  }
+}
+
+fn Model.carried_on(self, pages: [Int]) -> Int {
+  @carried.keys().count(((part, _)) => @parts_on(pages).has(part))
+}
+
+fn Model.recorded(self, part: Int, criterion: Int) -> Str {
   is_in_scope = @parts.has(part) and @criteria.has(criterion)
   if is_in_scope { @marks[part][criterion].outcome } else { "untested" }
 }
@@ -141,10 +192,27 @@ fn Model.pages_affected(self, part: Int) -> Int {
 // The checks that went from one of `before` to one of `after`, by their paths.
 fn moves(first: Model, second: Model, before: [Str], after: [Str]) -> List<Text> {
   where_true(12, at => {
-    before.has(first.outcome(at / 2, at % 2)) and after.has(second.outcome(at / 2, at % 2))
+    before.has(first.recorded(at / 2, at % 2)) and after.has(second.recorded(at / 2, at % 2))
   })
     .map(at => "{path_of(at / 2)}/c{at % 2}")
     .sorted()
+}
+
+// The defects to retest in the last of these rounds, each with the round in which it failed.
+fn to_retest(rounds: [Model]) -> List<Text> {
+  now = rounds[rounds.size - 1]
+  var listed = List<Text>()
+  for part in now.parts.sorted_by(part => part >= 3) {
+    for criterion in now.criteria.filter(criterion => now.outcome(part, criterion) == "untested") {
+      made_in =
+        rounds.find_last_where(round => round.recorded(part, criterion) != "untested") else continue
+      if rounds[made_in].recorded(part, criterion) == "failed" {
+        listed.push("{path_of(part)}/c{criterion} {made_in}")
+      }
+    }
+  }
+
+  listed
 }
 
 // ## Entering a round
@@ -188,9 +256,17 @@ fn record_marks(team: Team, model: Model, round: Int) {
   keys = ["c0", "c1"]
   for part in model.parts {
     outcomes =
-      model.criteria.map(criterion => (keys[criterion][..], model.outcome(part, criterion)))
+      model.criteria.map(criterion => (keys[criterion][..], model.recorded(part, criterion)))
     expect team.record(path_of(part), outcomes, round).status() == 204
   }
+}
+
+fn carry(team: Team, plan: Plan, model: Model, round: Int) {
+  changed = plan.changed()
+    .filter(part => model.parts.has(part))
+    .map(part => Part { kind: if part < 3 { :component } else { :page }, key: part_keys[part] })
+
+  expect team.carry(changed, round).int_at("carried") == model.carried.size
 }
 
 // ## The comparison
@@ -212,6 +288,8 @@ fn check_rollup(shown: Reply, model: Model) {
     expect parts_at(shown, "pages.{at}.failed")
       == model.broken_parts().filter(part => model.parts_on([page]).has(part))
     expect shown.text_at("journeys.{at}.verdict") == model.verdict(model.pages_of(page))
+    expect shown.int_at("pages.{at}.carried") == model.carried_on([page])
+    expect shown.int_at("journeys.{at}.carried") == model.carried_on(model.pages_of(page))
   }
 
   expect shown.int_at("criteria.size") == model.criteria.size
@@ -220,9 +298,21 @@ fn check_rollup(shown: Reply, model: Model) {
     found = ["failed", "untested", "passed", "not_applicable"].filter(kind => outcomes.has(kind))
     expect shown.text_at("criteria.{at}.verdict") == (found.first() else "untested")
     expect shown.int_at("criteria.{at}.untested") == outcomes.count(kind => kind == "untested")
+    expect shown.int_at("criteria.{at}.carried")
+      == model.carried.keys().count(check => check.1 == criterion)
   }
 
   expect shown.int_at("defects") == model.parts.sum(part => model.failed_criteria(part).size)
+  expect shown.int_at("carried") == model.carried.size
+}
+
+fn check_retest_list(shown: Reply, rounds: [Model]) {
+  listed = List.filled_by(shown.int_at("items.size"), at => {
+    (part, criterion) = (part_at(shown, "items.{at}.part"), shown.text_at("items.{at}.criterion"))
+    "{path_of(part)}/{criterion} {shown.int_at("items.{at}.failed_in")}"
+  })
+
+  expect listed == to_retest(rounds)
 }
 
 // Returns the part that the fix at `path` is for.
@@ -297,12 +387,14 @@ fn check_audit(plans: [Plan]) {
       rounds.push(rounds[at].followed_by(plan))
       edit_scope(team, rounds[at], rounds[at + 1], at + 1)
       record_marks(team, rounds[at + 1], at + 1)
+      if at > 0 and plan.fates is not none { carry(team, plan, rounds[at + 1], at + 1) }
     }
 
     for to in 1..rounds.size {
       check_rollup(team.show("rollup", to), rounds[to])
       check_ranking(team.show("ranking", to), rounds[to])
       check_repair_order(team.show("repair-order", to), rounds[to])
+      check_retest_list(team.show("retest", to), rounds[..to + 1])
       for from in 1..to {
         shown = team.client.get("{team.path}/progress?from={from}&to={to}")
         check_progress(shown, rounds[from], rounds[to])
@@ -316,10 +408,20 @@ test "the reports on two rounds agree with the model" (site: Site, first: Marks,
   check_audit([first, second].map(marks => Plan { site, sample: everything, marks }))
 }
 
-// With three rounds, an item can be dropped and then come back.
+// With three rounds, an item can be dropped and then come back. Round 1 has nothing to carry.
 test "they agree when the scope changes between rounds" (plans: [Plan; 3]) {
   set_time_limit(240s)
-  check_audit(plans)
+  check_audit([Plan { ..plans[0], fates: none }, plans[1], plans[2]])
+}
+
+// The site stays as it is, or most pages would count as changed.
+test "they agree when passes are carried twice" (site: Site, marks: [Marks; 3], fates: [Fates; 2]) {
+  set_time_limit(240s)
+  check_audit([
+    Plan { site, sample: everything, marks: marks[0] },
+    Plan { site, sample: everything, marks: marks[1], fates: fates[0] },
+    Plan { site, sample: everything, marks: marks[2], fates: fates[1] },
+  ])
 }
 
 test "they agree when a broken page, component and criterion are dropped, and come back repaired" {
