@@ -5,7 +5,8 @@ import sql { Statement }
 import server/db
 import server/scenarios
 import server/test_db
-import ./scenes { planned_team, with_server }
+import ./main as server
+import ./scenes { admin, planned_team, with_server }
 
 with scenarios
 with Keys, KeyChecks = scenes.fake_keys()
@@ -140,5 +141,23 @@ test "a carried finding can't be a failure, or have been made in its own round" 
     }
 
     expect rows_written("update finding set tested_in = 1, outcome = 'passed' where round = 2") == 1
+  })
+}
+
+test "a finding that was saved before there was carrying can be carried" {
+  steps = Migrations.steps[..30]  // all those before "add_finding_tested_in"
+  old_rows: Sql = """
+    insert into st_seat (tenant, who, role) values ('tenant:old', 'admin', 'lead');
+    insert into audit values ('tenant:old', 'Old');
+    insert into round values ('tenant:old', 1);
+    insert into criterion values ('tenant:old', 1, 'c', 'C');
+    insert into part values ('tenant:old', 1, 'page', 'home', 'Home');
+    insert into finding values ('tenant:old', 1, 'page', 'home', 'c', 'passed', '', 'ana')
+    """
+  test_db.run(server.main, steps, inserts: [old_rows], () => {
+    rounds = "/audits/tenant:old/rounds"
+    expect admin().get("{rounds}/1/rollup").int_at("carried") == 0
+    _ = (admin().post("{rounds}/1/close", ""), admin().post(rounds, ""))
+    expect admin().post("{rounds}/2/carry", `{"changed":[]}`).int_at("carried") == 1
   })
 }

@@ -2,6 +2,7 @@ import json
 import keys { KeyChecks }
 import tasks
 import server/scenarios { Reply, becomes_true, wait }
+import ./round { Check, Outcome }
 import ./samples { part }
 import ./scenes { Team, findings_body, new_account, new_team, with_server }
 
@@ -21,6 +22,24 @@ fn put_bill(
   expect team.enter("pages/bill", body, round).status() == 204
 }
 
+// In the order of the retest list.
+table Place | path: Str         | words: Str       | name_in_carry: Str {
+  menu      | "components/menu" | "component menu" | "*menu"
+  home      | "pages/home"      | "page home"      | "home"
+  bill      | "pages/bill"      | "page bill"      | "bill"
+}
+
+type Criterion = c | d
+
+const first_findings: List<(Place, Criterion, Outcome, Text)> = [
+  (:menu, :c, :failed, "no focus"),
+  (:menu, :d, :passed, ""),
+  (:home, :c, :passed, ""),
+  (:home, :d, :not_applicable, ""),
+  (:bill, :c, :passed, "by keyboard"),
+  (:bill, :d, :failed, "no label"),
+]
+
 // Round 1 is closed with two defects, on the menu's `c` and the bill's `d`, and round 2 is open.
 fn retesting_team(name: Str = "bank") -> Team {
   team = new_team(name)
@@ -28,16 +47,9 @@ fn retesting_team(name: Str = "bank") -> Team {
   _ = team.enter_page("home", ["menu"])
   put_bill(team, round: 1)
   _ = (team.enter_journey("pay", ["home", "bill"]), team.enter_journey("visit", ["home"]))
-  for (path, criterion, outcome, note) in [
-    ("components/menu", "c", "failed", "no focus"),
-    ("components/menu", "d", "passed", ""),
-    ("pages/home", "c", "passed", ""),
-    ("pages/home", "d", "not_applicable", ""),
-    ("pages/bill", "c", "passed", "by keyboard"),
-    ("pages/bill", "d", "failed", "no label"),
-  ] {
-    body = findings_body([(criterion, outcome)], note)
-    expect team.auditor.patch("{team.round()}/{path}/findings", body).status() == 204
+  for (place, criterion, outcome, note) in first_findings {
+    body = findings_body([(criterion.name, outcome.name)], note)
+    expect team.auditor.patch("{team.round()}/{place.path}/findings", body).status() == 204
   }
 
   wait(1m)  // so that round 2's times differ from round 1's
@@ -71,7 +83,7 @@ fn progress(team: Team, from: Int = 1, to: Int = 2) -> Reply {
 fn ints(shown: Reply, paths: [Str]) -> List<Int> { paths.map(path => shown.int_at(path)) }
 
 fn one_check(name: Str, criterion: Str) -> Text {
-  json.encode([round.Check { part: part(name), criterion }])
+  json.encode([Check { part: part(name), criterion }])
 }
 
 test "a carry brings what was clear forward as it was recorded, and the rollup counts it" {
@@ -421,5 +433,79 @@ test "a page's `next` doesn't tell how much other audits have entered" {
   with_server(() => {
     (first, second) = (retesting_team(), retesting_team("shop"))
     expect first.show("retest?limit=1", 2).body == second.show("retest?limit=1", 2).body
+  })
+}
+
+// ## Any order of work
+
+type Action = record(Place, Criterion, Outcome) | carry(Place?) | move_bill(Bool) | next_round
+type Actions = List<Action> where it.size <= 12
+
+// What the auditor really found, oldest first. It knows nothing of carrying.
+data Made { place: Place, criterion: Criterion, outcome: Outcome, round: Int }
+
+fn check_against(team: Team, history: [Made], round: Int) {
+  var defects = List<Text>()
+  for place in Place.all {
+    shown = lines(team, place.path, round)
+    for criterion in Criterion.all {
+      line = shown[Int(criterion)]
+      last = history.last_where(made => made.place == place and made.criterion == criterion)
+        else panic("round 1 made every check")
+      if last.round == round {
+        expect line == last.outcome.name
+      } else if last.outcome is :failed {
+        expect line == "untested"
+        defects.push("{place.words} {criterion.name} {last.round}")
+      } else {
+        expect line == "untested" or line == "{last.outcome.name} in {last.round}"
+      }
+    }
+  }
+
+  expect to_retest(team, round) == defects
+}
+
+test "no order of work carries a stale finding, changes progress or loses a defect" (
+  actions: Actions,
+) {
+  set_time_limit(240s)
+  with_server(() => {
+    team = retesting_team()
+    var round = 2
+    var history = first_findings.map(((place, criterion, outcome, _)) => Made {
+      place,
+      criterion,
+      outcome,
+      round: 1,
+    })
+
+    for action in actions {
+      match action {
+        :record(place, criterion, outcome) => {
+          record(team, place.path, criterion.name, outcome.name, round)
+          history.retain(
+            made => (made.place, made.criterion, made.round) != (place, criterion, round)
+          )
+          if outcome is not :untested { history.push(Made { place, criterion, outcome, round }) }
+        }
+        :carry(changed) => {
+          before = progress(team, round - 1, round).body
+          _ = carried(team, if changed is some(place) { [place.name_in_carry] } else { [] }, round)
+          expect progress(team, round - 1, round).body == before
+        }
+        :move_bill(is_back) => put_bill(
+          team,
+          url: if is_back { bill_url } else { "https://example.ro/new" },
+          round: round,
+        )
+        :next_round => {
+          _ = (team.close(round), team.start_round())
+          round += 1
+        }
+      }
+
+      check_against(team, history, round)
+    }
   })
 }
