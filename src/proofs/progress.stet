@@ -62,9 +62,6 @@ proof fn same_outcomes(round: Round, other: Round) {
   require has_same_work(round, other)
 
   claim every check: Check { round.fresh_outcome(check) == other.fresh_outcome(check) }
-
-  prove every check: Check { was_made(round, check) == made_in(round).has(check) }
-  prove every check: Check { was_made(other, check) == made_in(other).has(check) }
 }
 
 proof fn picked_from_made(checks: [Check], round: Round, other: Round) {
