@@ -37,6 +37,40 @@ api GET $round/repair-order
 {"fixes":[{"part":{"kind":"component","key":"menu"},"criteria":["2.1.1"],"pages_affected":1,"unblocks":["pay"],"leaves_untested":[],"still_blocked":[]}]}
 ```
 
+### A retest
+Once the client has repaired the menu, the lead opens round 2 and carries the page's pass forward.
+`changed` names any parts that need testing afresh, as in `[{"kind": "page", "key": "bill"}]`.
+
+```sh
+api POST $round/close
+api POST $audit/rounds
+round=$audit/rounds/2
+api POST $round/carry '{"changed": []}'
+api GET $round/retest
+```
+```json
+{"number":2}
+{"carried":1}
+{"items":[{"part":{"kind":"component","key":"menu"},"criterion":"2.1.1","failed_in":1,"note":""}]}
+```
+
+The menu passes its retest. The journey then passes too, on one carried finding, and progress compares
+only the check that was made again.
+
+```sh
+api PATCH $round/components/menu/findings '{"findings": [{"criterion": "2.1.1", "outcome": "passed"}]}'
+api GET $round/rollup | field journeys
+api GET "$audit/progress?from=1&to=2" | field compared
+api POST $round/close
+```
+```text
+[{'key': 'pay', 'verdict': 'passed', 'failed_pages': [], 'untested_pages': [], 'carried': 1}]
+1
+```
+
+The retest list has only the defects. What wasn't carried because it changed, or is new, is `untested`
+in the rollup.
+
 ## Routes
 `A` stands for `/audits/:audit`, and `R` for `A/rounds/:round`. A *part* is a shared component or a
 page's own content, and a *check* is one criterion on one part.
@@ -56,8 +90,10 @@ page's own content, and a *check* is one criterion on one part.
 | `PUT`, `DELETE R/journeys/:key` | lead | `title` and `pages` |
 | `GET R/scope` | member | All four lists |
 | `PATCH R/pages/:key/findings`, `R/components/:key/findings` | auditor, lead | `findings`, each with a `criterion`, an optional `note`, and an `outcome` of `passed`, `failed`, `not_applicable`, or `untested` to withdraw it. An untested check can't have a note |
-| `GET` the same two | member | The part's outcome on each criterion |
-| `GET R/rollup` | member | The number of defects, and a verdict on each criterion, journey and page |
+| `GET` the same two | member | The part's outcome on each criterion. A carried finding has `tested_in`, the round in which it was made |
+| `POST R/carry` | lead | `changed`, a list of parts. Carries the last round's passes forward, and returns how many findings are `carried` |
+| `GET R/retest` | member | Each check that has no finding and failed when it was last made, with `failed_in` and that failure's `note` |
+| `GET R/rollup` | member | The number of defects, and a verdict on each criterion, journey and page. The whole and each of those says how many of its checks are `carried` |
 | `GET R/ranking` | member | The broken components, by the journeys that each repair alone would unblock |
 | `GET R/repair-order` | member | Every broken part, each the most useful once those before it are repaired |
 | `GET A/progress?from=1&to=2` | member | What was fixed, still fails or has regressed, and what fails that wasn't checked before |
@@ -68,12 +104,23 @@ failed in the later round and wasn't made in the earlier is in `failing_only_aft
 moves to another part, as when a page's form is entered as a component, shows both in `fixed` and in
 that list.
 
-The lists of audits, members and rounds come in pages: pass a reply's `next` as `?after=`. A write to
-an audit that's repeated with the same `Idempotency-Key` header is done once.
+A carry gives each check that has no finding the one from the round just before, if that was `passed` or
+`not_applicable`. It leaves out the parts in `changed`, and any page whose `url` or set of `components`
+differs from that round's. Naming a component doesn't change the pages that show it. Each carry replaces
+the round's last one, and recording on a check replaces its carried finding. Progress treats a carried
+finding as untested, and the other reports treat it like any other.
+
+The lists of audits, members, rounds and retests come in pages: pass a reply's `next` as `?after=`. A write
+to an audit that's repeated with the same `Idempotency-Key` header is done once.
 
 A round holds up to 200 criteria, 100 components, 500 pages, and 200 journeys of up to 100 pages. At
-that size a report takes one to five seconds. A server makes four reports at a time, and at most two
-for one account. The others wait, and get 503 if their turn hasn't come in 30 seconds.
+that size a report takes one to five seconds. A carry takes about 10, or 40 if every note is as long as
+it can be, and the audit's other writes wait for it. A server makes four reports, carries or pages of a
+retest list at a time, and at most two for one account. The others wait, and get 503 if their turn
+hasn't come in 30 seconds.
+
+When you upgrade from a release that had no carrying, stop it before anyone carries. It would count
+carried findings as made, so it won't start again on this database.
 
 ## What's proved
 The numbers are those of the rules in NOTES.md. These hold for any rows that were read for a round:
@@ -85,6 +132,7 @@ The numbers are those of the rules in NOTES.md. These hold for any rows that wer
   is a saved finding on every criterion, for each of its pages and their components. (2)
 - The rollup has a line for each criterion, journey and page, with exact counts and lists. Each defect
   is listed once under its criterion and counted once in the total, whichever pages show it. (3)
+- Each `carried` in the rollup is exact, and counts a check once however many of the pages show it.
 - The ranking has each broken component once, and nothing else, in order of how many journeys each
   would unblock.
 - The repair order has each broken part once, and nothing else. At each step, no other repair would
@@ -99,8 +147,11 @@ The numbers are those of the rules in NOTES.md. These hold for any rows that wer
   the checks that were made in both, and the numbers add up. (5)
 - Each defect of the later round is in `still_failing`, `regressed` or `failing_only_after`, just once,
   and nothing else is. (9)
+- Progress is the same whatever is carried into either round, so long as the recorded findings are the
+  same. That a carry leaves those alone is only tested. (12)
 
-It's also proved that a report reads its rounds and computes only once it has been given a turn.
+It's also proved that a report reads its rounds and computes, and a carry writes, only once it has been
+given a turn.
 
 ### Where the proofs stop
 They begin at the rows that the SQL returned, and end at the report that a handler is given. They
@@ -117,11 +168,15 @@ The database refuses to commit a write that would break one of these, whichever 
 - A closed round never changes: neither its dates, nor its scope, nor its findings. (6)
 - An audit has a lead, and at most one open round.
 - A check has at most one finding, and a finding, page or journey names only what's in its round.
+- A carried finding is never a failure, and its `tested_in` is an earlier round. (11)
 
 ## What's only tested
 - All that's outside the proofs, from a request to its report. The server's reports are compared with
   a slow model, on generated audits whose criteria, components and pages come and go between rounds.
 - How ties between repairs are broken, beyond what rule 8 needs. The model checks that too.
+- Which findings are carried or dropped, and what's on the retest list. The model checks carries and the
+  list too. On generated orders of recording, carrying and closing, a carried finding is always the last
+  one made, progress and recorded findings are left alone, and no defect leaves the list early. (11 to 13)
 - That a finding is read back with its note, or else is refused.
 - That every route that writes to a round refuses a closed one, and that a write that races the closing
   is in the round or refused. The database's rules are tried on every table of a round's rows. (6)
@@ -132,6 +187,7 @@ The database refuses to commit a write that would break one of these, whichever 
   consultant and another admin, and the stored accounts are compared after each request. (10)
 - That every route refuses a token that was ended while the request was on its way. (7)
 - The largest round, on the built server, and that one client's many reports on it don't hold up another
-  audit. `slow/two_largest_rounds.sh` adds a second round and compares the two, which `stet test` doesn't.
+  audit. `slow/two_largest_rounds.sh` adds a second round, compares the two, and carries the second into a
+  third, which `stet test` doesn't.
 
 The tests of every route or table find those for themselves, so they cover any that's added later.
