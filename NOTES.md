@@ -21,6 +21,9 @@ None.
 11. A carried finding is always the last one that was really made on its check, and never a failure.
 12. Carrying never changes my progress, or a finding that was recorded in this round.
 13. A defect stays on my retest list, round after round, until its check is made again or leaves the scope.
+14. Each broken part is in my repair order's reply exactly once: in `skipped` if I named it, and otherwise
+    in `fixes`.
+15. Skipping changes no later reply, for me or for anyone else.
 
 ## Other rules
 - A component's defect is recorded once, on the component. A page's own findings cover only what isn't
@@ -42,6 +45,11 @@ None.
 - For nearness, each journey that a part blocks counts its broken parts that aren't yet repaired, each
   once, and afresh at each step. Untested checks add nothing. The part with the smallest such count goes
   first, and one that blocks no journey comes after all that block one.
+- A skipped part stays broken. So a journey that it blocks is in `still_blocked` for each of its other
+  parts, and is never unblocked. Rules 4 and 8 compare only the repairs that aren't skipped.
+- Such a journey can't lose its last defect, so it mustn't draw repairs from one that can (rule 8). Nearness
+  is taken first over the journeys that no skipped part blocks, and then, to break a tie, over all of them.
+- An entry of `skip` that couldn't hold a key, such as `page:Home`, gets a plain 400, and not `unknown_key`.
 - The repair order is greedy, as the spec asks. Another order may unblock more with as many fixes.
 - Rounds are matched by key, so keep an item's key to compare it, and never reuse one for something else.
 - A check that goes from `not_applicable` to `failed` has regressed.
