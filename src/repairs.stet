@@ -154,10 +154,10 @@ fn ranked_components(rollup: Rollup, hurdles: [Hurdles]) -> List<Candidate> {
 // ## The repair order
 
 // Whether `fix` is honest about the journeys that it unblocks after `done`, and no other repair
-// would unblock more.
-pub spec fn is_best_next(round: Round, done: [Fix], fix: Fix) -> Bool {
+// that isn't skipped would unblock more.
+pub spec fn is_best_next(round: Round, skip: [Part], done: [Fix], fix: Fix) -> Bool {
   fix.unblocks == would_pass(round, done, fix.part, round.journeys) and every part in round.parts {
-    would_pass(round, done, part, round.journeys).size <= fix.unblocks.size
+    skip.has(part) or would_pass(round, done, part, round.journeys).size <= fix.unblocks.size
   }
 }
 
@@ -177,15 +177,17 @@ pub spec fn helps_nearest(round: Round, done: [Fix], part: Part) -> Bool {
   }
 }
 
-// Every broken part, with each chosen as the most useful once those before it are repaired.
-pub fn repair_order(rollup: Rollup) -> List<Fix> {
-  // No defect is left out, and nothing is repaired twice or for no reason.
+// Every broken part that isn't in `skip`, with each chosen as the most useful once those before it
+// are repaired. A skipped part stays broken, so it goes on blocking its journeys.
+pub fn repair_order(rollup: Rollup, skip: [Part] = []) -> List<Fix> {
+  // No other defect is left out, and nothing is repaired twice or for no reason.
   claim every part in rollup.round.parts {
-    result.count(fix => fix.part == part) == if rollup.round.has_defect(part) { 1 } else { 0 }
+    result.count(fix => fix.part == part)
+      == if rollup.round.has_defect(part) and not skip.has(part) { 1 } else { 0 }
   }
 
   claim every fix in result { rollup.round.parts.has(fix.part) }
-  claim every at, fix in result { is_best_next(rollup.round, result[..at], fix) }
+  claim every at, fix in result { is_best_next(rollup.round, skip, result[..at], fix) }
   claim every at, fix in result { has_true_details(rollup.round, result[..at], fix) }
   claim if rollup.round.lists_all_parts() {
     every at, fix in result { helps_nearest(rollup.round, result[..at], fix.part) }
@@ -195,17 +197,18 @@ pub fn repair_order(rollup: Rollup) -> List<Fix> {
   var hurdles = all_hurdles(rollup), order = List<Fix>()
   var waiting = all_candidates(rollup, hurdles)
   proof one_for_each_broken_part(waiting, round)
+  waiting.retain(candidate => not skip.has(candidate.part))
   while not waiting.is_empty() {
     // The prover can find most of these. They're kept to say what holds at each step.
     invariant describe_all(hurdles, round, order, round.journeys)
     invariant every part in round.parts {
       order.count(fix => fix.part == part) + waiting.count(candidate => candidate.part == part)
-        == if round.has_defect(part) { 1 } else { 0 }
+        == if round.has_defect(part) and not skip.has(part) { 1 } else { 0 }
     }
 
     invariant every fix in order { round.parts.has(fix.part) }
     invariant every candidate in waiting { round.parts.has(candidate.part) }
-    invariant every at, fix in order { is_best_next(round, order[..at], fix) }
+    invariant every at, fix in order { is_best_next(round, skip, order[..at], fix) }
     invariant every candidate in waiting { candidate.describes(round) }
     invariant every at, fix in order { has_true_details(round, order[..at], fix) }
     invariant every each in hurdles { each.blockers.all_distinct(part => part) }
@@ -217,7 +220,7 @@ pub fn repair_order(rollup: Rollup) -> List<Fix> {
     spec candidates = waiting
     fix = take_best(edit waiting, hurdles)
     proof is_nearest(hurdles, round, order, candidates, fix.part)
-    proof is_best(hurdles, round, order, fix)
+    proof is_best(hurdles, round, skip, order, fix)
     proof details_are_true(hurdles, round, order, fix)
 
     spec before = hurdles
@@ -227,6 +230,23 @@ pub fn repair_order(rollup: Rollup) -> List<Fix> {
   }
 
   order
+}
+
+pub data Skipped is Json { part: Part, criteria: List<Text> }
+
+// The broken parts that `skip` keeps out of the repair order.
+pub fn skipped(rollup: Rollup, skip: [Part]) -> List<Skipped> {
+  claim result.map(each => each.part)
+    == rollup.round.parts.filter(part => skip.has(part) and rollup.round.has_defect(part))
+  claim every each in result { each.criteria == failed_criteria(rollup.round, each.part) }
+
+  round = rollup.round
+  round.parts
+    .filter(part => skip.has(part) and rollup.standing(part).has_defect)
+    .map(part => Skipped {
+      part,
+      criteria: round.criteria.filter(criterion => round.outcome(part, criterion) is :failed),
+    })
 }
 
 // Of those that tie, this takes the first.

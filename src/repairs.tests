@@ -124,3 +124,29 @@ test "the counts are taken afresh at each step" {
   )
   expect part_keys(repair_order(Rollup(round))) == ["f1", "f2", "p1", "p2", "n1", "n2", "n3"]
 }
+
+test "a skipped part stays broken, so no fix unblocks a journey that it's on" {
+  round = sample(
+    ["*chat F", "*menu F", "home P", "help P", "faq -"],
+    ["home *menu", "help *menu *chat", "faq *menu *chat"],
+    ["visit home", "ask help", "learn faq"],
+  )
+  [menu] = repair_order(Rollup(round), [part("*chat")]) else panic("only the menu is left")
+  expect menu.unblocks == ["visit"] and menu.leaves_untested == []
+  expect menu.still_blocked == ["ask", "learn"]
+}
+
+test "the fixes are weighed without the repairs that are skipped" {
+  round = sample(
+    ["*menu F", "*search F", "*form F", "a P", "b P", "c P"],
+    ["a *menu", "b *menu *search", "c *form"],
+    ["read a", "find b", "compare a b", "pay c"],
+  )
+  expect part_keys(repair_order(Rollup(round), [part("*menu")])) == ["form", "search"]
+}
+
+test "skipping a page skips neither the components that it shows nor one that has its key" {
+  rollup = Rollup(sample(["*news FP", "*map PF", "news FF"], ["news *news *map"], ["read news"]))
+  expect repair_order(rollup, [part("news")]).map(fix => fix.part) == [part("*news"), part("*map")]
+  expect skipped(rollup, [part("news")]) == [Skipped { part: part("news"), criteria: ["c0", "c1"] }]
+}

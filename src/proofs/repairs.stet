@@ -27,16 +27,18 @@ proof fn same_journey(hurdles: Hurdles, round: Round, done: [Fix], part: Part, j
   claim hurdles.is_unblocked_by(part) == unblocks(round, done, part, journey)
 }
 
-proof fn is_best(hurdles: [Hurdles], round: Round, done: [Fix], fix: Fix) {
+proof fn is_best(hurdles: [Hurdles], round: Round, skip: [Part], done: [Fix], fix: Fix) {
   require describe_all(hurdles, round, done, round.journeys)
   require fix.unblocks == unblocked(hurdles, fix.part)
   require every part in round.parts {
-    if round.has_defect(part) and done.count(made => made.part == part) == 0 {
+    if round.has_defect(part)
+        and not skip.has(part)
+        and done.count(made => made.part == part) == 0 {
       unblocked(hurdles, part).size <= fix.unblocks.size
     }
   }
 
-  claim is_best_next(round, done, fix)
+  claim is_best_next(round, skip, done, fix)
 
   same_journeys(hurdles, round, done, fix.part, round.journeys)
 }
