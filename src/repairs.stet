@@ -165,15 +165,23 @@ pub spec fn repairs_left(round: Round, done: [Fix], journey: Journey) -> Int {
   round.parts.count(part => blocks(round, done, part, journey))
 }
 
+// Whether the journey has a defect in a skipped part, so that it fails whatever else is repaired.
+pub spec fn is_stuck(round: Round, skip: [Part], journey: Journey) -> Bool {
+  any part in skip { blocks(round, [], part, journey) }
+}
+
 // Whether no journey that still has a defect after `done` needs fewer repairs than one that the
-// part blocks.
-pub spec fn helps_nearest(round: Round, done: [Fix], part: Part) -> Bool {
+// part blocks. Neither of the two may be stuck.
+pub spec fn helps_nearest(round: Round, skip: [Part], done: [Fix], part: Part) -> Bool {
   opaque
   every journey in round.journeys {
-    repairs_left(round, done, journey) == 0 or any near in round.journeys {
-      blocks(round, done, part, near)
-        and repairs_left(round, done, near) <= repairs_left(round, done, journey)
-    }
+    repairs_left(round, done, journey) == 0
+      or is_stuck(round, skip, journey)
+      or any near in round.journeys {
+        blocks(round, done, part, near)
+          and not is_stuck(round, skip, near)
+          and repairs_left(round, done, near) <= repairs_left(round, done, journey)
+      }
   }
 }
 
@@ -190,7 +198,7 @@ pub fn repair_order(rollup: Rollup, skip: [Part] = []) -> List<Fix> {
   claim every at, fix in result { is_best_next(rollup.round, skip, result[..at], fix) }
   claim every at, fix in result { has_true_details(rollup.round, result[..at], fix) }
   claim if rollup.round.lists_all_parts() {
-    every at, fix in result { helps_nearest(rollup.round, result[..at], fix.part) }
+    every at, fix in result { helps_nearest(rollup.round, skip, result[..at], fix.part) }
   }
 
   spec round = rollup.round
@@ -198,6 +206,9 @@ pub fn repair_order(rollup: Rollup, skip: [Part] = []) -> List<Fix> {
   var waiting = all_candidates(rollup, hurdles)
   proof one_for_each_broken_part(waiting, round)
   waiting.retain(candidate => not skip.has(candidate.part))
+
+  // For each journey, whether a skipped part blocks it.
+  stuck = hurdles.map(each => skip.any(part => each.blockers.has(part)))
   while not waiting.is_empty() {
     // The prover can find most of these. They're kept to say what holds at each step.
     invariant describe_all(hurdles, round, order, round.journeys)
@@ -214,12 +225,12 @@ pub fn repair_order(rollup: Rollup, skip: [Part] = []) -> List<Fix> {
     invariant every each in hurdles { each.blockers.all_distinct(part => part) }
     invariant every candidate in waiting { candidate.is_placed_in(hurdles) }
     invariant if round.lists_all_parts() {
-      every at, fix in order { helps_nearest(round, order[..at], fix.part) }
+      every at, fix in order { helps_nearest(round, skip, order[..at], fix.part) }
     }
 
     spec candidates = waiting
-    fix = take_best(edit waiting, hurdles)
-    proof is_nearest(hurdles, round, order, candidates, fix.part)
+    fix = take_best(edit waiting, hurdles, stuck)
+    proof is_nearest(hurdles, stuck, round, skip, order, candidates, fix.part)
     proof is_best(hurdles, round, skip, order, fix)
     proof details_are_true(hurdles, round, order, fix)
 
@@ -250,8 +261,8 @@ pub fn skipped(rollup: Rollup, skip: [Part]) -> List<Skipped> {
 }
 
 // Of those that tie, this takes the first.
-fn take_best(edit waiting: List<Candidate>, hurdles: [Hurdles]) -> Fix {
-  require not waiting.is_empty()
+fn take_best(edit waiting: List<Candidate>, hurdles: [Hurdles], stuck: [Bool]) -> Fix {
+  require not waiting.is_empty() and stuck.size == hurdles.size
   proved require every each in hurdles { each.blockers.all_distinct(part => part) }
   proved require every candidate in waiting { candidate.is_placed_in(hurdles) }
 
@@ -262,18 +273,20 @@ fn take_best(edit waiting: List<Candidate>, hurdles: [Hurdles]) -> Fix {
     unblocked(hurdles, candidate.part).size <= result.unblocks.size
   }
 
-  claim every candidate in old waiting { is_as_near(hurdles, result.part, candidate.part) }
+  claim every candidate in old waiting { is_as_near(hurdles, stuck, result.part, candidate.part) }
   claim every part: Part {
     waiting.count(candidate => candidate.part == part) + Int(result.part == part)
       == (old waiting).count(candidate => candidate.part == part)
   }
 
   best = waiting.find_min_by(candidate => {
-    (gain(hurdles, candidate), distance(hurdles, candidate), reach(candidate))
+    (gain(hurdles, candidate), distance(hurdles, stuck, candidate), reach(candidate))
   }) else panic("one is waiting")
 
-  prove every candidate in waiting { is_as_near(hurdles, waiting[best].part, candidate.part) } by {
-    lower_is_nearer(hurdles, waiting[best], candidate)
+  prove every candidate in waiting {
+    is_as_near(hurdles, stuck, waiting[best].part, candidate.part)
+  } by {
+    lower_is_nearer(hurdles, stuck, waiting[best], candidate)
   }
 
   fix_for(hurdles, waiting.remove(best))
@@ -323,19 +336,26 @@ pub proof fn promise_is_kept(
 }
 
 // No other order would have a journey lose its last defect sooner. Suppose that a client makes the
-// first `at` fixes, and that making `others` next would clear a journey. Then going on in order
-// clears one too, in no more repairs.
-pub proof fn no_order_is_sooner(rollup: Rollup, at: Size, others: [Fix], journey: Journey) {
+// first `at` fixes, and that making `others` next, none of them skipped, would clear a journey.
+// Then going on in order clears one too, in no more repairs.
+pub proof fn no_order_is_sooner(
+  rollup: Rollup,
+  skip: [Part],
+  at: Size,
+  others: [Fix],
+  journey: Journey,
+) {
   spec round = rollup.round
-  spec order = repair_order(rollup)
+  spec order = repair_order(rollup, skip)
 
   require round.lists_all_parts() and round.journeys.has(journey) and at <= order.size
+  require every fix in others { not skip.has(fix.part) }
   require clears(round, order[..at], order[..at] + others, journey)
 
   claim clears_within(round, order, at, others.size)
 
   each_mends_one(round, order[..at], others, journey)
-  nearest_is_cleared(round, order, at, others.size, journey)
+  nearest_is_cleared(round, skip, order, at, others.size, journey)
 }
 
 // Whether the journey has a defect after `done`, and none after `later`.
@@ -440,10 +460,13 @@ spec fn Candidate.is_placed_in(self, hurdles: [Hurdles]) -> Bool {
 }
 
 // Whether, for each journey that `other` blocks, `part` blocks one that has no more blockers.
-spec fn is_as_near(hurdles: [Hurdles], part: Part, other: Part) -> Bool {
-  every far in hurdles {
-    not far.blockers.has(other) or any near in hurdles {
-      near.blockers.has(part) and near.blockers.size <= far.blockers.size
+// Neither of the two may be stuck.
+spec fn is_as_near(hurdles: [Hurdles], stuck: [Bool], part: Part, other: Part) -> Bool {
+  stuck.size == hurdles.size and every far in 0..hurdles.size {
+    stuck[far] or not hurdles[far].blockers.has(other) or any near in 0..hurdles.size {
+      not stuck[near]
+        and hurdles[near].blockers.has(part)
+        and hurdles[near].blockers.size <= hurdles[far].blockers.size
     }
   }
 }
@@ -481,8 +504,16 @@ fn gain(hurdles: [Hurdles], candidate: Candidate) -> (Int, Int) {
 }
 
 // The fewest repairs that any journey it blocks still needs. A part that blocks none comes last.
-fn distance(hurdles: [Hurdles], candidate: Candidate) -> Int {
-  candidate.journeys.map(at => hurdles[at].blockers.size).min() else Int.max_value()
+// A stuck journey is never cleared, however near it seems, so it only counts to break a tie.
+fn distance(hurdles: [Hurdles], stuck: [Bool], candidate: Candidate) -> (Int, Int) {
+  var to_clear = Int.max_value(), to_any = Int.max_value()
+  for at in candidate.journeys {
+    repairs = hurdles[at].blockers.size
+    if not stuck[at] { to_clear = min(to_clear, repairs) }
+    to_any = min(to_any, repairs)
+  }
+
+  (to_clear, to_any)
 }
 
 fn reach(candidate: Candidate) -> (Int, Int, Int) {

@@ -150,3 +150,36 @@ test "skipping a page skips neither the components that it shows nor one that ha
   expect repair_order(rollup, [part("news")]).map(fix => fix.part) == [part("*news"), part("*map")]
   expect skipped(rollup, [part("news")]) == [Skipped { part: part("news"), criteria: ["c0", "c1"] }]
 }
+
+// `ask` has fewer broken parts than `pay`, but repairing `help` first would only make `pay` wait.
+test "a journey that a skipped part blocks doesn't draw repairs from one that can be cleared" {
+  rollup = Rollup(
+    sample(
+      ["*chat F", "help F", "p1 F", "p2 F", "p3 F"],
+      ["help *chat", "p1", "p2", "p3"],
+      ["ask help", "pay p1 p2 p3"],
+    )
+  )
+  expect part_keys(repair_order(rollup)) == ["chat", "help", "p1", "p2", "p3"]
+  expect part_keys(repair_order(rollup, [part("*chat")])) == ["p1", "p2", "p3", "help"]
+}
+
+test "skipping a part that has no defect doesn't put its journey further off" {
+  round = sample(
+    ["*map P", "*new -", "n1 F", "n2 F", "n3 F", "p1 F", "p2 F"],
+    ["n1", "n2", "n3", "p1 *map", "p2 *new"],
+    ["news n1 n2 n3", "pay p1 p2"],
+  )
+  expect repair_order(Rollup(round), [part("*map"), part("*new")]) == repair_order(Rollup(round))
+}
+
+// `p3` and `help` are on `ask`, which is the nearest, while `p1` and `a1` block more journeys.
+test "where it delays no journey, one that a skipped part blocks counts for nearness as usual" {
+  round = sample(
+    ["*chat F", "idle F", "a1 F", "a2 F", "a3 F", "help F", "p1 F", "p2 F", "p3 F", "p4 F"],
+    ["idle", "a1 *chat", "a2", "a3", "help *chat", "p1", "p2", "p3", "p4"],
+    ["ask help p3", "a a1 a2 a3 p1", "b a1 a2 a3 p1", "pay p1 p2 p3 p4"],
+  )
+  expect part_keys(repair_order(Rollup(round), [part("*chat")]))
+    == ["p3", "p1", "p2", "p4", "help", "a1", "a2", "a3", "idle"]
+}

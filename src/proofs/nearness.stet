@@ -3,13 +3,14 @@ part of repairs
 
 // ## One step
 
-proof fn lower_is_nearer(hurdles: [Hurdles], best: Candidate, other: Candidate) {
+proof fn lower_is_nearer(hurdles: [Hurdles], stuck: [Bool], best: Candidate, other: Candidate) {
   require every each in hurdles { each.blockers.all_distinct(part => part) }
+  require stuck.size == hurdles.size
   require best.is_placed_in(hurdles) and other.is_placed_in(hurdles)
-  require (gain(hurdles, best), distance(hurdles, best))
-    <= (gain(hurdles, other), distance(hurdles, other))
+  require (gain(hurdles, best), distance(hurdles, stuck, best))
+    <= (gain(hurdles, other), distance(hurdles, stuck, other))
 
-  claim is_as_near(hurdles, best.part, other.part)
+  claim is_as_near(hurdles, stuck, best.part, other.part)
 
   // A journey that one repair clears is as near as any can be.
   prove every each in hurdles { not each.is_cleared_by(best.part) or each.blockers.size == 1 }
@@ -39,20 +40,22 @@ proof fn counts_repairs_left(hurdles: Hurdles, round: Round, done: [Fix], journe
 
 proof fn is_nearest(
   hurdles: [Hurdles],
+  stuck: [Bool],
   round: Round,
+  skip: [Part],
   done: [Fix],
   waiting: [Candidate],
   part: Part,
 ) {
   require describe_all(hurdles, round, done, round.journeys)
   require every each in hurdles { each.blockers.all_distinct(blocker => blocker) }
-  require every candidate in waiting { is_as_near(hurdles, part, candidate.part) }
+  require every candidate in waiting { is_as_near(hurdles, stuck, part, candidate.part) }
   require every other in round.parts {
     done.count(fix => fix.part == other) + waiting.count(candidate => candidate.part == other)
-      == if round.has_defect(other) { 1 } else { 0 }
+      == if round.has_defect(other) and not skip.has(other) { 1 } else { 0 }
   }
 
-  claim if round.lists_all_parts() { helps_nearest(round, done, part) }
+  claim if round.lists_all_parts() { helps_nearest(round, skip, done, part) }
 
   if round.lists_all_parts() {
     prove every at in 0..hurdles.size {
@@ -92,14 +95,22 @@ proof fn each_mends_one(round: Round, done: [Fix], more: [Fix], journey: Journey
   }
 }
 
-proof fn nearest_is_cleared(round: Round, order: [Fix], at: Int, most: Int, journey: Journey) {
+proof fn nearest_is_cleared(
+  round: Round,
+  skip: [Part],
+  order: [Fix],
+  at: Int,
+  most: Int,
+  journey: Journey,
+) {
   decreases most
   require round.lists_all_parts() and round.journeys.has(journey) and 0 <= at <= order.size
-  require every step, fix in order { helps_nearest(round, order[..step], fix.part) }
+  require every step, fix in order { helps_nearest(round, skip, order[..step], fix.part) }
   require every part in round.parts {
-    not round.has_defect(part) or any fix in order { fix.part == part }
+    not round.has_defect(part) or skip.has(part) or any fix in order { fix.part == part }
   }
 
+  require not is_stuck(round, skip, journey)
   require 0 < repairs_left(round, order[..at], journey) <= most
 
   claim clears_within(round, order, at, most)
@@ -109,6 +120,7 @@ proof fn nearest_is_cleared(round: Round, order: [Fix], at: Int, most: Int, jour
   spec end = min(at + most, order.size)
   near = round.journeys.first_where(each => {
     blocks(round, done, order[at].part, each)
+      and not is_stuck(round, skip, each)
       and repairs_left(round, done, each) <= repairs_left(round, done, journey)
   }) else return
 
@@ -117,6 +129,6 @@ proof fn nearest_is_cleared(round: Round, order: [Fix], at: Int, most: Int, jour
   if repairs_left(round, order[..at + 1], near) == 0 {
     prove clears(round, done, order[..end], near)
   } else {
-    nearest_is_cleared(round, order, at + 1, most - 1, near)
+    nearest_is_cleared(round, skip, order, at + 1, most - 1, near)
   }
 }
