@@ -28,6 +28,7 @@ fn set_up_audit(name: Str) -> Customer {
 
   _ = team.carry([part("home"), part("*{name}-form")])
   _ = team.show("retest", 2)
+  _ = team.show("repair-order?skip=component:{name}-form", 2)
   _ = team.client.get("{team.path}/progress?from=1&to=2")
   _ = team.enter_page("spare", [], round: 2)
   for item in ["criteria/spare", "components/spare"] { _ = team.enter(item, round: 2) }

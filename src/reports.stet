@@ -7,9 +7,11 @@ import server/slots
 import server/verbs { Verbs }
 import ./access { Member }
 import ./criteria { Tally }
+import ./names { Slug }
 import ./progress { Progress }
-import ./repairs { Fix }
-import ./round { Journey, Page, Part }
+import ./repairs { Fix, Skipped }
+import ./round { Journey, Kind, Page, Part }
+import ./scope
 import ./stored { Stored }
 import ./verdicts { Rollup, Verdict }
 
@@ -42,7 +44,7 @@ fn make_report<Report: Copy + Owned>(
   member: Member,
   request: http.Request,
   numbers: [Int],
-  make: pure fn([Stored]) -> Report,
+  make: pure fn([Stored]) -> Report fails error.Error,
 ) -> Report {
   in_turn(() => {
     rows = db.snapshot(tx => {
@@ -155,12 +157,48 @@ fn show_ranking(member: Member, request: http.Request, round: Int) -> Ranking {
   })
 }
 
-data RepairOrder is Json { fixes: List<Fix> }
+data RepairOrder is Json { fixes: List<Fix>, skipped: List<Skipped>? }
 
-fn show_repair_order(member: Member, request: http.Request, round: Int) -> RepairOrder {
+// This reads ?skip=component:chat,page:news. An empty `skip` is none.
+data Skipping is http.Query { skip: Text? }
+
+const max_skip_entries = 50
+
+fn show_repair_order(
+  member: Member,
+  request: http.Request,
+  round: Int,
+  query: Skipping,
+) -> RepairOrder {
+  skip = if query.skip is some(text) { parse_skip(text) } else { [] }
   make_report(member, request, [round], rows => {
-    RepairOrder { fixes: repairs.repair_order(Rollup(rows[0].round())) }
+    rollup = Rollup(rows[0].round())
+    scope.check_known("skip", skip, rollup.round.parts)
+    repair_report(rollup, skip)
   })
+}
+
+fn parse_skip(text: Str) -> List<Part> {
+  entries = text.split(',').list()
+  if entries.size > max_skip_entries {
+    fail error.with_field(error.bad_request("must have at most {max_skip_entries} entries"), "skip")
+  }
+
+  List.filled_by(entries.size, at => {
+    error.check_field("skip[{at}]", parse_part(entries[at]), "must be component:KEY or page:KEY")
+  })
+}
+
+fn parse_part(entry: Str) -> Part? {
+  (kind, key) = entry.cut(':')
+  Part { kind: try Kind.from_name(kind), key: try Slug.of(try key) }
+}
+
+fn repair_report(rollup: Rollup, skip: [Part]) -> RepairOrder {
+  RepairOrder {
+    fixes: repairs.repair_order(rollup, skip),
+    skipped: if skip.is_empty() { none } else { repairs.skipped(rollup, skip) },
+  }
 }
 
 // ## Progress

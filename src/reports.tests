@@ -1,7 +1,8 @@
 import keys { KeyChecks }
-import server/scenarios
+import tasks
+import server/scenarios { Reply }
 import ./samples { sample }
-import ./scenes { Team, new_team, planned_team, with_server }
+import ./scenes { Team, new_account, new_team, planned_team, with_server }
 
 with scenarios
 with Keys, KeyChecks = scenes.fake_keys()
@@ -144,5 +145,161 @@ test "a defect that moves into a new component shows as fixed, and as failing on
       == `[{"part":{"kind":"component","key":"form"},"criterion":"c"}]`
     counts = ["compared", "defects_before", "defects_after", "only_before", "only_after"]
     expect counts.map(field => shown.int_at(field)) == [1, 1, 0, 0, 1]
+  })
+}
+
+// ## Skipping parts
+
+// `menu` fails c, `chat` fails c and d, and `news` fails d. Every other check passed.
+fn team_with_chat() -> Team {
+  team = new_team()
+  for item in ["criteria/c", "criteria/d", "components/menu", "components/chat", "components/map"] {
+    expect team.enter(item).status() == 204
+  }
+
+  for (page, component) in [("home", "menu"), ("news", "map"), ("help", "chat")] {
+    expect team.enter_page(page, [component]).status() == 204
+  }
+
+  _ = team.enter_journey("visit", ["home"])
+  _ = team.enter_journey("read", ["home", "news"])
+  _ = team.enter_journey("ask", ["help"])
+  for (part, c, d) in [
+    ("components/menu", "failed", "passed"),
+    ("components/chat", "failed", "failed"),
+    ("components/map", "passed", "passed"),
+    ("pages/home", "passed", "passed"),
+    ("pages/news", "passed", "failed"),
+    ("pages/help", "passed", "passed"),
+  ] {
+    expect team.record(part, [("c", c), ("d", d)]).status() == 204
+  }
+
+  team
+}
+
+fn Team.skipping(self, skip: Str) -> Reply { @show("repair-order?skip={skip}") }
+
+const menu_fix: Str = `{"part":{"kind":"component","key":"menu"},"criteria":["c"],"pages_affected":1,"unblocks":["visit"],"leaves_untested":[],"still_blocked":["read"]}`
+const chat_fix: Str = `{"part":{"kind":"component","key":"chat"},"criteria":["c","d"],"pages_affected":1,"unblocks":["ask"],"leaves_untested":[],"still_blocked":[]}`
+const news_fix: Str = `{"part":{"kind":"page","key":"news"},"criteria":["d"],"pages_affected":1,"unblocks":["read"],"leaves_untested":[],"still_blocked":[]}`
+const menu_skipped: Str = `{"part":{"kind":"component","key":"menu"},"criteria":["c"]}`
+const chat_skipped: Str = `{"part":{"kind":"component","key":"chat"},"criteria":["c","d"]}`
+const news_skipped: Str = `{"part":{"kind":"page","key":"news"},"criteria":["d"]}`
+
+fn order_body(fixes: [Str], skipped: [Str]) -> Text {
+  `{"fixes":[` + fixes.join(",") + `],"skipped":[` + skipped.join(",") + "]}"
+}
+
+const whole_order = `{"fixes":[` + [menu_fix, chat_fix, news_fix].join(",") + "]}"
+const without_chat = order_body([menu_fix, news_fix], [chat_skipped])
+
+test "with no `skip`, or an empty one, the repair order has every fix and no `skipped`" {
+  with_server(() => {
+    team = team_with_chat()
+    for query in ["", "?skip=", "?skip"] {
+      expect team.show("repair-order{query}").body == whole_order
+    }
+  })
+}
+
+test "a skipped part moves from `fixes` to `skipped`" {
+  with_server(() => {
+    team = team_with_chat()
+    expect team.skipping("component:chat").body == without_chat
+    expect team.skipping("component%3Achat").body == without_chat
+  })
+}
+
+test "skipped parts are listed once each, with components first and in the order of entry" {
+  with_server(() => {
+    team = team_with_chat()
+    expect team.skipping("page:news,component:menu,page:news").body
+      == order_body([chat_fix], [menu_skipped, news_skipped])
+    expect team.skipping("page:news,component:chat,component:menu,page:news").body
+      == order_body([], [menu_skipped, chat_skipped, news_skipped])
+  })
+}
+
+test "a part with no defect may be skipped, and isn't listed" {
+  with_server(() => {
+    expect team_with_chat().skipping("component:map,page:help").body
+      == order_body([menu_fix, chat_fix, news_fix], [])
+  })
+}
+
+test "a journey that a skipped part blocks isn't promised to pass" {
+  with_server(() => {
+    shown = team_with_chat().skipping("component:menu")
+    expect shown.text_at("fixes.1.part.key") == "news"
+    expect shown.json_at("fixes.1.unblocks") == "[]"
+    expect shown.json_at("fixes.1.still_blocked") == `["read"]`
+  })
+}
+
+test "skipping a part that isn't in that round gets `unknown_key`" {
+  with_server(() => {
+    team = team_with_chat()
+    _ = (team.close(), team.start_round(), team.enter("components/later", round: 2))
+    expect team.show("repair-order?skip=component:later", 2).body == order_body([], [])
+    for skip in ["page:menu", "component:chat,component:gone", "component:later"] {
+      refused = team.skipping(skip)
+      expect refused.status() == 400 and refused.text_at("code") == "unknown_key"
+    }
+  })
+}
+
+test "a `skip` of another form, or of over 50 entries, is refused" {
+  with_server(() => {
+    team = team_with_chat()
+    expect team.skipping(List.filled(50, "component:chat").join(",")).body == without_chat
+    for skip in [
+      "chat",
+      "journey:ask",
+      "page:",
+      "component:chat,",
+      ",",
+      "page",
+      "Page:news",
+      "page:News",
+      "page:news:news",
+      "page:news,%20component:chat",
+      "%20",
+      "page:%FF",
+      "page:news%00",
+      "page:news&skip=component:chat",
+      List.filled(51, "component:chat").join(","),
+    ] {
+      refused = team.skipping(skip)
+      expect refused.status() == 400 and not refused.contains("unknown_key")
+    }
+  })
+}
+
+test "any member may skip, in an open or a closed round, and no other reply changes" {
+  with_server(() => {
+    team = team_with_chat()
+    outsider = new_account("dan", "consultant")
+    others = ["rollup", "ranking"].map(path => (path, team.show(path).body))
+    for is_closed in [false, true] {
+      if is_closed { expect team.close().status() == 204 }
+      path = "{team.round()}/repair-order"
+      expect tasks.all(
+        () => team.client.get("{path}?skip=component:chat").body,
+        () => team.auditor.get("{path}?skip=component:chat").body,
+        () => team.lead.get("{path}?skip=component:chat").body,
+        () => team.lead.get(path).body,
+      ) == (without_chat, without_chat, without_chat, whole_order)
+      for skip in ["component:chat", "page:menu", "chat"] {
+        expect outsider.get("{path}?skip={skip}").status() == 404
+      }
+    }
+
+    expect team.show("repair-order").body == whole_order
+    expect team.show("rollup").int_at("defects") == 4
+    expect team.show("ranking").body == `{"components":[` + "{menu_fix},{chat_fix}]}"
+    for (path, before) in others {
+      expect team.show("{path}?skip=component:chat").body == before
+    }
   })
 }
