@@ -43,7 +43,14 @@ const everything = Sample { criteria: [:in_a; 2], parts: [:in_a; 6] }
 type Fate = kept_a | kept_b | retested | changed | changed_and_retested
 type Fates = [Fate; 6]
 
-data Plan { site: Site, sample: Sample, marks: Marks, fates: Fates? = none }
+// A client skips the parts that are left out of `repairs`.
+data Plan {
+  site: Site,
+  sample: Sample,
+  marks: Marks,
+  fates: Fates? = none,
+  repairs: [Choice; 6] = [:in_a; 6],
+}
 
 fn Plan.is_recorded(self, part: Int) -> Bool {
   fates = @fates else return true
@@ -62,13 +69,15 @@ fn where_true(size: Size, test_at: fn(Int) -> Bool) -> List<Int> {
 // ## The model
 
 // A round. Its criteria and parts are in the order of entry. `marks` has what was recorded, and
-// `carried` the outcome of each (part, criterion) that was carried.
+// `carried` the outcome of each (part, criterion) that was carried. The parts in `skip` are never
+// repaired.
 data Model {
   site: Site,
   marks: Marks,
   criteria: List<Int> = [],
   parts: List<Int> = [],
   carried: Map<(Int, Int), Mark> = Map(),
+  skip: List<Int> = [],
 }
 
 fn Model.followed_by(self, plan: Plan) -> Model {
@@ -165,19 +174,23 @@ fn Model.moved_to(self, verdict: Str, part: Int) -> List<Text> {
     .map(journey => "j{journey}")
 }
 
-// The fewest broken parts on any journey that meets the part. No journey has as many as 7.
-fn Model.nearness(self, part: Int) -> Int {
+// The fewest broken parts on any journey that meets the part: first of those that have no skipped
+// one, and then of them all. No journey has as many as 7.
+fn Model.nearness(self, part: Int) -> (Int, Int) {
   journeys = @pages().map(journey => @parts_on(@pages_of(journey))).filter(met => met.has(part))
-  journeys.map(met => @broken_parts().count(broken => met.has(broken))).min() else 7
+  broken = journeys.map(met => @broken_parts().filter(each => met.has(each)))
+  repairable = broken.filter(parts => not parts.any(each => @skip.has(each)))
+  (repairable.map(parts => parts.size).min() else 7, broken.map(parts => parts.size).min() else 7)
 }
 
-// The broken parts, the most useful repair first, with ties broken as NOTES.md says.
+// The broken parts that aren't skipped, the most useful repair first, with ties broken as NOTES.md
+// says.
 fn Model.by_usefulness(self, weighs_nearness: Bool) -> List<Int> {
-  broken = @parts.filter(part => @broken_parts().has(part))
+  broken = @parts.filter(part => @broken_parts().has(part) and not @skip.has(part))
   broken.sorted_by(part => {
     unblocked = @moved_to("passed", part).size
     cleared = unblocked + @moved_to("untested", part).size
-    nearness = if weighs_nearness { @nearness(part) } else { 0 }
+    nearness = if weighs_nearness { @nearness(part) } else { (0, 0) }
     blocked = cleared + @moved_to("failed", part).size
     (pages, criteria) = (@pages_affected(part), @failed_criteria(part).size)
     is_page = part >= 3
@@ -342,12 +355,34 @@ fn check_repair_order(shown: Reply, take model: Model) {
   for at in 0..shown.int_at("fixes.size") {
     part = check_fix(shown, "fixes.{at}", model)
     gain = model.moved_to("passed", part).size
-    for other in 0..6 { expect model.moved_to("passed", other).size <= gain }
+    for other in 0..6 {
+      expect model.skip.has(other) or model.moved_to("passed", other).size <= gain
+    }
+
     expect part == model.by_usefulness(weighs_nearness: true)[0]
     model = model.repaired(part)
   }
 
-  expect model.broken_parts().is_empty()
+  expect model.broken_parts().all(part => model.skip.has(part))
+}
+
+fn check_skipping(team: Team, plan: Plan, model: Model, round: Int) {
+  skip = model.parts.filter(part => plan.repairs[part] is :left_out).reversed()
+  if skip.is_empty() { return }
+
+  entries = skip.map(part => "{kind_of(part)}:{part_keys[part]}")
+  shown = team.show("repair-order?skip={entries.join(",")}", round)
+  check_repair_order(shown, Model { ..model, skip })
+
+  listed = model.parts
+    .filter(part => skip.has(part) and model.broken_parts().has(part))
+    .sorted_by(part => part >= 3)
+  expect shown.int_at("skipped.size") == listed.size
+  for at, part in listed {
+    expect part_at(shown, "skipped.{at}.part") == part
+    expect shown.json_at("skipped.{at}.criteria")
+      == json.encode(model.failed_criteria(part).map(criterion => "c{criterion}"))
+  }
 }
 
 fn checks_at(shown: Reply, field: Str) -> List<Text> {
@@ -375,7 +410,7 @@ fn check_progress(shown: Reply, first: Model, second: Model) {
 }
 
 // Plays a round for each plan. Then it checks each round's reports, and the progress to it from
-// each earlier one.
+// each earlier one. Skipping comes first, so that they'd show anything that it changed.
 fn check_audit(plans: [Plan]) {
   with_server(() => {
     team = new_team()
@@ -391,6 +426,7 @@ fn check_audit(plans: [Plan]) {
     }
 
     for to in 1..rounds.size {
+      check_skipping(team, plans[to - 1], rounds[to], to)
       check_rollup(team.show("rollup", to), rounds[to])
       check_ranking(team.show("ranking", to), rounds[to])
       check_repair_order(team.show("repair-order", to), rounds[to])
@@ -421,6 +457,26 @@ test "they agree when passes are carried twice" (site: Site, marks: [Marks; 3], 
     Plan { site, sample: everything, marks: marks[0] },
     Plan { site, sample: everything, marks: marks[1], fates: fates[0] },
     Plan { site, sample: everything, marks: marks[2], fates: fates[1] },
+  ])
+}
+
+test "they agree when parts are skipped" (site: Site, marks: Marks, repairs: [Choice; 6]) {
+  set_time_limit(120s)
+  check_audit([Plan { site, sample: everything, marks, repairs }])
+}
+
+// Generated audits seldom have this. The home page is nearest, but the skipped menu is on it.
+test "they agree when the nearest journey needs a repair that's skipped" {
+  check_audit([
+    Plan {
+      site: Site {
+        shows: [[true, false, false], [false, true, true], [false, true, true]],
+        visits: [[false; 3]; 3],
+      },
+      sample: everything,
+      marks: [[:fail_a; 2]; 6],
+      repairs: [:left_out, :in_a, :in_a, :in_a, :in_a, :in_a],
+    },
   ])
 }
 
