@@ -48,7 +48,7 @@ def call(method, path, body=None, status=204, token=ADMIN_TOKEN):
 def timed(method, path, body=None, status=200):
     start = time.monotonic()
     answer = call(method, path, body, status)
-    print(f"{time.monotonic() - start:5.2f} s  {method} {path.rsplit('/', 1)[1]}")
+    print(f"{time.monotonic() - start:5.2f} s  {method} {path.rsplit('/', 1)[1][:40]}")
     return answer
 
 
@@ -101,6 +101,23 @@ def check_all_failed(round_path):
     fixes = timed("GET", f"{round_path}/repair-order")["fixes"]
     assert sorted(fix["part"]["key"] for fix in fixes) == COMPONENTS + PAGES
     assert sorted(key for fix in fixes for key in fix["unblocks"]) == JOURNEYS
+
+
+def check_skipping(round_path):
+    # As many entries as are allowed, with every byte escaped. Only the first journeys meet them.
+    pages = PAGES[:50]
+    skip = "".join(f"%{byte:02X}" for byte in ",".join(f"page:{key}" for key in pages).encode())
+    order = timed("GET", f"{round_path}/repair-order?skip={skip}")
+    assert order["skipped"] == [
+        {"part": {"kind": "page", "key": key}, "criteria": CRITERIA} for key in pages
+    ]
+    assert sorted(fix["part"]["key"] for fix in order["fixes"]) == COMPONENTS + PAGES[50:]
+    assert sorted(key for fix in order["fixes"] for key in fix["unblocks"]) == JOURNEYS[25:]
+
+    # Every page shows this component, so no journey can pass.
+    fixes = timed("GET", f"{round_path}/repair-order?skip=component:{COMPONENTS[-1]}")["fixes"]
+    assert sorted(fix["part"]["key"] for fix in fixes) == COMPONENTS[:-1] + PAGES
+    assert not any(fix["unblocks"] for fix in fixes)
 
 
 def new_account(name, role):
@@ -199,6 +216,7 @@ def main():
         enter_scope(f"{audit}/rounds/2")
         record_everything(f"{audit}/rounds/2", "failed")
         check_all_failed(f"{audit}/rounds/2")
+        check_skipping(f"{audit}/rounds/2")
         assert len(timed("GET", f"{audit}/progress?from=1&to=2")["failing_only_after"]) == CHECKS
         check_others_can_work(audit)
 
