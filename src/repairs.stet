@@ -209,6 +209,7 @@ pub fn repair_order(rollup: Rollup, skip: [Part] = []) -> List<Fix> {
 
   // For each journey, whether a skipped part blocks it.
   stuck = hurdles.map(each => skip.any(part => each.blockers.has(part)))
+  prove marks_stuck(stuck, round, skip)
   while not waiting.is_empty() {
     // The prover can find most of these. They're kept to say what holds at each step.
     invariant describe_all(hurdles, round, order, round.journeys)
@@ -217,8 +218,11 @@ pub fn repair_order(rollup: Rollup, skip: [Part] = []) -> List<Fix> {
         == if round.has_defect(part) and not skip.has(part) { 1 } else { 0 }
     }
 
-    invariant every fix in order { round.parts.has(fix.part) }
-    invariant every candidate in waiting { round.parts.has(candidate.part) }
+    invariant every fix in order { round.parts.has(fix.part) and not skip.has(fix.part) }
+    invariant every candidate in waiting {
+      round.parts.has(candidate.part) and not skip.has(candidate.part)
+    }
+
     invariant every at, fix in order { is_best_next(round, skip, order[..at], fix) }
     invariant every candidate in waiting { candidate.describes(round) }
     invariant every at, fix in order { has_true_details(round, order[..at], fix) }
@@ -229,6 +233,7 @@ pub fn repair_order(rollup: Rollup, skip: [Part] = []) -> List<Fix> {
     }
 
     spec candidates = waiting
+    proof stay_stuck(hurdles, stuck, round, skip, order, candidates)
     fix = take_best(edit waiting, hurdles, stuck)
     proof is_nearest(hurdles, stuck, round, skip, order, candidates, fix.part)
     proof is_best(hurdles, round, skip, order, fix)
@@ -249,6 +254,10 @@ pub data Skipped is Json { part: Part, criteria: List<Text> }
 pub fn skipped(rollup: Rollup, skip: [Part]) -> List<Skipped> {
   claim result.map(each => each.part)
     == rollup.round.parts.filter(part => skip.has(part) and rollup.round.has_defect(part))
+  claim every part in rollup.round.parts {
+    result.count(each => each.part == part) == Int(skip.has(part) and rollup.round.has_defect(part))
+  }
+
   claim every each in result { each.criteria == failed_criteria(rollup.round, each.part) }
 
   round = rollup.round
@@ -265,6 +274,7 @@ fn take_best(edit waiting: List<Candidate>, hurdles: [Hurdles], stuck: [Bool]) -
   require not waiting.is_empty() and stuck.size == hurdles.size
   proved require every each in hurdles { each.blockers.all_distinct(part => part) }
   proved require every candidate in waiting { candidate.is_placed_in(hurdles) }
+  proved require every candidate in waiting { clears_no_stuck(hurdles, stuck, candidate.part) }
 
   claim any candidate in old waiting { result.is_for(candidate) }
   claim result.follows_from(hurdles)
@@ -333,6 +343,18 @@ pub proof fn promise_is_kept(
 
   claim any page in journey.pages { before.page_fails(page) }
   claim after.journey_verdict(journey) == :passed
+}
+
+// Skipping a defect doesn't hide it. No fix promises that a journey on which it stands will pass or
+// have no known defect, and each of that journey's fixes says that it needs another repair.
+pub proof fn skipped_part_still_blocks(rollup: Rollup, skip: [Part], at: Size, journey: Journey) {
+  spec round = rollup.round
+  spec order = repair_order(rollup, skip)
+
+  require at < order.size and is_stuck(round, skip, journey)
+
+  claim not unblocks(round, order[..at], order[at].part, journey)
+  claim needs_more(round, order[..at], order[at].part, journey)
 }
 
 // No other order would have a journey lose its last defect sooner. Suppose that a client makes the
@@ -471,6 +493,16 @@ spec fn is_as_near(hurdles: [Hurdles], stuck: [Bool], part: Part, other: Part) -
   }
 }
 
+spec fn clears_no_stuck(hurdles: [Hurdles], stuck: [Bool], part: Part) -> Bool {
+  stuck.size == hurdles.size
+    and every at in 0..hurdles.size { not (stuck[at] and hurdles[at].is_cleared_by(part)) }
+}
+
+spec fn marks_stuck(stuck: [Bool], round: Round, skip: [Part]) -> Bool {
+  stuck.size == round.journeys.size
+    and every at in 0..stuck.size { stuck[at] == is_stuck(round, skip, round.journeys[at]) }
+}
+
 spec fn Fix.is_for(self, candidate: Candidate) -> Bool {
   @part == candidate.part
     and @criteria == candidate.criteria
@@ -506,6 +538,10 @@ fn gain(hurdles: [Hurdles], candidate: Candidate) -> (Int, Int) {
 // The fewest repairs that any journey it blocks still needs. A part that blocks none comes last.
 // A stuck journey is never cleared, however near it seems, so it only counts to break a tie.
 fn distance(hurdles: [Hurdles], stuck: [Bool], candidate: Candidate) -> (Int, Int) {
+  claim every at in candidate.journeys { stuck[at] or result.0 <= hurdles[at].blockers.size }
+  claim result.0 == Int.max_value()
+    or any at in candidate.journeys { not stuck[at] and result.0 == hurdles[at].blockers.size }
+
   var to_clear = Int.max_value(), to_any = Int.max_value()
   for at in candidate.journeys {
     repairs = hurdles[at].blockers.size

@@ -195,6 +195,16 @@ fn parse_part(entry: Str) -> Part? {
 }
 
 fn repair_report(rollup: Rollup, skip: [Part]) -> RepairOrder {
+  claim (result.skipped is none) == skip.is_empty()
+
+  // Each broken part is listed exactly once: in `skipped` if it was named, and otherwise in
+  // `fixes`.
+  claim every part in rollup.round.parts {
+    is_broken = rollup.round.has_defect(part)
+    (result.skipped else []).count(each => each.part == part) == Int(is_broken and skip.has(part))
+      and result.fixes.count(fix => fix.part == part) == Int(is_broken and not skip.has(part))
+  }
+
   RepairOrder {
     fixes: repairs.repair_order(rollup, skip),
     skipped: if skip.is_empty() { none } else { repairs.skipped(rollup, skip) },

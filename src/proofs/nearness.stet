@@ -5,7 +5,7 @@ part of repairs
 
 proof fn lower_is_nearer(hurdles: [Hurdles], stuck: [Bool], best: Candidate, other: Candidate) {
   require every each in hurdles { each.blockers.all_distinct(part => part) }
-  require stuck.size == hurdles.size
+  require clears_no_stuck(hurdles, stuck, best.part)
   require best.is_placed_in(hurdles) and other.is_placed_in(hurdles)
   require (gain(hurdles, best), distance(hurdles, stuck, best))
     <= (gain(hurdles, other), distance(hurdles, stuck, other))
@@ -14,6 +14,21 @@ proof fn lower_is_nearer(hurdles: [Hurdles], stuck: [Bool], best: Candidate, oth
 
   // A journey that one repair clears is as near as any can be.
   prove every each in hurdles { not each.is_cleared_by(best.part) or each.blockers.size == 1 }
+}
+
+proof fn stay_stuck(
+  hurdles: [Hurdles],
+  stuck: [Bool],
+  round: Round,
+  skip: [Part],
+  done: [Fix],
+  waiting: [Candidate],
+) {
+  require describe_all(hurdles, round, done, round.journeys) and marks_stuck(stuck, round, skip)
+  require every fix in done { not skip.has(fix.part) }
+  require every candidate in waiting { not skip.has(candidate.part) }
+
+  claim every candidate in waiting { clears_no_stuck(hurdles, stuck, candidate.part) }
 }
 
 proof fn stay_placed(waiting: [Candidate], before: [Hurdles], after: [Hurdles], repaired: Part) {
@@ -48,6 +63,7 @@ proof fn is_nearest(
   part: Part,
 ) {
   require describe_all(hurdles, round, done, round.journeys)
+  require marks_stuck(stuck, round, skip)
   require every each in hurdles { each.blockers.all_distinct(blocker => blocker) }
   require every candidate in waiting { is_as_near(hurdles, stuck, part, candidate.part) }
   require every other in round.parts {
