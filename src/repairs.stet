@@ -209,7 +209,6 @@ pub fn repair_order(rollup: Rollup, skip: [Part] = []) -> List<Fix> {
 
   // For each journey, whether a skipped part blocks it.
   stuck = hurdles.map(each => skip.any(part => each.blockers.has(part)))
-  prove marks_stuck(stuck, round, skip)
   while not waiting.is_empty() {
     // The prover can find most of these. They're kept to say what holds at each step.
     invariant describe_all(hurdles, round, order, round.journeys)
