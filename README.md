@@ -95,9 +95,22 @@ page's own content, and a *check* is one criterion on one part.
 | `GET R/retest` | member | Each check that has no finding and failed when it was last made, with `failed_in` and that failure's `note` |
 | `GET R/rollup` | member | The number of defects, and a verdict on each criterion, journey and page. The whole and each of those says how many of its checks are `carried` |
 | `GET R/ranking` | member | The broken components, by the journeys that each repair alone would unblock |
-| `GET R/repair-order` | member | Every broken part, each the most useful once those before it are repaired |
+| `GET R/repair-order` | member | Every broken part, each the most useful once those before it are repaired. An optional `?skip=` leaves parts out |
 | `GET A/progress?from=1&to=2` | member | What was fixed, still fails or has regressed, and what fails that wasn't checked before |
 | `GET /healthz` | anyone | 200 when the server is ready |
+
+To leave out parts that you can't repair, ask for `R/repair-order?skip=component:chat,page:news`. `skip` has
+up to 50 entries, with commas between them, and each is `component:` or `page:` and then a key. Any other form
+gets 400, and a part that isn't in the round gets 400 `unknown_key`. Skipping a page skips only its own
+content. Nothing is saved, and an empty `skip` is the same as none. The reply gains `skipped`, which has each
+of those parts that has a defect, with components first:
+
+```json
+{"fixes":[],"skipped":[{"part":{"kind":"component","key":"chat"},"criteria":["c","d"]}]}
+```
+
+A skipped part is still broken. So a journey that it blocks stays in `still_blocked`, and doesn't draw repairs
+ahead of a journey that you can clear. That can put the other fixes in a new order.
 
 Progress matches checks by their keys, so a page is the same page whatever its `url`. A check that
 failed in the later round and wasn't made in the earlier is in `failing_only_after`. So a defect that
@@ -135,11 +148,14 @@ The numbers are those of the rules in NOTES.md. These hold for any rows that wer
 - Each `carried` in the rollup is exact, and counts a check once however many of the pages show it.
 - The ranking has each broken component once, and nothing else, in order of how many journeys each
   would unblock.
-- The repair order has each broken part once, and nothing else. At each step, no other repair would
-  unblock more journeys. A journey that a fix `unblocks` was failing, and passes once that fix and
-  those before it are made. (4)
+- The repair order has each broken part once: in `skipped`, with its failed criteria, if it was named, and
+  otherwise in `fixes`. It has nothing else. (14)
+- At each step, no other repair that isn't skipped would unblock more journeys. A journey that a fix
+  `unblocks` was failing, and passes once that fix and those before it are made. So it has no defect in a
+  skipped part. (4)
 - From any point in the repair order, the next journey to lose its last known defect does so after the
-  fewest repairs possible. No other choice of repairs would do that sooner for any journey. (8)
+  fewest repairs possible. No other choice of repairs that aren't skipped would do that sooner for any
+  journey. (8)
 - A fix's `criteria`, `pages_affected`, `unblocks`, `leaves_untested` and `still_blocked` are exact,
   in both reports. (4)
 - In progress, `only_before` and `only_after` count the checks that were made in just one round, and
@@ -174,6 +190,8 @@ The database refuses to commit a write that would break one of these, whichever 
 - All that's outside the proofs, from a request to its report. The server's reports are compared with
   a slow model, on generated audits whose criteria, components and pages come and go between rounds.
 - How ties between repairs are broken, beyond what rule 8 needs. The model checks that too.
+- Reading `skip`, refusing a bad one, and that skipping changes no later reply. The model skips parts
+  too. (15)
 - Which findings are carried or dropped, and what's on the retest list. The model checks carries and the
   list too. On generated orders of recording, carrying and closing, a carried finding is always the last
   one made, progress and recorded findings are left alone, and no defect leaves the list early. (11 to 13)
