@@ -136,7 +136,10 @@ When you upgrade from a release that had no carrying, stop it before anyone carr
 carried findings as made, so it won't start again on this database.
 
 ## What's proved
-The numbers are those of the rules in NOTES.md. These hold for any rows that were read for a round:
+These hold for any rows that were read for a round. The numbers are those of the rules in NOTES.md.
+Except in progress, a carried finding counts as tested, so a pass may rest on an earlier round's work.
+
+Verdicts and the rollup:
 - The reports are worked out from all of those rows, and nothing else. Each page has its own content
   and every component entered for it, and each journey has all of its pages. (1, 2)
 - A journey passes exactly when it has pages and each of them passes. A page passes exactly when
@@ -146,38 +149,45 @@ The numbers are those of the rules in NOTES.md. These hold for any rows that wer
 - The rollup has a line for each criterion, journey and page, with exact counts and lists. Each defect
   is listed once under its criterion and counted once in the total, whichever pages show it. (3)
 - Each `carried` in the rollup is exact, and counts a check once however many of the pages show it.
+
+The ranking and the repair order:
 - The ranking has each broken component once, and nothing else, in order of how many journeys each
   would unblock.
-- The repair order has each broken part once: in `skipped`, with its failed criteria, if it was named, and
-  otherwise in `fixes`. It has nothing else. (14)
-- At each step, no other repair that isn't skipped would unblock more journeys. A journey that a fix
-  `unblocks` was failing, and passes once that fix and those before it are made. So it has no defect in a
-  skipped part. (4)
+- The repair order has each broken part once, and nothing else. A part that you skip is in `skipped`, with
+  its failed criteria, and the rest are in `fixes`. (14)
+- Each fix unblocks at least as many journeys as any other that's left and isn't skipped. (4)
+- A journey that a fix `unblocks` was failing, and passes once that fix and those before it are made. So
+  it has no defect in a skipped part. (4)
 - From any point in the repair order, the next journey to lose its last known defect does so after the
-  fewest repairs possible. No other choice of repairs that aren't skipped would do that sooner for any
-  journey. (8)
+  fewest repairs possible, without repairing a skipped part. (8)
 - A fix's `criteria`, `pages_affected`, `unblocks`, `leaves_untested` and `still_blocked` are exact,
-  in both reports. (4)
-- In progress, `only_before` and `only_after` count the checks that were made in just one round, and
-  `failing_only_after` has exactly those of the later round that failed. Every other field goes by exactly
-  the checks that were made in both, and the numbers add up. (5)
+  in the ranking and in the repair order. (4)
+
+Progress:
+- It compares exactly the checks that were made in both rounds, and its numbers add up. (5)
+- `only_before` and `only_after` count the checks that were made in just one of the rounds.
+  `failing_only_after` lists exactly the failures among `only_after`. (5)
 - Each defect of the later round is in `still_failing`, `regressed` or `failing_only_after`, just once,
   and nothing else is. (9)
-- Progress is the same whatever is carried into either round, so long as the recorded findings are the
+- It's the same whatever is carried into either round, so long as the recorded findings are the
   same. That a carry leaves those alone is only tested. (12)
 
-It's also proved that a report reads its rounds and computes, and a carry writes, only once it has been
-given a turn.
+It's also proved that a carry, and each of the reports above, waits for a turn before its slow work. The proof
+doesn't cover the retest list, or the limit of four turns at a time. Nor does it say that one audit can't hold
+up another.
 
 ### Where the proofs stop
-They begin at the rows that the SQL returned, and end at the report that a handler is given. They
-don't cover saving or selecting the rows, which round a handler reads, or writing the JSON. They rely
-on the database's keys: no item is in a round twice, a check has at most one finding, and each row names
-only what's in its round. They say what a report holds if it's made, and not that it's made in time.
+They begin at the rows that the SQL returned, and end once a report has been worked out. They don't cover
+saving or selecting the rows, which round is read, reading `skip`, or writing the JSON. They rely on the
+database's keys: no item is in a round twice, a check has at most one finding, and each row names only
+what's in its round. They say what a report holds if it's made, and not that it's made in time.
 
-"Most useful" is proved only as a count of journeys unblocked, and as how soon the next journey loses its
-last known defect. That journey may still have untested checks, so it needn't be the one that could pass
-soonest. Among repairs that are equal in both, any order meets the proofs.
+The repair order has one more step, which puts `fixes` and `skipped` into one reply. Of that step, it's proved
+that each broken part is in the right list, once. That it keeps the order and the fields is only tested.
+
+"Most useful" is proved in just two senses: how many journeys a fix unblocks, and how soon the next journey
+loses its last known defect. That journey may still have untested checks, so it needn't be the one that could
+pass soonest. How other ties are broken is only tested.
 
 ## What's checked at run time
 The database refuses to commit a write that would break one of these, whichever route sent it:
