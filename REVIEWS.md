@@ -12,7 +12,7 @@ Two bugs. Neither loses data, and I saw no wrong verdict, repair order or progre
 - Right answer: the other audit is answered at once. README.md says that it's "the audit's other writes"
   that wait for a carry, and src/main.stet that no number of requests can take all of the connections.
 - What it did: both requests hung until the carry ended, which was 8 s with short notes and 12 to 15 s with
-  long ones. That happened in all 10 runs with 13 to 40 waiting writes. With 12 or fewer they took at most
+  long ones. That happened in all 9 runs with 13 to 40 waiting writes. With 12 or fewer they took at most
   0.2 s. No write was lost. A client's or a stranger's refused writes don't cause it.
 
 **2. The retest list's `next` skips defects when the part that was just listed is deleted.** This is rare.
