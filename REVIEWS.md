@@ -52,3 +52,52 @@ All of it was over HTTP, with `stet run`.
 - Carries, findings, deletes, reports and the close all at once, and two leads who remove each other, 40 times.
 - The largest scope over six rounds, with 2,000-character notes in the last two, and 36 reports at once.
 - Killing the server during a carry. After a restart the rollup was as before, and the retry worked.
+
+## 2027-01-07, a second review, at 981ef47
+The code is as it was for the review above, so its two bugs are still open. I found no separate bug, but its
+bug 1 is wider than it says. I saw no lost data, and no wrong verdict, ranking or repair order.
+
+### Bugs
+**1. A client, who may only read, can also stop every other audit during a carry.** The review above says that
+a client's refused writes don't cause its bug 1. That holds for `PATCH …/findings`, but not for these routes.
+- Input: an audit with 200 criteria, 100 components and 500 pages, and 120,000 passes to carry. Its lead sends
+  `POST R/carry`. While that runs, one of its clients sends `PUT R/criteria/x`, with `{"title":"x"}`, 13 times
+  at once. The lead of another audit, which is tiny, then sends `GET R/scope` and `PUT R/criteria/a`. The
+  settings are the defaults.
+- Right answer: the other audit is answered at once. README.md says that it's "the audit's other writes" that
+  wait for a carry, and a client's writes can only be refused.
+- What it did: the client's 403s and both of the other audit's requests hung until the carry ended, 5 to 6 s
+  later. That happened in all 5 runs with 13 to 40 requests, one of which sent `POST R/close` instead. With 12,
+  or with 40 from a stranger, the other audit was answered at once.
+
+### For the owner to decide
+I saw each of these. README.md or NOTES.md allows it, or is silent, but it could hurt a user.
+- **A known defect can vanish without a repair.** A page fails `d` in round 1. In round 2 the lead carries, and
+  deletes `d`. The journey passes, and the retest list is empty. Progress only counts that check in
+  `only_before`, with the passes, so no report of round 2 tells the client that a defect was dropped.
+- **Until they're retested, a new round's defects look gone.** After a carry, the rollup has `defects` 0 and the
+  repair order is empty, though nothing was repaired. The journey is `untested`, and the retest list has them.
+- **A second carry forgets the first one's `changed`.** Carry with a page changed, and then with only a component
+  changed, and the page's old passes are back. The reply was `{"carried":1}` both times.
+- **A saved finding can look refused.** Send `PATCH …/findings` with an `Idempotency-Key`, close the round, and
+  send it again, as after a lost reply. It gets 409 `round_closed`, though the finding is in the round. So does
+  a carry. A PUT or a close that's repeated in that way gets 409 `already_done`.
+- **A write waits for a carry for only 30 seconds.** README.md says that writes wait, and that a carry can take
+  40. Behind two carries of about 15 s each, an auditor's finding got 503 and wasn't saved.
+- **A misspelled `skip` is ignored.** `?Skip=page:news` and `?skip[]=page:news` give the whole repair order, with
+  no error.
+- **Only a lead can leave an audit.** A client who has been added to one gets 403 for removing themselves.
+
+### What I tried
+All of it was over HTTP, with `stet run`, and further copies of the built server on the same database.
+- Two copies of the server, on 60 audits: opening a round, reusing a key, replacing a token, and findings,
+  carries, edits and the close all at once. The limit of 200 criteria held when 30 more were sent together.
+- The ranking and the repair order, with no `skip` and with 50 parts skipped, against a model of my own. Its 20
+  audits had 220 to 600 parts, many ties, and the same keys for every kind of item.
+- Paging through 1,200 audits, 231 members with punctuation in their names, and 230 rounds.
+- An upgrade from the release before carrying (910a493), with its data and an idempotency key. That release then
+  refused to start, as README.md says.
+- Cutting the database's connections during a carry, hanging up on carries and reports, and three carries in a queue.
+- The largest round with the longest keys and 8,000-byte notes. Up to 1,000 reads of the scope at once, or 500
+  writes, held another audit up for about 3 s at most.
+- README.md's examples, a repeated query name or JSON field, long idempotency keys, and odd `ADMIN_TOKEN`s.
