@@ -4,7 +4,7 @@ import tasks
 import server/scenarios { Reply, becomes_true, wait }
 import ./round { Check, Outcome }
 import ./samples { part }
-import ./scenes { Team, findings_body, new_account, new_team, with_server }
+import ./scenes { Team, billing_team, findings_body, new_account, new_team, with_server }
 
 with scenarios
 with Keys, KeyChecks = scenes.fake_keys()
@@ -322,6 +322,45 @@ test "a carry replaces the last one whole, or not at all, whatever fails on the 
     expect becomes_true(1m, () => team.show("rollup", 2).end is :status(200))
     count = carried_in_rollup(team)
     expect count == 2 or (count == 3 and reply.end is not :status(200))
+  })
+}
+
+// ## A check that has failed in this round
+
+fn verdict_on_paying(team: Team) -> Text { team.show("rollup", 2).text_at("journeys.0.verdict") }
+
+test "a failure that's withdrawn stays untested, in its round and the next" {
+  with_server(() => {
+    team = billing_team([("c", "passed"), ("d", "passed")])
+    expect team.carry().body == `{"carried":2}`
+    for outcome in ["failed", "untested"] { record(team, "pages/bill", "c", outcome) }
+
+    expect carried(team) == 1
+    expect lines(team, "pages/bill") == ["untested", "passed in 1"]
+    expect verdict_on_paying(team) == "untested" and to_retest(team) == []
+    expect ints(progress(team), ["compared", "only_after"]) == [0, 0]
+
+    _ = (team.close(2), team.start_round())
+    expect carried(team, round: 3) == 1
+    expect lines(team, "pages/bill", 3) == ["untested", "passed in 1"]
+  })
+}
+
+test "a check that has failed isn't carried when it's entered again, but can still be passed" {
+  with_server(() => {
+    team = billing_team([("c", "passed"), ("d", "passed")])
+    for outcome in ["failed", "passed", "untested"] { record(team, "pages/bill", "c", outcome) }
+    for outcome in ["passed", "untested"] { record(team, "pages/bill", "d", outcome) }
+    expect team.lead.delete("{team.round(2)}/criteria/c").status() == 204
+    expect team.enter("criteria/c", round: 2).status() == 204
+
+    expect carried(team) == 1
+    expect lines(team, "pages/bill") == ["passed in 1", "untested"]  // `c` is now after `d`.
+    record(team, "pages/bill", "c", "passed")
+    expect verdict_on_paying(team) == "passed"
+
+    _ = (team.close(2), team.start_round())
+    expect carried(team, round: 3) == 2
   })
 }
 

@@ -86,6 +86,17 @@ pub fn planned_team(name: Str = "bank") -> Team {
   team
 }
 
+// A team whose one journey, `pay`, has one page, `bill`. Round 1 found each (criterion, outcome) on
+// it, and round 2 is open.
+pub fn billing_team(outcomes: [(Str, Str)]) -> Team {
+  team = new_team()
+  for (criterion, _) in outcomes { expect team.enter("criteria/{criterion}").status() == 204 }
+  _ = (team.enter_page("bill", []), team.enter_journey("pay", ["bill"]))
+  expect team.record("pages/bill", outcomes).status() == 204
+  _ = (team.close(), team.start_round())
+  team
+}
+
 // The body that records each (criterion, outcome).
 pub fn findings_body(outcomes: [(Str, Str)], note: Str = "") -> Text {
   lines = outcomes.map(((criterion, outcome)) => {
