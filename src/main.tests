@@ -9,15 +9,17 @@ import ./scenes { Team, new_team, with_server }
 with scenarios
 with Keys, KeyChecks = scenes.fake_keys()
 
-// Passes are the commonest, or a journey would hardly ever pass.
-table Mark | outcome: Str {
-  pass_a   | "passed"
-  pass_b   | "passed"
-  pass_c   | "passed"
-  fail_a   | "failed"
-  fail_b   | "failed"
-  exempt   | "not_applicable"
-  skipped  | "untested"
+// Passes are the commonest, or a journey would hardly ever pass. A check that's `withdrawn` is
+// recorded as failed first, so it's never carried.
+table Mark  | outcome: Str {
+  pass_a    | "passed"
+  pass_b    | "passed"
+  pass_c    | "passed"
+  fail_a    | "failed"
+  fail_b    | "failed"
+  exempt    | "not_applicable"
+  skipped   | "untested"
+  withdrawn | "untested"
 }
 
 // The first three parts are components, and the others are pages. One of each is called "search".
@@ -268,6 +270,10 @@ fn edit_scope(team: Team, earlier: Model, model: Model, round: Int) {
 fn record_marks(team: Team, model: Model, round: Int) {
   keys = ["c0", "c1"]
   for part in model.parts {
+    for criterion in model.criteria.filter(at => model.marks[part][at] is :withdrawn) {
+      expect team.record(path_of(part), [(keys[criterion], "failed")], round).status() == 204
+    }
+
     outcomes =
       model.criteria.map(criterion => (keys[criterion][..], model.recorded(part, criterion)))
     expect team.record(path_of(part), outcomes, round).status() == 204

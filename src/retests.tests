@@ -68,6 +68,17 @@ fn record(team: Team, path: Str, criterion: Str, outcome: Str, round: Int = 2) {
   expect team.record(path, [(criterion, outcome)], round).status() == 204
 }
 
+// Enters a criterion, a component, or a page that shows no component.
+fn enter_item(team: Team, item: Str, round: Int = 2) {
+  reply = if item.strip_prefix("pages/") is some(key) {
+    team.enter_page(key, [], round)
+  } else {
+    team.enter(item, round: round)
+  }
+
+  expect reply.status() == 204
+}
+
 // Each outcome on a part. One that's carried has its `tested_in`, as in "passed in 1".
 fn lines(team: Team, path: Str, round: Int = 2) -> List<Text> {
   json.parse(team.show("{path}/findings", round).body).at("findings").items().map(line => {
@@ -361,6 +372,56 @@ test "a check that has failed isn't carried when it's entered again, but can sti
 
     _ = (team.close(2), team.start_round())
     expect carried(team, round: 3) == 2
+  })
+}
+
+// What a check that passed in round 1 shows after these outcomes in round 2, and then a carry.
+fn line_after(history: [Outcome]) -> Text {
+  if history.last() is some(last) and last is not :untested { return last.name }
+  if history.has(:failed) { "untested" } else { "passed in 1" }
+}
+
+// Each criterion has a history of its own. The page and the component share a key, and only one of
+// them is worked on.
+test "whatever is recorded, withdrawn or entered again, a carry leaves out just what has failed" {
+  set_time_limit(120s)
+  (worked_on, other) = each(("pages/x", "components/x"), ("components/x", "pages/x"))
+  reenters_criteria = each(false, true)
+  histories = Outcome.all.flat_map(first => Outcome.all.flat_map(second => {
+    Outcome.all.map(third => [first, second, third, :untested])
+  }))
+
+  criteria = List.filled_by(histories.size, at => "c{at}")
+  with_server(() => {
+    team = new_team()
+    for key in criteria { enter_item(team, "criteria/{key}", 1) }
+    for path in [worked_on, other] {
+      enter_item(team, path, 1)
+      expect team.record(path, criteria.map(key => (key[..], "passed"))).status() == 204
+    }
+
+    _ = (team.close(), team.start_round())
+    for step in 0..4 {
+      outcomes = List.filled_by(criteria.size, at => (criteria[at][..], histories[at][step].name))
+      expect team.record(worked_on, outcomes, 2).status() == 204
+      _ = carried(team)
+      expect lines(team, worked_on) == histories.map(history => line_after(history[..step + 1]))
+    }
+
+    items: List<Text> = if reenters_criteria {
+      criteria.map(key => "criteria/{key}")
+    } else {
+      [worked_on]
+    }
+
+    for item in items {
+      expect team.lead.delete("{team.round(2)}/{item}").status() == 204
+      enter_item(team, item, 2)
+    }
+
+    _ = carried(team)
+    expect lines(team, worked_on) == histories.map(history => line_after(history))
+    expect lines(team, other).all(line => line == "passed in 1")
   })
 }
 
