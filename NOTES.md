@@ -24,6 +24,7 @@ None.
 14. Each broken part is in my repair order's reply exactly once: in `skipped` if I named it, and otherwise
     in `fixes`.
 15. Skipping changes no later reply, for me or for anyone else.
+16. A carry never gives a finding to a check that has failed in this round.
 
 ## Other rules
 - A component's defect is recorded once, on the component. A page's own findings cover only what isn't
@@ -60,8 +61,8 @@ None.
   carry does. A `url` is compared as it's spelled, and leaving it out of a PUT removes it.
 - A carry takes findings only from the round just before. So a pass that one round didn't carry, or
   withdrew, has to be tested again.
-- A finding that's withdrawn counts as never made. So its check can be carried again, even if that finding
-  was a failure, and an earlier defect on it goes back on the retest list.
+- A finding that's withdrawn counts as never made. So an earlier defect on its check goes back on the retest
+  list, and the check can be carried again, unless it has failed in this round (rule 16).
 - A defect whose check leaves the scope is on the retest list again if that check comes back.
 - Following the retest list's `next` misses nothing as checks are recorded or items deleted, with one
   exception. If the last entry's part or criterion was entered again in this round, deleting another that

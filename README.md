@@ -123,6 +123,9 @@ differs from that round's. Naming a component doesn't change the pages that show
 the round's last one, and recording on a check replaces its carried finding. Progress treats a carried
 finding as untested, and the other reports treat it like any other.
 
+Once a check has been recorded as failed, no carry in that round gives it a finding. That holds even if the
+failure is withdrawn, or its part or criterion is deleted and entered again. To pass, it has to be tested.
+
 The lists of audits, members, rounds and retests come in pages: pass a reply's `next` as `?after=`. A write
 to an audit that's repeated with the same `Idempotency-Key` header is done once.
 
@@ -132,8 +135,9 @@ it can be, and the audit's other writes wait for it. A server makes four reports
 retest list at a time, and at most two for one account. The others wait, and get 503 if their turn
 hasn't come in 30 seconds.
 
-When you upgrade from a release that had no carrying, stop it before anyone carries. It would count
-carried findings as made, so it won't start again on this database.
+When you upgrade, stop the older release first. One that had no carrying would count carried findings as
+made, and one that kept no record of withdrawn failures would carry passes over them. So neither will start
+again on this database. A failure that was replaced or withdrawn before the upgrade doesn't stop a carry.
 
 ## What's proved
 These hold for any rows that were read for a round. The numbers are those of the rules in NOTES.md.
@@ -205,6 +209,8 @@ The database refuses to commit a write that would break one of these, whichever 
 - Which findings are carried or dropped, and what's on the retest list. The model checks carries and the
   list too. On generated orders of recording, carrying and closing, a carried finding is always the last
   one made, progress and recorded findings are left alone, and no defect leaves the list early. (11 to 13)
+- That a carry leaves out a check that has failed in this round. Every order of three outcomes and a
+  withdrawal is tried, with its part or criterion entered again, and the model withdraws failures too. (16)
 - That a finding is read back with its note, or else is refused.
 - That every route that writes to a round refuses a closed one, and that a write that races the closing
   is in the round or refused. The database's rules are tried on every table of a round's rows. (6)

@@ -432,3 +432,19 @@ pub fn Recorder.findings(self) -> sql.Writable<Findings> {
 pub fn Planner.carried_findings(self) -> sql.Writable<Findings> {
   Findings.writable(@reader.audit).restrict_to("round = {@reader.number} and tested_in is not null")
 }
+
+// The checks whose failure was replaced or withdrawn.
+pub type PastFailures {}
+
+PastFailures is tables.OfTenant {
+  name = "past_failure"
+  tenant_column = "audit_id"
+}
+
+pub fn Reader.past_failures(self) -> sql.Rows<PastFailures> {
+  PastFailures.readable(@audit).where("round = {@number}")
+}
+
+pub fn Recorder.past_failures(self) -> sql.Writable<PastFailures> {
+  PastFailures.writable(@reader.audit).restrict_to("round = {@reader.number}")
+}

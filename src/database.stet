@@ -175,5 +175,24 @@ pub Migrations is db.Schema {
             check (tested_in is null or (tested_in < round and outcome <> 'failed')) not valid
         """,
     ).block_rollback(),
+
+    // The checks whose failure was replaced or withdrawn in that round. A row outlasts its part and
+    // its criterion, which may be entered again. An older build would carry onto these checks.
+    db.step(
+      "create_past_failure",
+      """
+        create table past_failure (
+          audit_id text not null,
+          round bigint not null,
+          kind text not null,
+          part text not null,
+          criterion text not null,
+          primary key (audit_id, round, kind, part, criterion),
+          foreign key (audit_id, round) references round)
+        """,
+    ).block_rollback(),
+    db_rules.on_insert("past_failure_added_while_open", "past_failure", new_is_open),
+    db_rules.on_update("past_failure_edited_while_open", "past_failure", both_are_open),
+    db_rules.on_delete("past_failure_deleted_while_open", "past_failure", old_is_open),
   ]
 }

@@ -16,12 +16,14 @@ fn set_up_two_rounds() {
   team = planned_team()
   for key in ["form", "spare"] { _ = team.enter("components/{key}") }
   _ = team.enter_journey("pay", ["home"])
-  _ = team.record("pages/home", [("1.1.1", "failed")])
+  for _ in 0..2 { _ = team.record("pages/home", [("1.1.1", "failed")]) }
 
   // Deleting a journey that has steps would be refused for their sake, whatever its own rule says.
   _ = rows_written("insert into journey select id, 1, 'empty', 'Empty' from audit")
   _ = (team.close(), team.start_round())
-  _ = team.record("pages/home", [("1.1.1", "failed")], round: 2)
+  for _ in 0..2 {
+    _ = team.record("pages/home", [("1.1.1", "failed")], round: 2)
+  }
 }
 
 fn rows_written(statement: Statement) -> Int {
@@ -33,6 +35,12 @@ data Writes { table: Text, insert: Statement, update: Statement, delete: Stateme
 
 fn writes_in(n: Int) -> List<Writes> {
   [
+    Writes {
+      table: "past_failure",
+      insert: "insert into past_failure select id, {n}, 'page', 'bill', '1.1.1' from audit",
+      update: "update past_failure set criterion = '2.1.1' where round = {n} and part = 'home'",
+      delete: "delete from past_failure where round = {n} and part = 'home'",
+    },
     Writes {
       table: "finding",
       insert: """
@@ -144,20 +152,39 @@ test "a carried finding can't be a failure, or have been made in its own round" 
   })
 }
 
+// An audit whose open round 1 has one pass.
+const old_rows: Sql = """
+  insert into st_seat (tenant, who, role) values ('tenant:old', 'admin', 'lead');
+  insert into audit values ('tenant:old', 'Old');
+  insert into round values ('tenant:old', 1);
+  insert into criterion values ('tenant:old', 1, 'c', 'C');
+  insert into part values ('tenant:old', 1, 'page', 'home', 'Home');
+  insert into finding values ('tenant:old', 1, 'page', 'home', 'c', 'passed', '', 'ana')
+  """
+
 test "a finding that was saved before there was carrying can be carried" {
   steps = Migrations.steps[..30]  // all those before "add_finding_tested_in"
-  old_rows: Sql = """
-    insert into st_seat (tenant, who, role) values ('tenant:old', 'admin', 'lead');
-    insert into audit values ('tenant:old', 'Old');
-    insert into round values ('tenant:old', 1);
-    insert into criterion values ('tenant:old', 1, 'c', 'C');
-    insert into part values ('tenant:old', 1, 'page', 'home', 'Home');
-    insert into finding values ('tenant:old', 1, 'page', 'home', 'c', 'passed', '', 'ana')
-    """
   test_db.run(server.main, steps, inserts: [old_rows], () => {
     rounds = "/audits/tenant:old/rounds"
     expect admin().get("{rounds}/1/rollup").int_at("carried") == 0
     _ = (admin().post("{rounds}/1/close", ""), admin().post(rounds, ""))
     expect admin().post("{rounds}/2/carry", `{"changed":[]}`).int_at("carried") == 1
+  })
+}
+
+test "a failure that was saved before there were past failures still stops a carry" {
+  steps = Migrations.steps[..31]  // all those before "create_past_failure"
+  second_round: Sql = """
+    update round set closed_at = now();
+    insert into round values ('tenant:old', 2);
+    insert into criterion values ('tenant:old', 2, 'c', 'C');
+    insert into part values ('tenant:old', 2, 'page', 'home', 'Home');
+    insert into finding values ('tenant:old', 2, 'page', 'home', 'c', 'failed', '', 'ana')
+    """
+  test_db.run(server.main, steps, inserts: [old_rows, second_round], () => {
+    round = "/audits/tenant:old/rounds/2"
+    withdrawal = scenes.findings_body([("c", "untested")])
+    expect admin().patch("{round}/pages/home/findings", withdrawal).status() == 204
+    expect admin().post("{round}/carry", `{"changed":[]}`).int_at("carried") == 0
   })
 }

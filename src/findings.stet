@@ -81,6 +81,8 @@ data Finding is Row {
   recorded_by: Text,
 }
 
+data Replaced is Row { criterion: Text, outcome: Outcome }
+
 fn record_page(recorder: Recorder, edit tx: Tx, key: Slug, changes: Changes) {
   record(recorder, edit tx, Part { kind: :page, key }, changes.findings)
 }
@@ -100,10 +102,22 @@ fn record(recorder: Recorder, edit tx: Tx, part: Part, findings: [NewFinding]) {
     fail error.with_field(error.bad_request("A criterion is named twice."), "findings")
   }
 
-  tx.execute("""
+  replaced = tx.execute_all<Replaced>("""
     delete from {recorder.findings()}
     where kind = {part.kind} and part = {part.key} and criterion = any({criteria})
+    returning criterion, outcome
     """)
+
+  // A carry has to know that a check has failed in this round, even once that finding is gone.
+  failed = replaced.filter(gone => gone.outcome is :failed).map(gone => gone.criterion)
+  if not failed.is_empty() {
+    tx.execute("""
+      insert into {recorder.past_failures()} (round, kind, part, criterion)
+      select {reader.number}, {part.kind}, {part.key}, unnest({failed}::text[])
+      on conflict (audit_id, round, kind, part, criterion) do nothing
+      """)
+  }
+
   rows = findings.filter(new => new.outcome is not :untested).map(new => Finding {
     round: reader.number,
     kind: part.kind,

@@ -60,6 +60,8 @@ fn carry(planner: Planner, edit tx: Tx, changes: Changes) -> Carried {
   criteria = now.criteria.map(criterion => criterion.key)
 
   // After the delete, a check can only conflict with a finding that was recorded in this round.
+  // Each past failure is looked up by its key, since `not exists` would be planned as a join (see
+  // `open_defects`).
   tx.execute("delete from {planner.carried_findings()}")
   tx.execute("""
     insert into {planner.carried_findings()}
@@ -69,6 +71,11 @@ fn carry(planner: Planner, edit tx: Tx, changes: Changes) -> Carried {
     from {previous.findings()}
     where outcome <> 'failed' and criterion = any({criteria})
       and case kind when 'page' then part = any({pages}) else part = any({components}) end
+      and (
+        select 1 from {reader.past_failures()}
+        where (past_failure.kind, past_failure.part, past_failure.criterion)
+          = (finding.kind, finding.part, finding.criterion)
+      ) is null
     on conflict (audit_id, round, kind, part, criterion) do nothing
     """)
   Carried {
