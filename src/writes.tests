@@ -3,7 +3,7 @@ import tasks
 import server/db
 import server/scenarios { Reply, TestClient, wait }
 import server/test_db
-import ./scenes { Team, billing_team, new_team, with_server }
+import ./scenes { Team, billing_team, findings_body, new_account, new_team, with_server }
 
 with scenarios
 with Keys, KeyChecks = scenes.fake_keys()
@@ -76,5 +76,73 @@ test "findings and refused edits that wait for a carry don't hold up another aud
     expect carry.body == `{"carried":1}`
     expect findings.all(status => status == 204) and (edits + closes).all(status => status == 403)
     expect team.show("rollup", 2).int_at("defects") == 40
+  })
+}
+
+// This finds each route by itself, including any that's added later. Together, the writes outnumber
+// the server's connections, its turns for reports, and the 512 requests that it runs at once.
+test "no member's writes on any route hold up another audit while they wait for a carry" {
+  set_time_limit(5m)
+  role = each("lead", "auditor", "client")
+  with_server(() => {
+    (team, other) = (billing_team([("c", "passed")]), new_team("shop"))
+    member = new_account("dan", "consultant")
+    expect team.set_role("dan", role).status() == 204
+    own = "/audits/{member.post("/audits", `{"title":"Mine"}`).text_at("id")}"
+
+    writes = team.routes_under("/", "nobody").filter(route => route.0 != "GET")
+    expect writes.size * 32 > 512
+    (carry, (replies, _)) = during_carry(
+      team,
+      10s,
+      () => tasks.all(
+        () => tasks.map_index(writes.size * 32, at => {
+          (method, path) = writes[at % writes.size]
+          body = if path.ends_with("/carry") { `{"changed":[]}` } else { `{"title":"Title"}` }
+          member.call(method, path.replace("/rounds/1/", "/rounds/2/"), body)
+        }),
+        () => {
+          wait(1s)
+          expect_prompt_answers(other.lead, other.path)
+          expect_prompt_answers(member, own)
+        },
+      ),
+    )
+
+    expect carry.status() == 200 and replies.all(reply => reply.status() < 500)
+  })
+}
+
+// An account has two turns, so one waiting carry that took a turn would leave the lead none.
+test "carries that wait for a carry leave the turns for reports to other audits" {
+  with_server(() => {
+    team = billing_team([("c", "passed")])
+    own = "/audits/{team.lead.post("/audits", `{"title":"Mine"}`).text_at("id")}"
+    (_, (carries, _)) = during_carry(
+      team,
+      10s,
+      () => tasks.all(
+        () => tasks.map_index(4, _ => team.carry().status()),
+        () => {
+          wait(1s)
+          expect_prompt_answers(team.lead, own)
+        },
+      ),
+    )
+    expect carries == [200, 200, 200, 200]
+  })
+}
+
+test "a write outwaits the longest carry, and is then done" {
+  set_time_limit(120s)
+  with_server(() => {
+    team = billing_team([("c", "passed")])
+    (auditor, path) = (team.auditor.with_timeout(10m), "{team.round(2)}/pages/bill/findings")
+    (carry, statuses) = during_carry(team, 4m, () => tasks.map_index(3, _ => {
+      auditor.patch(path, findings_body([("c", "failed")])).status()
+    }))
+
+    expect carry.body == `{"carried":1}` and statuses == [204, 204, 204]
+    expect team.show("rollup", 2).int_at("defects") == 1
   })
 }
