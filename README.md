@@ -131,9 +131,14 @@ to an audit that's repeated with the same `Idempotency-Key` header is done once.
 
 A round holds up to 200 criteria, 100 components, 500 pages, and 200 journeys of up to 100 pages. At
 that size a report takes one to five seconds. A carry takes about 10, or 40 if every note is as long as
-it can be, and the audit's other writes wait for it. A server makes four reports, carries or pages of a
-retest list at a time, and at most two for one account. The others wait, and get 503 if their turn
-hasn't come in 30 seconds.
+it can be. A server makes four reports, carries or pages of a retest list at a time, and at most two for
+one account. The others wait, and get 503 if their turn hasn't come in 30 seconds.
+
+An audit's other writes, including its other carries, wait for a carry and are then done. They hold up no
+other audit, however many there are. A write that isn't done within five minutes gets 503, so send it again
+with the same `Idempotency-Key`. It can get that 503 sooner if the server is out of room for waiting requests,
+which takes about 1,500 of them on a server with 512 MiB. If the carry is on another copy of the server,
+the writes that wait for it share one of this copy's 16 connections, and at most one of its four turns.
 
 When you upgrade, stop the older release first. One that had no carrying would count carried findings as
 made, and one that kept no record of withdrawn failures would carry passes over them. So neither will start
@@ -220,8 +225,10 @@ The database refuses to commit a write that would break one of these, whichever 
 - That only `admin` replaces another's token or makes an admin. Every route is tried as a client, a
   consultant and another admin, and the stored accounts are compared after each request. (10)
 - That every route refuses a token that was ended while the request was on its way. (7)
+- That writes that wait for a carry hold up no other audit. Every route that writes is sent many times at
+  once, in each role, behind a carry that's made to last. (17)
 - The largest round, on the built server, and that one client's many reports on it don't hold up another
   audit. `slow/two_largest_rounds.sh` adds a second round, compares the two, and carries the second into a
-  third, which `stet test` doesn't.
+  third while other writes wait, which `stet test` doesn't.
 
 The tests of every route or table find those for themselves, so they cover any that's added later.

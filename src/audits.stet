@@ -11,13 +11,14 @@ import server/verbs { Verbs }
 import ./access { Audits, Lead, Member, Role, User }
 import ./names { Slug, Title }
 import ./rounds
+import ./writes
 
 pub fn add_routes(edit router: http.Router<access.Bearer>) {
   router.change("POST /audits", start_audit)
   router.query("GET /audits", list_audits)
   router.query("GET /audits/:audit/members", list_members)
-  router.change("PUT /audits/:audit/members/:name", put_member)
-  router.change("DELETE /audits/:audit/members/:name", remove_member)
+  writes.change(edit router, "PUT /audits/:audit/members/:name", put_member)
+  writes.change(edit router, "DELETE /audits/:audit/members/:name", remove_member)
 }
 
 type Paging = owned.Wanted<100>

@@ -9,6 +9,7 @@ import ./access { Reader, Recorder }
 import ./names { Note, Slug }
 import ./round { Kind, Outcome, Part }
 import ./scope
+import ./writes
 
 pub fn add_routes(edit router: http.Router<access.Bearer>) {
   router.query("GET /audits/:audit/rounds/:round/pages/:key/findings", show_page)
@@ -16,8 +17,12 @@ pub fn add_routes(edit router: http.Router<access.Bearer>) {
 
   // This fits the longest note on every criterion, with each character escaped.
   router.with(http.Options { max_body: 5_000_000 }, group => {
-    group.change("PATCH /audits/:audit/rounds/:round/pages/:key/findings", record_page)
-    group.change("PATCH /audits/:audit/rounds/:round/components/:key/findings", record_component)
+    writes.change(edit group, "PATCH /audits/:audit/rounds/:round/pages/:key/findings", record_page)
+    writes.change(
+      edit group,
+      "PATCH /audits/:audit/rounds/:round/components/:key/findings",
+      record_component,
+    )
   })
 }
 

@@ -26,6 +26,9 @@ claim before stored.read(_, _) inside slots.run_when_free { true }
 claim before retests.carry(_, _, _) inside slots.run_when_free { true }
 claim before http.Request.compute(_, _) inside slots.run_when_free { true }
 
+// A carry also waits in its audit's own lines, which are no substitute for a turn.
+claim before retests.carry(_, _, _) inside reports.in_turn { true }
+
 fn add_routes(edit router: http.Router<access.Bearer>) {
   accounts.add_routes(edit router)
   audits.add_routes(edit router)

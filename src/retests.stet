@@ -12,12 +12,16 @@ import ./access { Member, Planner, Reader, WaitingPlanner }
 import ./reports
 import ./round { Kind, Part }
 import ./scope { Scope }
+import ./writes
 
 pub fn add_routes(edit router: http.Router<access.Bearer>) {
   // `changed` can name every part many times, and the notes to copy can come to a gigabyte.
-  router.with(http.Options { max_body: 1_000_000, cpu: 2s, time_limit: 5m }, group => {
-    group.write("POST /audits/:audit/rounds/:round/carry", carry_in_turn)
-  })
+  router.with(
+    http.Options { max_body: 1_000_000, cpu: 2s, time_limit: writes.time_limit },
+    group => {
+      group.write("POST /audits/:audit/rounds/:round/carry", carry_in_turn)
+    },
+  )
 
   router.with(http.Options { time_limit: 60s }, group => {
     group.read("GET /audits/:audit/rounds/:round/retest", list_retests)
@@ -31,19 +35,31 @@ data Changes is Json { changed: List<Part> }
 data Carried { carried: Int }
 Carried is Json { is_saved = true }
 
-// A carry can hold its audit's lock for seconds, and each one behind it would hold a connection. So
-// it waits for a turn before its transaction begins, and handles a repeated request itself.
-fn carry_in_turn(waiting: WaitingPlanner, request: http.Request, changes: Changes) -> Carried {
+// A carry is slow work, so it waits for a turn before its transaction begins, and handles a
+// repeated request itself. It first waits for the audit's other carries, or it would hold a turn
+// that another audit could use. It joins the writes' line last, so that they don't wait with it.
+fn carry_in_turn(
+  waiting: WaitingPlanner,
+  request: http.Request,
+  audit: Str,
+  changes: Changes,
+) -> Carried {
   key = request.header("idempotency-key")
     .map(text => repeats.key(request, waiting.owner(), text, changes))
-  reports.in_turn(() => db.transaction(tx => {
+  writes.one_at_a_time("carries {audit}", () => reports.in_turn(() => {
+    writes.in_line(audit, () => carry_once(waiting, key, changes))
+  }))
+}
+
+fn carry_once(waiting: WaitingPlanner, key: repeats.Key?, changes: Changes) -> Carried {
+  db.transaction(tx => {
     planner = waiting.admit_again(edit tx)
     match tx.once(key, same => carry(planner, edit same, changes)) {
       :first(reply) | :repeat(reply) => reply
       :different => fail error.conflict("That key was for another request.", code: "key_reused")
       :running => fail repeats.still_running()
     }
-  }))
+  })
 }
 
 fn carry(planner: Planner, edit tx: Tx, changes: Changes) -> Carried {

@@ -8,11 +8,12 @@ import server/owned
 import server/verbs { Verbs }
 import ./access { Lead, Member, Planner }
 import ./scope
+import ./writes
 
 pub fn add_routes(edit router: http.Router<access.Bearer>) {
   router.query("GET /audits/:audit/rounds", list_rounds)
-  router.change("POST /audits/:audit/rounds", start_round)
-  router.change("POST /audits/:audit/rounds/:round/close", close_round)
+  writes.change(edit router, "POST /audits/:audit/rounds", start_round)
+  writes.change(edit router, "POST /audits/:audit/rounds/:round/close", close_round)
 }
 
 data Dates is Row { number: Int, started_at: Moment, closed_at: Moment? }

@@ -10,17 +10,22 @@ import server/verbs { Verbs }
 import ./access { Findings, Planner, Reader }
 import ./names { Address, Slug, Title }
 import ./round { Kind, Part }
+import ./writes
 
 pub fn add_routes(edit router: http.Router<access.Bearer>) {
   router.query("GET /audits/:audit/rounds/:round/scope", show_scope)
-  router.change("PUT /audits/:audit/rounds/:round/criteria/:key", put_criterion)
-  router.change("DELETE /audits/:audit/rounds/:round/criteria/:key", delete_criterion)
-  router.change("PUT /audits/:audit/rounds/:round/components/:key", put_component)
-  router.change("DELETE /audits/:audit/rounds/:round/components/:key", delete_component)
-  router.change("PUT /audits/:audit/rounds/:round/pages/:key", put_page)
-  router.change("DELETE /audits/:audit/rounds/:round/pages/:key", delete_page)
-  router.change("PUT /audits/:audit/rounds/:round/journeys/:key", put_journey)
-  router.change("DELETE /audits/:audit/rounds/:round/journeys/:key", delete_journey)
+  writes.change(edit router, "PUT /audits/:audit/rounds/:round/criteria/:key", put_criterion)
+  writes.change(edit router, "DELETE /audits/:audit/rounds/:round/criteria/:key", delete_criterion)
+  writes.change(edit router, "PUT /audits/:audit/rounds/:round/components/:key", put_component)
+  writes.change(
+    edit router,
+    "DELETE /audits/:audit/rounds/:round/components/:key",
+    delete_component,
+  )
+  writes.change(edit router, "PUT /audits/:audit/rounds/:round/pages/:key", put_page)
+  writes.change(edit router, "DELETE /audits/:audit/rounds/:round/pages/:key", delete_page)
+  writes.change(edit router, "PUT /audits/:audit/rounds/:round/journeys/:key", put_journey)
+  writes.change(edit router, "DELETE /audits/:audit/rounds/:round/journeys/:key", delete_journey)
 }
 
 // A report reads a whole round, and these keep that quick.

@@ -146,3 +146,48 @@ test "a write outwaits the longest carry, and is then done" {
     expect team.show("rollup", 2).int_at("defects") == 1
   })
 }
+
+// The first write waits at the database, as it would for a carry on another copy of the server.
+test "writes that have waited for five minutes get 503, and aren't saved" {
+  set_time_limit(120s)
+  with_server(() => {
+    team = billing_team([("c", "passed")])
+    (auditor, path) = (team.auditor.with_timeout(10m), "{team.round(2)}/pages/bill/findings")
+    (_, statuses) = tasks.all(
+      () => hold_criteria(5m + 10s),
+      () => {
+        wait(1s)
+        tasks.map_index(3, _ => auditor.patch(path, findings_body([("c", "failed")])).status())
+      },
+    )
+
+    expect statuses == [503, 503, 503] and team.show("rollup", 2).int_at("defects") == 0
+  })
+}
+
+test "a stranger doesn't wait for a carry, so can't tell that the audit exists" {
+  with_server(() => {
+    (team, stranger) = (billing_team([("c", "passed")]), new_account("dan", "consultant"))
+    routes = team.routes_under("/audits/:audit")
+    (_, ends) = during_carry(team, 10s, () => {
+      routes.map(((method, path)) => stranger.with_timeout(1s).call(method, path, "").end)
+    })
+
+    expect ends.all(end => end is :status(404))
+  })
+}
+
+test "findings that are slow to arrive don't hold up the audit's other writes" {
+  with_server(() => {
+    team = billing_team([("c", "passed")])
+    (slow, path) = (team.auditor.with_slow_body(10s), "{team.round(2)}/pages/bill/findings")
+    statuses = tasks.all(
+      () => slow.patch(path, findings_body([("c", "failed")])).status(),
+      () => {
+        wait(1s)
+        team.lead.with_timeout(1s).patch(path, findings_body([("c", "passed")])).status()
+      },
+    )
+    expect statuses == (204, 204)
+  })
+}

@@ -204,6 +204,33 @@ def check_all_carried(audit):
     assert {each.getresponse().status for each in waiting} == {200, 401}
 
 
+def check_writes_wait_apart(audit):
+    """Findings and refused edits are sent during a carry, and another audit is answered at once."""
+    round_path = f"{audit}/rounds/4"
+    auditor, client = new_account("radu", "consultant"), new_account("eva", "client")
+    call("PUT", f"{audit}/members/radu", {"role": "auditor"})
+    call("PUT", f"{audit}/members/eva", {"role": "client"})
+    lead = new_account("maria", "consultant")
+    other = "/audits/" + call("POST", "/audits", {"title": TITLE}, 201, lead)["id"] + "/rounds/1"
+
+    carry = send("POST", f"{round_path}/carry", {"changed": []})
+    time.sleep(0.5)
+    failure = {"findings": [{"criterion": CRITERIA[0], "outcome": "failed"}]}
+    saved = [send("PATCH", f"{round_path}/pages/{key}/findings", failure, auditor) for key in PAGES[:40]]
+    refused = [send("PUT", f"{round_path}/criteria/x", {"title": "X"}, client) for _ in range(40)]
+    refused += [send("POST", f"{round_path}/close", token=client) for _ in range(40)]
+
+    assert seconds_for("GET", f"{other}/scope", None, 200, lead) < 1
+    assert seconds_for("PUT", f"{other}/criteria/a", {"title": "A"}, 204, lead) < 1
+    assert seconds_for("GET", f"{other}/rollup", None, 200, lead) < 1
+    assert not select.select([carry.sock], [], [], 0)[0], "the carry has already ended"
+
+    assert carry.getresponse().status == 200
+    assert {each.getresponse().status for each in saved} == {204}
+    assert {each.getresponse().status for each in refused} == {403}
+    assert call("GET", f"{round_path}/rollup", status=200)["defects"] == 40
+
+
 def main():
     server = subprocess.Popen([os.environ["PROGRAM"]], env={**os.environ, "ADMIN_TOKEN": ADMIN_TOKEN})
     try:
@@ -230,6 +257,7 @@ def main():
             call("POST", f"{audit}/rounds/3/close")
             call("POST", f"{audit}/rounds", status=201)
             check_all_carried(audit)
+            check_writes_wait_apart(audit)
     finally:
         server.terminate()
         server.wait()
