@@ -1,8 +1,9 @@
 import keys { KeyChecks }
 import tasks
 import server/scenarios { Reply }
+import ./round { Check }
 import ./samples { sample }
-import ./scenes { Team, new_account, new_team, planned_team, with_server }
+import ./scenes { Team, billing_team, new_account, new_team, planned_team, with_server }
 
 with scenarios
 with Keys, KeyChecks = scenes.fake_keys()
@@ -145,6 +146,53 @@ test "a defect that moves into a new component shows as fixed, and as failing on
       == `[{"part":{"kind":"component","key":"form"},"criterion":"c"}]`
     counts = ["compared", "defects_before", "defects_after", "only_before", "only_after"]
     expect counts.map(field => shown.int_at(field)) == [1, 1, 0, 0, 1]
+  })
+}
+
+fn progress_of(team: Team, from: Int, to: Int) -> Reply {
+  team.client.get("{team.path}/progress?from={from}&to={to}")
+}
+
+fn on_bill(criteria: [Str]) -> Text {
+  json.encode(criteria.map(criterion => Check {
+    part: Part { kind: :page, key: "bill" },
+    criterion,
+  }))
+}
+
+test "a defect that's dropped from the scope without a repair is still in the progress" {
+  with_server(() => {
+    team = billing_team([("c", "passed"), ("d", "failed")])
+    _ = team.carry()
+    shown = progress_of(team, 1, 2)
+    expect ["compared", "defects_before", "only_before"].map(field => shown.int_at(field))
+      == [0, 0, 2]
+    expect shown.json_at("failing_only_before")
+      == `[{"part":{"kind":"page","key":"bill"},"criterion":"d"}]`
+
+    expect team.lead.delete("{team.round(2)}/criteria/d").status() == 204
+    expect team.show("rollup", 2).text_at("journeys.0.verdict") == "passed"
+    expect team.show("retest", 2).json_at("items") == "[]"
+    expect progress_of(team, 1, 2).body == shown.body
+  })
+}
+
+test "a defect is failing only before unless its check is made again, and a carry doesn't make it" {
+  with_server(() => {
+    team = billing_team([("c", "failed"), ("d", "failed")])
+    _ = team.record("pages/bill", [("c", "passed")], round: 2)
+    shown = progress_of(team, 1, 2)
+    expect shown.json_at("fixed") == on_bill(["c"])
+    expect shown.json_at("failing_only_before") == on_bill(["d"])
+    expect shown.int_at("defects_before") == 1 and shown.int_at("only_before") == 1
+
+    _ = (team.close(2), team.start_round())
+    expect team.carry(round: 3).int_at("carried") == 1
+    (from_first, from_second) = (progress_of(team, 1, 3), progress_of(team, 2, 3))
+    expect from_first.json_at("failing_only_before") == on_bill(["c", "d"])
+    expect from_first.json_at("fixed") == "[]"
+    expect from_second.json_at("failing_only_before") == "[]"
+    expect from_second.int_at("only_before") == 1
   })
 }
 
