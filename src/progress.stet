@@ -80,6 +80,8 @@ pub fn compare(before: Round, after: Round) -> Progress {
       == (not was_made(before, check) and was(after, check, :failed))
   }
 
+  claim result.fixed.all_distinct(check => check)
+  claim result.no_longer_applies.all_distinct(check => check)
   claim result.still_failing.all_distinct(check => check)
   claim result.regressed.all_distinct(check => check)
   claim result.failing_only_after.all_distinct(check => check)
@@ -131,6 +133,19 @@ pub proof fn shows_each_defect_once(before: Round, after: Round, check: Check) {
   listed_once(shown.still_failing, check)
   listed_once(shown.regressed, check)
   listed_once(shown.failing_only_after, check)
+}
+
+// Nor does a defect of the earlier round drop out of sight, whatever became of its check.
+pub proof fn shows_each_earlier_defect_once(before: Round, after: Round, check: Check) {
+  spec shown = compare(before, after)
+  claim shown.fixed.count(listed => listed == check)
+      + shown.no_longer_applies.count(listed => listed == check)
+      + shown.still_failing.count(listed => listed == check)
+    == Int(before.findings.get(check)?.outcome == some(:failed))
+
+  listed_once(shown.fixed, check)
+  listed_once(shown.no_longer_applies, check)
+  listed_once(shown.still_failing, check)
 }
 
 // Whether the rounds differ only in what was carried into them.
