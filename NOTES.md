@@ -26,6 +26,8 @@ None.
 15. Skipping changes no later reply, for me or for anyone else.
 16. A carry never gives a finding to a check that has failed in this round.
 17. However many findings or edits wait for one audit's carry, they hold up no other audit.
+18. Every defect of the earlier round is in my progress exactly once: fixed, no longer applying, still
+    failing, or failing only before.
 
 ## Other rules
 - A component's defect is recorded once, on the component. A page's own findings cover only what isn't

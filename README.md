@@ -96,7 +96,7 @@ page's own content, and a *check* is one criterion on one part.
 | `GET R/rollup` | member | The number of defects, and a verdict on each criterion, journey and page. The whole and each of those says how many of its checks are `carried` |
 | `GET R/ranking` | member | The broken components, by the journeys that each repair alone would unblock |
 | `GET R/repair-order` | member | Every broken part, each the most useful once those before it are repaired. An optional `?skip=` leaves parts out |
-| `GET A/progress?from=1&to=2` | member | What was fixed, still fails or has regressed, and what fails that wasn't checked before |
+| `GET A/progress?from=1&to=2` | member | What was fixed, still fails or has regressed, and each round's failures that weren't checked in the other |
 | `GET /healthz` | anyone | 200 when the server is ready |
 
 To leave out parts that you can't repair, ask for `R/repair-order?skip=component:chat,page:news`. `skip` has
@@ -116,6 +116,10 @@ Progress matches checks by their keys, so a page is the same page whatever its `
 failed in the later round and wasn't made in the earlier is in `failing_only_after`. So a defect that
 moves to another part, as when a page's form is entered as a component, shows both in `fixed` and in
 that list.
+
+A check that failed in the earlier round and wasn't made in the later is in `failing_only_before`, whether or
+not it's still in the scope. It's counted in `only_before`, and not in `defects_before`. This list doesn't
+tell whether those defects were repaired, only that the later round didn't check them.
 
 A carry gives each check that has no finding the one from the round just before, if that was `passed` or
 `not_applicable`. It leaves out the parts in `changed`, and any page whose `url` or set of `components`
@@ -175,7 +179,9 @@ The ranking and the repair order:
 Progress:
 - It compares exactly the checks that were made in both rounds, and its numbers add up. (5)
 - `only_before` and `only_after` count the checks that were made in just one of the rounds.
-  `failing_only_after` lists exactly the failures among `only_after`. (5)
+  `failing_only_before` and `failing_only_after` list exactly the failures among them. (5)
+- Each defect of the earlier round is in `fixed`, `no_longer_applies`, `still_failing` or
+  `failing_only_before`, just once, and nothing else is. (18)
 - Each defect of the later round is in `still_failing`, `regressed` or `failing_only_after`, just once,
   and nothing else is. (9)
 - It's the same whatever is carried into either round, so long as the recorded findings are the

@@ -412,6 +412,7 @@ fn check_progress(shown: Reply, first: Model, second: Model) {
   expect shown.int_at("defects_after") == moves(first, second, made, ["failed"]).size
   expect shown.int_at("only_before") == moves(first, second, made, ["untested"]).size
   expect shown.int_at("only_after") == moves(first, second, ["untested"], made).size
+  expect checks_at(shown, "failing_only_before") == moves(first, second, ["failed"], ["untested"])
   expect checks_at(shown, "failing_only_after") == moves(first, second, ["untested"], ["failed"])
 }
 

@@ -1,4 +1,4 @@
-// Compares two rounds, on the checks that were made in both. The later round's other failures are
+// Compares two rounds, on the checks that were made in both. Each round's other failures are
 // listed apart. A carried finding counts as untested, since its check wasn't made in that round.
 part proofs/progress
 
@@ -29,7 +29,8 @@ pub data Progress is Json {
   defects_after: Int,
   only_before: Int,  // These two count the checks that weren't compared.
   only_after: Int,
-  failing_only_after: List<Check>,  // those of `only_after` that failed
+  failing_only_before: List<Check>,  // those of `only_before` that failed
+  failing_only_after: List<Check>,   // those of `only_after` that failed
 }
 
 spec fn was(round: Round, check: Check, outcome: Outcome) -> Bool {
@@ -76,6 +77,11 @@ pub fn compare(before: Round, after: Round) -> Progress {
   }
 
   claim every check: Check {
+    result.failing_only_before.has(check)
+      == (was(before, check, :failed) and not was_made(after, check))
+  }
+
+  claim every check: Check {
     result.failing_only_after.has(check)
       == (not was_made(before, check) and was(after, check, :failed))
   }
@@ -84,6 +90,7 @@ pub fn compare(before: Round, after: Round) -> Progress {
   claim result.no_longer_applies.all_distinct(check => check)
   claim result.still_failing.all_distinct(check => check)
   claim result.regressed.all_distinct(check => check)
+  claim result.failing_only_before.all_distinct(check => check)
   claim result.failing_only_after.all_distinct(check => check)
 
   // Leaving a check out of a round can't make the numbers look better, or worse.
@@ -117,7 +124,8 @@ pub fn compare(before: Round, after: Round) -> Progress {
     defects_after: checks.count(check => after.fresh_outcome(check) == :failed),
     only_before: count_made(before) - checks.size,
     only_after: count_made(after) - checks.size,
-    failing_only_after: new_failures(before, after),
+    failing_only_before: failures_only_in(before, after),
+    failing_only_after: failures_only_in(after, before),
   }
 }
 
@@ -141,11 +149,13 @@ pub proof fn shows_each_earlier_defect_once(before: Round, after: Round, check: 
   claim shown.fixed.count(listed => listed == check)
       + shown.no_longer_applies.count(listed => listed == check)
       + shown.still_failing.count(listed => listed == check)
+      + shown.failing_only_before.count(listed => listed == check)
     == Int(before.findings.get(check)?.outcome == some(:failed))
 
   listed_once(shown.fixed, check)
   listed_once(shown.no_longer_applies, check)
   listed_once(shown.still_failing, check)
+  listed_once(shown.failing_only_before, check)
 }
 
 // Whether the rounds differ only in what was carried into them.
@@ -168,7 +178,8 @@ pub proof fn ignores_carried(before: Round, after: Round, new_before: Round, new
   same_outcomes(before, new_before)
   same_outcomes(after, new_after)
   same_common(before, after, new_before, new_after)
-  same_new_failures(before, after, new_before, new_after)
+  same_failures_only_in(before, after, new_before, new_after)
+  same_failures_only_in(after, before, new_after, new_before)
   picks_from_made(before, after)
   picks_from_made(new_before, new_after)
   same_changes(made_in_both(before, after), before, after, new_before, new_after)
@@ -181,14 +192,14 @@ fn common_checks(before: Round, after: Round) -> List<Check> {
   before.findings.keys().filter(check => change_of(check, before, after) is not none)
 }
 
-fn new_failures(before: Round, after: Round) -> List<Check> {
+fn failures_only_in(round: Round, other: Round) -> List<Check> {
   claim result.all_distinct(check => check)
   claim every check: Check {
-    result.has(check) == (not was_made(before, check) and was(after, check, :failed))
+    result.has(check) == (was(round, check, :failed) and not was_made(other, check))
   }
 
-  after.findings.keys().filter(check => {
-    after.fresh_outcome(check) == :failed and before.fresh_outcome(check) == :untested
+  round.findings.keys().filter(check => {
+    round.fresh_outcome(check) == :failed and other.fresh_outcome(check) == :untested
   })
 }
 

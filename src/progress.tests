@@ -16,6 +16,7 @@ test "each pair of outcomes is put in its place" {
     defects_after: 3,
     only_before: 3,
     only_after: 3,
+    failing_only_before: on_home(["c9"]),
     failing_only_after: on_home(["c13"]),
   }
 }

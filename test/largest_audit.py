@@ -250,6 +250,7 @@ def main():
         call("POST", f"{audit}/rounds/2/close")
         timed("POST", f"{audit}/rounds", status=201)
         check_retest_list(f"{audit}/rounds/3")
+        assert len(timed("GET", f"{audit}/progress?from=2&to=3")["failing_only_before"]) == CHECKS
 
         if "TWO_ROUNDS" in os.environ:
             record_everything(f"{audit}/rounds/3", "passed")

@@ -88,15 +88,15 @@ proof fn same_common(before: Round, after: Round, new_before: Round, new_after: 
   picked_from_made(new_before.findings.keys(), new_before, new_after)
 }
 
-proof fn same_new_failures(before: Round, after: Round, new_before: Round, new_after: Round) {
-  require has_same_work(before, new_before) and has_same_work(after, new_after)
+proof fn same_failures_only_in(round: Round, other: Round, new_round: Round, new_other: Round) {
+  require has_same_work(round, new_round) and has_same_work(other, new_other)
 
-  claim new_failures(before, after) == new_failures(new_before, new_after)
+  claim failures_only_in(round, other) == failures_only_in(new_round, new_other)
 
-  same_outcomes(before, new_before)
-  same_outcomes(after, new_after)
-  picked_from_made(after.findings.keys(), after, before)
-  picked_from_made(new_after.findings.keys(), new_after, new_before)
+  same_outcomes(other, new_other)
+  same_outcomes(round, new_round)
+  picked_from_made(round.findings.keys(), round, other)
+  picked_from_made(new_round.findings.keys(), new_round, new_other)
 }
 
 spec fn with_change(checks: [Check], before: Round, after: Round, kind: Change) -> [Check] {
@@ -110,7 +110,8 @@ proof fn picks_from_made(before: Round, after: Round) {
   claim shown.no_longer_applies == with_change(common, before, after, :no_longer_applies)
   claim shown.still_failing == with_change(common, before, after, :still_failing)
   claim shown.regressed == with_change(common, before, after, :regressed)
-  claim shown.failing_only_after == new_failures(before, after)
+  claim shown.failing_only_before == failures_only_in(before, after)
+  claim shown.failing_only_after == failures_only_in(after, before)
   claim shown.only_before == made_in(before).size - common.size
   claim shown.only_after == made_in(after).size - common.size
 }
