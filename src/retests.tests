@@ -415,8 +415,8 @@ test "whatever is recorded, withdrawn or entered again, a carry leaves out just 
     }
 
     for item in items {
-      expect team.lead.delete("{team.round(2)}/{item}").status() == 204
-      enter_item(team, item, 2)
+      delete_item(team, item)
+      enter_item(team, item)
     }
 
     _ = carried(team)
@@ -526,6 +526,55 @@ test "deleting what was already listed doesn't make the next page skip a defect"
     for page in ["home", "bill"] { _ = team.enter_page(page, [], 2) }
     expect team.lead.delete("{team.round(2)}/{item}").status() == 204
     expect entries(team.show("retest?after={first.text_at("next")}", 2)) == ["page bill d 1"]
+  })
+}
+
+fn delete_item(team: Team, item: Str) {
+  expect team.lead.delete("{team.round(2)}/{item}").status() == 204
+}
+
+// The page that follows `shown`.
+fn next_page(team: Team, shown: Reply, limit: Int) -> Reply {
+  team.show("retest?limit={limit}&after={shown.text_at("next")}", 2)
+}
+
+// Each of these parts failed `c` and `d` in round 1, and round 2 is open.
+fn team_with_failing(parts: [Str]) -> Team {
+  team = new_team()
+  for item in ["criteria/c", "criteria/d"] { enter_item(team, item, 1) }
+  for path in parts {
+    enter_item(team, path, 1)
+    for criterion in ["c", "d"] { record(team, path, criterion, "failed", 1) }
+  }
+
+  _ = (team.close(), team.start_round())
+  team
+}
+
+test "the list goes on after a part that was entered again is listed and deleted" {
+  with_server(() => {
+    components = ["components/a", "components/b"]
+    team = team_with_failing(components)
+    for item in components { delete_item(team, item) }
+    for item in components { enter_item(team, item) }
+
+    first = team.show("retest?limit=2", 2)
+    expect entries(first) == ["component a c 1", "component a d 1"]
+    delete_item(team, "components/a")
+    expect entries(next_page(team, first, 2)) == ["component b c 1", "component b d 1"]
+  })
+}
+
+test "the list goes on after a new criterion is deleted from before those that were entered again" {
+  with_server(() => {
+    team = billing_team([("a", "failed"), ("b", "failed"), ("c", "failed")])
+    for key in ["b", "c"] { delete_item(team, "criteria/{key}") }
+    for key in ["x", "b", "c"] { enter_item(team, "criteria/{key}") }
+
+    first = team.show("retest?limit=2", 2)
+    expect entries(first) == ["page bill a 1", "page bill b 1"]
+    delete_item(team, "criteria/x")
+    expect entries(next_page(team, first, 2)) == ["page bill c 1"]
   })
 }
 
