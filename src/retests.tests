@@ -578,6 +578,68 @@ test "the list goes on after a new criterion is deleted from before those that w
   })
 }
 
+// Round 1 had the first two of each kind, and each of their checks failed.
+table Item    | path: Str {
+  part_a      | "components/a"
+  part_b      | "components/b"
+  part_x      | "components/x"
+  page_p      | "pages/p"
+  page_q      | "pages/q"
+  page_y      | "pages/y"
+  criterion_c | "criteria/c"
+  criterion_d | "criteria/d"
+  criterion_z | "criteria/z"
+}
+
+type Edit = delete(Item) | enter(Item) | record(Item, Criterion, Outcome)
+type Edits = List<Edit> where it.size <= 2
+
+// An edit may be refused, as when its item is missing or has findings.
+fn try_edit(team: Team, step: Edit) {
+  match step {
+    :delete(item) => _ = team.lead.delete("{team.round(2)}/{item.path}")
+    :enter(item) => enter_item(team, item.path)
+    :record(item, criterion, outcome) =>
+      _ = team.record(item.path, [(criterion.name, outcome.name)], 2)
+  }
+}
+
+// Round 2 begins by entering items afresh, in the order of their `ranks`.
+test "following `next` gives each defect that stays on the list once, whatever is done between pages" (
+  ranks: [u8?; 9],
+  between_pages: [Edits; 4],
+) {
+  set_time_limit(240s)
+  with_server(() => {
+    team = team_with_failing(["components/a", "components/b", "pages/p", "pages/q"])
+    for item in Item.all
+        .filter(it => ranks[Int(it)] is not none)
+        .sorted_by(it => ranks[Int(it)] else 0) {
+      for step in [Edit.delete(item), Edit.enter(item)] { try_edit(team, step) }
+    }
+
+    var staying = to_retest(team), page = team.show("retest?limit=1", 2)
+    var followed = entries(page)
+    for steps in between_pages {
+      if json.parse(page.body).at("next").opt_text() is none { break }
+      for step in steps {
+        try_edit(team, step)
+        listed = to_retest(team)
+        staying.retain(entry => listed.has(entry))
+      }
+
+      page = next_page(team, page, 1)
+      followed += entries(page)
+    }
+
+    if json.parse(page.body).at("next").opt_text() is not none {
+      followed += entries(next_page(team, page, 100))
+    }
+
+    expect followed.filter(entry => staying.has(entry)) == staying
+  })
+}
+
 test "a page's `next` doesn't tell how much other audits have entered" {
   with_server(() => {
     (first, second) = (retesting_team(), retesting_team("shop"))
