@@ -67,9 +67,8 @@ None.
 - A finding that's withdrawn counts as never made. So an earlier defect on its check goes back on the retest
   list, and the check can be carried again, unless it has failed in this round (rule 16).
 - A defect whose check leaves the scope is on the retest list again if that check comes back.
-- Following the retest list's `next` misses nothing as checks are recorded or items deleted, with one
-  exception. If the last entry's part or criterion was entered again in this round, deleting another that
-  was entered in this round can make the next page skip entries. Read the list from the start to get them.
+- Following the retest list's `next` gives, exactly once, every defect that stays on the list all the while,
+  whatever is recorded, deleted or entered between pages.
 - A carry to an open round 1 gets 409 `first_round`.
 - A carry's `Idempotency-Key` is compared only with those of the caller's other carries.
 - Progress runs from an earlier round to a later one. They needn't be adjacent, or closed.

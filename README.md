@@ -220,6 +220,7 @@ The database refuses to commit a write that would break one of these, whichever 
 - Which findings are carried or dropped, and what's on the retest list. The model checks carries and the
   list too. On generated orders of recording, carrying and closing, a carried finding is always the last
   one made, progress and recorded findings are left alone, and no defect leaves the list early. (11 to 13)
+- That following the retest list's `next` misses no defect that stays on it, with generated edits between pages.
 - That a carry leaves out a check that has failed in this round. Every order of three outcomes and a
   withdrawal is tried, with its part or criterion entered again, and the model withdraws failures too. (16)
 - That a finding is read back with its note, or else is refused.

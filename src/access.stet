@@ -361,6 +361,14 @@ Steps is tables.OfTenant {
   mentions = ["journey", "page"]
 }
 
+// The positions of the criteria and parts that were deleted.
+pub type Vacancies {}
+
+Vacancies is tables.OfTenant {
+  name = "vacancy"
+  tenant_column = "audit_id"
+}
+
 pub fn Reader.criteria(self) -> sql.Rows<Criteria> {
   Criteria.readable(@audit).where("round = {@number}")
 }
@@ -376,6 +384,10 @@ pub fn Reader.journeys(self) -> sql.Rows<Journeys> {
 }
 
 pub fn Reader.steps(self) -> sql.Rows<Steps> { Steps.readable(@audit).where("round = {@number}") }
+
+pub fn Reader.vacancies(self) -> sql.Rows<Vacancies> {
+  Vacancies.readable(@audit).where("round = {@number}")
+}
 
 // In this round and all those before it.
 pub fn Reader.criteria_so_far(self) -> sql.Rows<Criteria> {
@@ -404,6 +416,10 @@ pub fn Planner.journeys(self) -> sql.Writable<Journeys> {
 
 pub fn Planner.steps(self) -> sql.Writable<Steps> {
   Steps.writable(@reader.audit).restrict_to("round = {@reader.number}")
+}
+
+pub fn Planner.vacancies(self) -> sql.Writable<Vacancies> {
+  Vacancies.writable(@reader.audit).restrict_to("round = {@reader.number}")
 }
 
 // ## Findings

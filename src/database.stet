@@ -194,5 +194,22 @@ pub Migrations is db.Schema {
     db_rules.on_insert("past_failure_added_while_open", "past_failure", new_is_open),
     db_rules.on_update("past_failure_edited_while_open", "past_failure", both_are_open),
     db_rules.on_delete("past_failure_deleted_while_open", "past_failure", old_is_open),
+
+    // Where each criterion or part stood that was deleted in that round.
+    db.step(
+      "create_vacancy",
+      """
+        create table vacancy (
+          audit_id text not null,
+          round bigint not null,
+          list text not null check (list in ('criterion', 'part')),
+          position bigint not null,
+          primary key (audit_id, round, list, position),
+          foreign key (audit_id, round) references round)
+        """,
+    ),
+    db_rules.on_insert("vacancy_added_while_open", "vacancy", new_is_open),
+    db_rules.on_update("vacancy_edited_while_open", "vacancy", both_are_open),
+    db_rules.on_delete("vacancy_deleted_while_open", "vacancy", old_is_open),
   ]
 }

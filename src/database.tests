@@ -16,14 +16,19 @@ fn set_up_two_rounds() {
   team = planned_team()
   for key in ["form", "spare"] { _ = team.enter("components/{key}") }
   _ = team.enter_journey("pay", ["home"])
-  for _ in 0..2 { _ = team.record("pages/home", [("1.1.1", "failed")]) }
+  work_in(team, 1)
 
   // Deleting a journey that has steps would be refused for their sake, whatever its own rule says.
   _ = rows_written("insert into journey select id, 1, 'empty', 'Empty' from audit")
   _ = (team.close(), team.start_round())
-  for _ in 0..2 {
-    _ = team.record("pages/home", [("1.1.1", "failed")], round: 2)
-  }
+  work_in(team, 2)
+}
+
+// Leaves a finding, a past failure and a vacancy, which a new round doesn't copy.
+fn work_in(team: scenes.Team, round: Int) {
+  for _ in 0..2 { _ = team.record("pages/home", [("1.1.1", "failed")], round) }
+  _ = team.enter("criteria/gone", round: round)
+  _ = team.lead.delete("{team.round(round)}/criteria/gone")
 }
 
 fn rows_written(statement: Statement) -> Int {
@@ -35,6 +40,12 @@ data Writes { table: Text, insert: Statement, update: Statement, delete: Stateme
 
 fn writes_in(n: Int) -> List<Writes> {
   [
+    Writes {
+      table: "vacancy",
+      insert: "insert into vacancy select id, {n}, 'part', 0 from audit",
+      update: "update vacancy set position = 0 where round = {n} and list = 'criterion'",
+      delete: "delete from vacancy where round = {n} and list = 'criterion'",
+    },
     Writes {
       table: "past_failure",
       insert: "insert into past_failure select id, {n}, 'page', 'bill', '1.1.1' from audit",

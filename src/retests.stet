@@ -144,7 +144,8 @@ data Defect is Row {
 // The checks in the round's scope whose latest finding is a failure from an earlier round. A
 // carried finding repeats the last one that was made, so it needs no case of its own.
 // - A page's `next` shows its places. They're ranks, since a `position` would tell how much other
-//   audits have entered. Earlier rounds count too, so deleting one of their items moves no other.
+//   audits have entered. Earlier rounds and vacancies count too, and a new item comes last, so an
+//   item's rank never changes during a round.
 // - The places are looked up in JSON objects, and not joined. Postgres has no statistics on a new
 //   round, so it would plan a join as a loop over every pair of rows.
 fn open_defects(reader: Reader) -> sql.Rows<Defect> {
@@ -159,13 +160,19 @@ fn open_defects(reader: Reader) -> sql.Rows<Defect> {
         ((
           select jsonb_object_agg(kind || '/' || key, place) from (
             select round, kind, key, dense_rank() over (order by position) as place
-            from {reader.parts_so_far()}
+            from (
+              select round, kind, key, position from {reader.parts_so_far()}
+              union all select null, null, null, position from {reader.vacancies()} where list = 'part'
+            ) entered
           ) ranked where round = {reader.number}
         ) -> (kind || '/' || part))::bigint as part_place,
         ((
           select jsonb_object_agg(key, place) from (
             select round, key, dense_rank() over (order by position) as place
-            from {reader.criteria_so_far()}
+            from (
+              select round, key, position from {reader.criteria_so_far()}
+              union all select null, null, position from {reader.vacancies()} where list = 'criterion'
+            ) entered
           ) ranked where round = {reader.number}
         ) -> criterion)::bigint as criterion_place
       from {reader.findings_so_far()}
