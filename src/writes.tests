@@ -191,3 +191,34 @@ test "findings that are slow to arrive don't hold up the audit's other writes" {
     expect statuses == (204, 204)
   })
 }
+
+// ## Repeated writes
+
+fn with_key(client: TestClient, key: Str) -> TestClient {
+  client.with_header("idempotency-key", key)
+}
+
+fn is_refused_as(reply: Reply, code: Str) -> Bool {
+  reply.status() == 409 and reply.text_at("code") == code
+}
+
+test "a finding or a carry that was saved doesn't look refused once the round is closed" {
+  with_server(() => {
+    team = billing_team([("c", "passed"), ("d", "passed")])
+    (findings, failure) = ("{team.round(2)}/pages/bill/findings", findings_body([("c", "failed")]))
+    (carry, unchanged) = ("{team.round(2)}/carry", `{"changed":[]}`)
+    expect with_key(team.lead, "k1").patch(findings, failure).status() == 204
+    expect with_key(team.lead, "k2").post(carry, unchanged).body == `{"carried":1}`
+    expect team.close(2).status() == 204
+
+    for _ in 0..2 {
+      expect is_refused_as(with_key(team.lead, "k1").patch(findings, failure), "already_done")
+      expect is_refused_as(with_key(team.lead, "k2").post(carry, unchanged), "already_done")
+      expect is_refused_as(with_key(team.lead, "k3").patch(findings, failure), "round_closed")
+      expect is_refused_as(with_key(team.lead, "k4").post(carry, unchanged), "round_closed")
+    }
+
+    rollup = team.show("rollup", 2)
+    expect rollup.int_at("defects") == 1 and rollup.int_at("carried") == 1
+  })
+}
