@@ -10,18 +10,19 @@ with Keys, KeyChecks = scenes.fake_keys()
 
 // ## Waiting for a carry
 
-// Starts round 2's carry, and then `meanwhile`. A statement takes none of a test's time, so the
+// Starts the round's carry, and then `meanwhile`. A statement takes none of a test's time, so the
 // carry is made to last by holding rows that it needs. Returns its reply, and that of `meanwhile`.
 fn during_carry<T: Copy + Owned>(
   team: Team,
   lasting: Duration,
+  round: Int = 2,
   meanwhile: concurrent fn() -> T,
 ) -> (Reply, T) {
   (_, carry, result) = tasks.all(
     () => hold_criteria(lasting + 1s),
     () => {
       wait(1s)
-      team.lead.with_timeout(10m).post("{team.round(2)}/carry", `{"changed":[]}`)
+      team.lead.with_timeout(10m).post("{team.round(round)}/carry", `{"changed":[]}`)
     },
     () => {
       wait(2s)
@@ -36,7 +37,7 @@ fn hold_criteria(time: Duration) {
   database.idle_transaction_timeout = none
   with db.Pool = db.new_pool(), db.Db = database {
     db.transaction_no_retry(tx => {
-      _ = tx.all<Int>("select 1 from criterion where round = 2 for update")
+      _ = tx.all<Int>("select 1 from criterion where round > 1 for update")
       wait(time)
     })
   }
@@ -220,5 +221,117 @@ test "a finding or a carry that was saved doesn't look refused once the round is
 
     rollup = team.show("rollup", 2)
     expect rollup.int_at("defects") == 1 and rollup.int_at("carried") == 1
+  })
+}
+
+// A write on each of an audit's routes, in an order in which they're all saved. They end round 2.
+const every_write: List<(Text, Text, Text)> = [
+  ("PUT", "members/bank-auditor", `{"role":"client"}`),
+  ("DELETE", "members/bank-auditor", ""),
+  ("PUT", "rounds/2/criteria/x", `{"title":"X"}`),
+  ("PUT", "rounds/2/components/x", `{"title":"X"}`),
+  ("PUT", "rounds/2/pages/x", `{"title":"X","components":[]}`),
+  ("PUT", "rounds/2/journeys/x", `{"title":"X","pages":["x"]}`),
+  ("PATCH", "rounds/2/pages/bill/findings", `{"findings":[{"criterion":"c","outcome":"failed"}]}`),
+  ("PATCH", "rounds/2/components/x/findings", `{"findings":[]}`),
+  ("POST", "rounds/2/carry", `{"changed":[]}`),
+  ("DELETE", "rounds/2/journeys/x", ""),
+  ("DELETE", "rounds/2/pages/x", ""),
+  ("DELETE", "rounds/2/components/x", ""),
+  ("DELETE", "rounds/2/criteria/x", ""),
+  ("POST", "rounds/2/close", ""),
+  ("POST", "rounds", ""),
+]
+
+fn send_write(team: Team, member: TestClient, at: Int) -> Reply {
+  (method, path, body) = every_write[at]
+  with_key(member, "key{at}").call(method, "{team.path}/{path}", body)
+}
+
+fn repeat_all(team: Team, member: TestClient) -> List<Reply> {
+  tasks.map_index(every_write.size, at => send_write(team, member, at))
+}
+
+fn state_of(team: Team) -> List<Text> {
+  ["members", "rounds", "rounds/2/scope", "rounds/2/rollup", "rounds/2/pages/bill/findings"].map(
+    path => team.client.get("{team.path}/{path}").body
+  )
+}
+
+type Fate = stays | demoted | removed
+
+// The repeats are sent to an idle audit, or during a carry in round 3.
+test "on every route, a repeat of a saved write says that it's done, and changes nothing" {
+  set_time_limit(120s)
+  (fate, is_busy) = (each(Fate.all), each(false, true))
+  with_server(() => {
+    team = billing_team([("c", "passed"), ("d", "passed")])
+    expect team.routes_under("/audits/:audit").count(route => route.0 != "GET") == every_write.size
+    member = new_account("dan", "consultant")
+    _ = team.set_role("dan", "lead")
+    firsts = List.filled_by(every_write.size, at => send_write(team, member, at))
+    expect firsts.all(reply => reply.status() < 300)
+
+    match fate {
+      :stays => {}
+      :demoted => expect team.set_role("dan", "client").status() == 204
+      :removed => expect team.lead.delete("{team.path}/members/dan").status() == 204
+    }
+
+    before = state_of(team)
+    repeats = if is_busy {
+      during_carry(team, 10s, 3, () => repeat_all(team, member)).1
+    } else {
+      repeat_all(team, member)
+    }
+
+    for at, repeat in repeats {
+      expect is_refused_as(repeat, "already_done")
+        or (fate is :stays
+          and (repeat.status(), repeat.body) == (firsts[at].status(), firsts[at].body))
+    }
+
+    expect state_of(team) == before
+  })
+}
+
+test "on every route, a write that wasn't saved before the close is refused, whatever its key" {
+  with_server(() => {
+    team = billing_team([("c", "passed"), ("d", "passed")])
+    lead = with_key(team.lead, "used")
+    expect lead.put("{team.round(2)}/criteria/c", `{"title":"C"}`).status() == 204
+    expect lead.post("{team.round(2)}/carry", `{"changed":[{"kind":"page","key":"bill"}]}`).status()
+      == 200
+    _ = team.close(2)
+
+    for (method, path, body) in every_write.filter(write => write.1.starts_with("rounds/2/")) {
+      for client in [lead, with_key(team.lead, "new")] {
+        for sent in [body[..], "not JSON"] {
+          expect is_refused_as(client.call(method, "{team.path}/{path}", sent), "round_closed")
+        }
+      }
+    }
+  })
+}
+
+test "twins that race the close are both refused, or neither is" {
+  set_time_limit(120s)
+  (method, path, body) = each(
+    ("POST", "carry", `{"changed":[]}`),
+    ("PATCH", "pages/bill/findings", `{"findings":[{"criterion":"c","outcome":"passed"}]}`),
+  )
+  with_server(() => {
+    team = billing_team([("c", "passed")])
+    lead = with_key(team.lead, "k")
+    (twins, _) = simulate(
+      only: [],
+      () => tasks.all(
+        () => tasks.map_index(2, _ => lead.call(method, "{team.round(2)}/{path}", body)),
+        () => team.close(2),
+      ),
+    )
+
+    is_saved = team.show("rollup", 2).text_at("journeys.0.verdict") == "passed"
+    expect twins.all(reply => is_refused_as(reply, "round_closed") != is_saved)
   })
 }
