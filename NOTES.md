@@ -71,6 +71,8 @@ None.
   whatever is recorded, deleted or entered between pages.
 - A carry to an open round 1 gets 409 `first_round`.
 - A carry's `Idempotency-Key` is compared only with those of the caller's other carries.
+- An `Idempotency-Key` is remembered for a day. A write that wasn't saved before the close gets `round_closed`,
+  even if its key was used for another request.
 - Progress runs from an earlier round to a later one. They needn't be adjacent, or closed.
 - Clients see an open round as it stands, with the auditors' notes. A round may be closed with checks
   untested.

@@ -131,7 +131,8 @@ Once a check has been recorded as failed, no carry in that round gives it a find
 failure is withdrawn, or its part or criterion is deleted and entered again. To pass, it has to be tested.
 
 The lists of audits, members, rounds and retests come in pages: pass a reply's `next` as `?after=`. A write
-to an audit that's repeated with the same `Idempotency-Key` header is done once.
+to an audit that's repeated with the same `Idempotency-Key` header is done once. If it was saved, the repeat
+gets the first reply or 409 `already_done`, even once the round is closed or its sender has lost their role.
 
 A round holds up to 200 criteria, 100 components, 500 pages, and 200 journeys of up to 100 pages. At
 that size a report takes one to five seconds. A carry takes about 10, or 40 if every note is as long as
@@ -232,6 +233,8 @@ The database refuses to commit a write that would break one of these, whichever 
 - That only `admin` replaces another's token or makes an admin. Every route is tried as a client, a
   consultant and another admin, and the stored accounts are compared after each request. (10)
 - That every route refuses a token that was ended while the request was on its way. (7)
+- That a repeat of a saved write is told so and changes nothing, on every route of an audit: after the close,
+  after its sender is demoted or removed, and during a carry.
 - That writes that wait for a carry hold up no other audit. Every route that writes is sent many times at
   once, in each role, behind a carry that's made to last. (17)
 - The largest round, on the built server, and that one client's many reports on it don't hold up another

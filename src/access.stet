@@ -264,8 +264,6 @@ pub fn WaitingPlanner.admit_again(self, edit tx: Tx) -> Planner {
   @member.admit_again(edit tx).into_lead().planner(edit tx, @number)
 }
 
-pub fn WaitingPlanner.owner(self) -> auth.Owner { @member.by.owner() }
-
 // An auditor or a lead, in the open round.
 pub check Recorder { pub readonly reader: Reader, pub readonly name: Text }
 

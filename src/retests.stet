@@ -16,12 +16,9 @@ import ./writes
 
 pub fn add_routes(edit router: http.Router<access.Bearer>) {
   // `changed` can name every part many times, and the notes to copy can come to a gigabyte.
-  router.with(
-    http.Options { max_body: 1_000_000, cpu: 2s, time_limit: writes.time_limit },
-    group => {
-      group.write("POST /audits/:audit/rounds/:round/carry", carry_in_turn)
-    },
-  )
+  router.with(http.Options { max_body: 1_000_000, cpu: 2s }, group => {
+    writes.write(edit group, "POST /audits/:audit/rounds/:round/carry", carry_key, carry_in_turn)
+  })
 
   router.with(http.Options { time_limit: 60s }, group => {
     group.read("GET /audits/:audit/rounds/:round/retest", list_retests)
@@ -35,17 +32,22 @@ data Changes is Json { changed: List<Part> }
 data Carried { carried: Int }
 Carried is Json { is_saved = true }
 
+// A body that can't be read was never saved. It's refused once the caller has been admitted.
+fn carry_key(call: http.Call<http.SignedIn<access.Bearer>>) -> repeats.Key? {
+  text = try call.request.header("idempotency-key")
+  changes = call.sent().read<Changes>() catch _ { return none }
+  repeats.key(call.request, call.by.owner(), text, changes)
+}
+
 // A carry is slow work, so it waits for a turn before its transaction begins, and handles a
 // repeated request itself. It first waits for the audit's other carries, or it would hold a turn
 // that another audit could use. It joins the writes' line last, so that they don't wait with it.
 fn carry_in_turn(
   waiting: WaitingPlanner,
-  request: http.Request,
+  key: repeats.Key?,
   audit: Str,
   changes: Changes,
 ) -> Carried {
-  key = request.header("idempotency-key")
-    .map(text => repeats.key(request, waiting.owner(), text, changes))
   writes.one_at_a_time("carries {audit}", () => reports.in_turn(() => {
     writes.in_line(audit, () => carry_once(waiting, key, changes))
   }))

@@ -34,12 +34,35 @@ pub fn change<W: Caller<Bearer>, A: record of Input, O: row_ids.Searchable + Out
         key = repeats.key_sent(call)
         when_first<W>(
           call,
+          key,
           () => verbs.change_once<Router, W, A, O>(call, key, :optional, (caller, tx) => {
             handler(caller, edit tx, ..call.inputs<A>())
           }),
         )
       },
-      before_body: call => _ = admit<W>(call),
+      before_body: call => admit_before_body<W>(call),
+    ),
+  )
+}
+
+// Like `router.write`, for a handler that does its own waiting, and keeps its own keys.
+pub fn write<W: Caller<Bearer>, A: record of Input, R: http.Reply>(
+  edit router: Router,
+  route: Route<W, A>,
+  key_of: fn(Call<W.By>) -> repeats.Key? fails error.Error,
+  handler: concurrent fn(W, repeats.Key?, ..A) -> R fails error.Error,
+) {
+  from key_of, handler
+
+  router.with(
+    http.Options { time_limit },
+    group => group.writes(
+      route.planned,
+      call => {
+        key = key_of(call)
+        unless_saved(key, () => handler(admit<W>(call), key, ..call.inputs<A>()).respond())
+      },
+      before_body: call => admit_before_body<W>(call),
     ),
   )
 }
@@ -48,12 +71,13 @@ pub fn change<W: Caller<Bearer>, A: record of Input, O: row_ids.Searchable + Out
 // check to their transaction, which makes it anyway.
 fn when_first<W: Caller<Bearer>>(
   call: Call<W.By>,
+  key: repeats.Key?,
   save: fn() -> http.Response fails error.Error,
 ) -> http.Response {
   audit = call.sent().param("audit")
   if slots.run_when_free(line_of(audit), () => 1, 0s, save) is some(response) { return response }
 
-  _ = admit<W>(call)
+  unless_saved(key, () => _ = admit<W>(call))
   in_line(audit, save)
 }
 
@@ -67,6 +91,22 @@ fn line_of(audit: Str) -> Text { "writes {audit}" }
 pub fn one_at_a_time<R>(line: Str, work: fn() -> R fails error.Error) -> R {
   slots.run_when_free(line, () => 1, time_limit, work)
     else fail error.unavailable("The audit's other writes took too long.", code: "busy")
+}
+
+// A write that was saved mustn't look refused because its round has since closed, or its sender has
+// lost their place. So a repeat that `attempt` refuses gets `already_done`, as in `change_once`.
+fn unless_saved<R: Owned>(key: repeats.Key?, attempt: fn() -> R fails error.Error) -> R {
+  attempt() catch refusal {
+    if key is none or refusal.status is not (403 | 404 | 409) { fail refusal }
+    if not db.transaction(tx => tx.claim_key(key) is :same(_)) { fail refusal }
+    fail error.conflict("That write was already done.", code: "already_done")
+  }
+}
+
+// A large body isn't read for a caller who'd be refused. But only the body tells a repeat from
+// another request, so one that has a key is let through for now.
+fn admit_before_body<W: Caller<Bearer>>(call: Call<W.By>) {
+  if call.request.header("idempotency-key") is none { _ = admit<W>(call) }
 }
 
 // This takes no lock, so it doesn't wait for a carry.
