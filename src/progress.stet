@@ -152,6 +152,7 @@ pub proof fn shows_each_earlier_defect_once(before: Round, after: Round, check: 
       + shown.failing_only_before.count(listed => listed == check)
     == Int(before.findings.get(check)?.outcome == some(:failed))
 
+  // As above, there's a step for each list, though the prover can do without some.
   listed_once(shown.fixed, check)
   listed_once(shown.no_longer_applies, check)
   listed_once(shown.still_failing, check)

@@ -45,7 +45,8 @@ pub fn change<W: Caller<Bearer>, A: record of Input, O: row_ids.Searchable + Out
   )
 }
 
-// Like `router.write`, for a handler that does its own waiting, and keeps its own keys.
+// Like `router.write`, for a handler that does its own waiting, and keeps its own keys. It's
+// given the key that `key_of` makes for the request.
 pub fn write<W: Caller<Bearer>, A: record of Input, R: http.Reply>(
   edit router: Router,
   route: Route<W, A>,
@@ -88,6 +89,7 @@ pub fn in_line<R: Owned>(audit: Str, write: fn() -> R fails error.Error) -> R {
 
 fn line_of(audit: Str) -> Text { "writes {audit}" }
 
+// Runs `work` once all that's ahead of it in the line of that name is done.
 pub fn one_at_a_time<R>(line: Str, work: fn() -> R fails error.Error) -> R {
   slots.run_when_free(line, () => 1, time_limit, work)
     else fail error.unavailable("The audit's other writes took too long.", code: "busy")
