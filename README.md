@@ -73,7 +73,7 @@ in the rollup.
 
 ## Routes
 `A` stands for `/audits/:audit`, and `R` for `A/rounds/:round`. A *part* is a shared component or a
-page's own content, and a *check* is one criterion on one part.
+page's own content, and a *check* is one criterion on one part. A *fix* repairs all the defects of one part.
 
 | Route | Who | Body, or what it does |
 |-|-|-|
@@ -112,8 +112,9 @@ of those parts that has a defect, with components first:
 A skipped part is still broken. So a journey that it blocks stays in `still_blocked`, and doesn't draw repairs
 ahead of a journey that you can clear. That can put the other fixes in a new order.
 
-Progress matches checks by their keys, so a page is the same page whatever its `url`. A check that
-failed in the later round and wasn't made in the earlier is in `failing_only_after`. So a defect that
+Progress matches checks by their keys, so a page is the same page whatever its `url`. Keep an item's key to
+compare it, and never reuse one for something else. A check that failed in the later round and wasn't made in
+the earlier is in `failing_only_after`. It's counted in `only_after`, and not in `defects_after`. A defect that
 moves to another part, as when a page's form is entered as a component, shows both in `fixed` and in
 that list.
 
@@ -168,12 +169,12 @@ The ranking and the repair order:
 - The ranking has each broken component once, and nothing else, in order of how many journeys each
   would unblock.
 - The repair order has each broken part once, and nothing else. A part that you skip is in `skipped`, with
-  its failed criteria, and the rest are in `fixes`. (14)
+  its failed criteria, and the rest are in `fixes`. (13)
 - Each fix unblocks at least as many journeys as any other that's left and isn't skipped. (4)
 - A journey that a fix `unblocks` was failing, and passes once that fix and those before it are made. So
   it has no defect in a skipped part. (4)
 - From any point in the repair order, the next journey to lose its last known defect does so after the
-  fewest repairs possible, without repairing a skipped part. (8)
+  fewest repairs possible, without repairing a skipped part. (4)
 - A fix's `criteria`, `pages_affected`, `unblocks`, `leaves_untested` and `still_blocked` are exact,
   in the ranking and in the repair order. (4)
 
@@ -182,11 +183,11 @@ Progress:
 - `only_before` and `only_after` count the checks that were made in just one of the rounds.
   `failing_only_before` and `failing_only_after` list exactly the failures among them. (5)
 - Each defect of the earlier round is in `fixed`, `no_longer_applies`, `still_failing` or
-  `failing_only_before`, just once, and nothing else is. (18)
+  `failing_only_before`, just once, and nothing else is. (8)
 - Each defect of the later round is in `still_failing`, `regressed` or `failing_only_after`, just once,
-  and nothing else is. (9)
+  and nothing else is. (8)
 - It's the same whatever is carried into either round, so long as the recorded findings are the
-  same. That a carry leaves those alone is only tested. (12)
+  same. That a carry leaves those alone is only tested. (11)
 
 It's also proved that a carry, and each of the reports above, waits for a turn before its slow work. The proof
 doesn't cover the retest list, or the limit of four turns at a time. Nor does it say that one audit can't hold
@@ -210,20 +211,20 @@ The database refuses to commit a write that would break one of these, whichever 
 - A closed round never changes: neither its dates, nor its scope, nor its findings. (6)
 - An audit has a lead, and at most one open round.
 - A check has at most one finding, and a finding, page or journey names only what's in its round.
-- A carried finding is never a failure, and its `tested_in` is an earlier round. (11)
+- A carried finding is never a failure, and its `tested_in` is an earlier round. (10)
 
 ## What's only tested
 - All that's outside the proofs, from a request to its report. The server's reports are compared with
   a slow model, on generated audits whose criteria, components and pages come and go between rounds.
-- How ties between repairs are broken, beyond what rule 8 needs. The model checks that too.
+- How ties between repairs are broken, beyond what rule 4 needs. The model checks that too.
 - Reading `skip`, refusing a bad one, and that skipping changes no later reply. The model skips parts
-  too. (15)
+  too. (14)
 - Which findings are carried or dropped, and what's on the retest list. The model checks carries and the
   list too. On generated orders of recording, carrying and closing, a carried finding is always the last
-  one made, progress and recorded findings are left alone, and no defect leaves the list early. (11 to 13)
+  one made, progress and recorded findings are left alone, and no defect leaves the list early. (10 to 12)
 - That following the retest list's `next` misses no defect that stays on it, with generated edits between pages.
 - That a carry leaves out a check that has failed in this round. Every order of three outcomes and a
-  withdrawal is tried, with its part or criterion entered again, and the model withdraws failures too. (16)
+  withdrawal is tried, with its part or criterion entered again, and the model withdraws failures too. (10)
 - That a finding is read back with its note, or else is refused.
 - That every route that writes to a round refuses a closed one, and that a write that races the closing
   is in the round or refused. The database's rules are tried on every table of a round's rows. (6)
@@ -231,12 +232,12 @@ The database refuses to commit a write that would break one of these, whichever 
   as an admin who isn't a member. Every route of the accounts is tried as a non-admin. One lead's
   replies are compared with and without another lead's audit, to catch a leak. (7)
 - That only `admin` replaces another's token or makes an admin. Every route is tried as a client, a
-  consultant and another admin, and the stored accounts are compared after each request. (10)
+  consultant and another admin, and the stored accounts are compared after each request. (9)
 - That every route refuses a token that was ended while the request was on its way. (7)
 - That a repeat of a saved write is told so and changes nothing, on every route of an audit: after the close,
   after its sender is demoted or removed, and during a carry.
 - That writes that wait for a carry hold up no other audit. Every route that writes is sent many times at
-  once, in each role, behind a carry that's made to last. (17)
+  once, in each role, behind a carry that's made to last. (15)
 - The largest round, on the built server, and that one client's many reports on it don't hold up another
   audit. `slow/two_largest_rounds.sh` adds a second round, compares the two, and carries the second into a
   third while other writes wait, which `stet test` doesn't.
