@@ -150,6 +150,15 @@ When you upgrade, stop the older release first. One that had no carrying would c
 made, and one that kept no record of withdrawn failures would carry passes over them. So neither will start
 again on this database. A failure that was replaced or withdrawn before the upgrade doesn't stop a carry.
 
+## Known limits
+- A carry takes an empty `Idempotency-Key` as a real key, where an audit's other writes get 400 `odd_key`.
+- A second carry forgets the first one's `changed`. Name every changed part each time, or its old passes
+  come back.
+- Until it's retested, a defect from an earlier round is on the retest list, and not in the rollup or the
+  repair order. So an empty repair order in a new round doesn't mean that the site was repaired.
+- An unknown name in a query, such as `Skip` for `skip`, is ignored without an error.
+- At the largest scope, a retest list of 12,000 defects can take two minutes to read.
+
 ## What's proved
 These hold for any rows that were read for a round. The numbers are those of the rules in NOTES.md.
 Except in progress, a carried finding counts as tested, so a pass may rest on an earlier round's work.
