@@ -4,7 +4,10 @@ import tasks
 import server/scenarios { Reply, becomes_true, wait }
 import ./round { Check, Outcome }
 import ./samples { part }
-import ./scenes { Team, billing_team, findings_body, new_account, new_team, with_server }
+import ./scenes {
+  FirstRound, PlannedPage, Team, found_on, team_after, billing_team, findings_body, new_account,
+  new_team, with_server,
+}
 
 with scenarios
 with Keys, KeyChecks = scenes.fake_keys()
@@ -207,6 +210,39 @@ test "a page that changes loses its carried findings, until it's changed back an
 
     put_bill(team)
     expect carried_in_rollup(team) == 3 and carried(team) == 4
+  })
+}
+
+const old_bill = PlannedPage { key: "bill", url: "https://example.ro/old" }
+
+test "a page with a new address isn't carried, but its defect is still retested and compared" {
+  with_server(() => {
+    findings = found_on("pages/bill", [("c", "failed"), ("d", "passed")])
+    team = team_after(FirstRound { pages: [old_bill], findings })
+    team.put_page(PlannedPage { key: "bill", url: "https://example.ro/new" }, 2)
+    expect team.carry().body == `{"carried":0}` and to_retest(team) == ["page bill c 1"]
+
+    record(team, "pages/bill", "c", "passed")
+    expect progress(team).json_at("fixed") == one_check("bill", "c")
+    expect verdict_on_paying(team) == "untested"
+  })
+}
+
+test "an address that's left out is removed, and one is compared as it's spelled" {
+  with_server(() => {
+    findings = found_on("pages/bill", [("c", "passed"), ("d", "passed")])
+    team = team_after(FirstRound { pages: [old_bill], findings })
+    expect carried(team) == 2
+
+    expect team.enter_page("bill", [], 2).status() == 204
+    expect team.show("scope", 2).json_at("pages.0")
+      == `{"key":"bill","title":"Page bill","components":[]}`
+    expect carried_in_rollup(team) == 0
+
+    team.put_page(PlannedPage { key: "bill", url: "https://example.ro/old/" }, 2)
+    expect carried(team) == 0
+    team.put_page(old_bill, 2)
+    expect carried(team) == 2
   })
 }
 
@@ -450,6 +486,32 @@ test "any member sees the defects to retest, whether or not anything was carried
     expect new_account("dan", "consultant").get("{team.round(2)}/retest").status() == 404
     expect team.show("retest", 3).status() == 404
     expect to_retest(team, 1) == [] and to_retest(new_team("shop"), 1) == []
+  })
+}
+
+test "the list is in the order of entry, while the scope and progress sort by key" {
+  with_server(() => {
+    parts = ["components/menu", "components/form", "pages/bill"]
+    team = team_after(FirstRound {
+      criteria: ["d", "c"],
+      components: ["menu", "form"],
+      pages: [PlannedPage { key: "bill", components: ["menu", "form"] }],
+      findings: parts.flat_map(path => found_on(path, [("d", "failed"), ("c", "failed")])),
+    })
+
+    expect team.show("scope").json_at("pages.0.components") == `["form","menu"]`
+    expect team.show("rollup").json_at("pages.0.failed")
+      == json.encode(["bill", "*form", "*menu"].map(name => part(name)))
+    expect to_retest(team) == [
+      "component menu d 1", "component menu c 1", "component form d 1", "component form c 1",
+      "page bill d 1", "page bill c 1",
+    ]
+
+    by_key = ["*form", "*menu", "bill"].flat_map(name => {
+      ["c", "d"].map(criterion => Check { part: part(name), criterion })
+    })
+
+    expect progress(team).json_at("failing_only_before") == json.encode(by_key)
   })
 }
 

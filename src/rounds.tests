@@ -1,3 +1,4 @@
+import json
 import keys { KeyChecks }
 import tasks
 import server/scenarios { becomes_true, wait }
@@ -48,6 +49,24 @@ test "every route that writes to a round refuses a closed one, whether or not an
     expect not writes.is_empty()
     for (method, path) in writes {
       expect team.lead.call(method, path, "").text_at("code") == "round_closed"
+    }
+  })
+}
+
+test "the rounds are listed in pages of 1 to 100, and none is compared with itself" {
+  with_server(() => {
+    team = new_team()
+    for number in 1..=2 { team.next_round(number) }
+
+    first = team.lead.get("{team.path}/rounds?limit=2")
+    expect first.int_at("items.size") == 2
+    expect first.int_at("items.0.number") == 1 and first.int_at("items.1.number") == 2
+    last = team.lead.get("{team.path}/rounds?limit=2&after={first.text_at("next")}")
+    expect last.int_at("items.size") == 1 and last.int_at("items.0.number") == 3
+    expect json.parse(last.body).at("next").opt_text() is none
+
+    for path in ["rounds?limit=0", "rounds?limit=101", "progress?from=2&to=2"] {
+      expect team.lead.get("{team.path}/{path}").status() == 400
     }
   })
 }

@@ -3,7 +3,7 @@
 import json
 import keys { FakeKeys }
 import server/db { Schema }
-import server/scenarios { Reply, TestClient, as_user, served_routes }
+import server/scenarios { Reply, TestClient, as_user, served_routes, wait }
 import server/test_db
 import ./database
 import ./main as server
@@ -57,6 +57,12 @@ pub fn Team.close(self, number: Int = 1) -> Reply { @lead.post("{@round(number)}
 
 pub fn Team.start_round(self) -> Reply { @lead.post("{@path}/rounds", "") }
 
+// Closes the round that has this number, and opens the next.
+pub fn Team.next_round(self, closing: Int = 1) {
+  expect @close(closing).status() == 204
+  expect @start_round().status() == 201
+}
+
 // The lead enters an item of the scope, at a path such as "pages/home".
 pub fn Team.enter(self, item: Str, body: Str = `{"title":"Title"}`, round: Int = 1) -> Reply {
   @lead.put("{@round(round)}/{item}", body)
@@ -83,6 +89,54 @@ pub fn planned_team(name: Str = "bank") -> Team {
   }
 
   for page in ["home", "bill"] { expect team.enter_page(page, ["menu"]).status() == 204 }
+  team
+}
+
+// A page for a `FirstRound` to enter.
+pub data PlannedPage { key: Text, components: List<Text> = [], url: Text? = none }
+
+pub fn Team.put_page(self, page: PlannedPage, round: Int = 1, title: Str = "Title") {
+  body = json.object().put("title", title).put("url", page.url).put("components", page.components)
+  expect @enter("pages/{page.key}", body.finish(), round).status() == 204
+}
+
+// An outcome that an auditor records on a part such as "pages/bill".
+pub data Found { part: Text, criterion: Text, outcome: Text, note: Text = "" }
+
+// A finding for each (criterion, outcome) on one part.
+pub fn found_on(part: Str, outcomes: [(Str, Str)]) -> List<Found> {
+  outcomes.map(((criterion, outcome)) => Found { part, criterion, outcome })
+}
+
+// What's entered and found in an audit's first round, in this order. A journey is a key and pages.
+pub data FirstRound {
+  criteria: List<Text> = ["c", "d"],
+  components: List<Text> = [],
+  pages: List<PlannedPage> = [PlannedPage { key: "bill" }],
+  journeys: List<(Text, List<Str>)> = [("pay", ["bill"])],
+  findings: List<Found> = [],
+}
+
+// A team that has done that work, and is still in round 1.
+pub fn team_in(first: FirstRound, name: Str = "bank") -> Team {
+  team = new_team(name)
+  for key in first.criteria { expect team.enter("criteria/{key}").status() == 204 }
+  for key in first.components { expect team.enter("components/{key}").status() == 204 }
+  for page in first.pages { team.put_page(page) }
+  for (key, pages) in first.journeys { expect team.enter_journey(key, pages).status() == 204 }
+  for found in first.findings {
+    body = findings_body([(found.criterion, found.outcome)], found.note)
+    expect team.auditor.patch("{team.round()}/{found.part}/findings", body).status() == 204
+  }
+
+  team
+}
+
+// A team that has done that work and closed the round. Round 2 is open.
+pub fn team_after(first: FirstRound, name: Str = "bank") -> Team {
+  team = team_in(first, name)
+  wait(1m)  // so that round 2's times differ from round 1's
+  team.next_round()
   team
 }
 

@@ -1,7 +1,8 @@
+import json
 import keys { KeyChecks }
 import tasks
 import server/scenarios
-import ./scenes { new_team, planned_team, with_server }
+import ./scenes { FirstRound, findings_body, team_in, new_team, planned_team, with_server }
 
 with scenarios
 with Keys, KeyChecks = scenes.fake_keys()
@@ -79,5 +80,31 @@ test "two requests at once can't both take the last place" {
     for n in 1..max_components { _ = team.enter("components/c{n}") }
     expect tasks.map_index(2, n => team.enter("components/last{n}").status()).sorted() == [204, 409]
     expect team.enter("components/c1").status() == 204
+  })
+}
+
+test "titles and notes are limited in characters, addresses in bytes, and journeys in pages" {
+  with_server(() => {
+    team = team_in(FirstRound {})
+    for (title, status) in [("ș".repeat(300), 204), ("ș".repeat(301), 400), ("  ", 400)] {
+      expect team.enter("criteria/c", json.object().put("title", title).finish()).status() == status
+    }
+
+    for (size, status) in [(2000, 204), (2001, 400)] {
+      body = findings_body([("c", "failed")], note: "ș".repeat(size))
+      expect team.auditor.patch("{team.round()}/pages/bill/findings", body).status() == status
+    }
+
+    longest = "https://example.ro/".pad_end(2000, 'a')
+    for (url, status) in [(longest[..], 204), ("{longest}a", 400), ("ftp://example.ro/", 400)] {
+      body = json.object().put("title", "Bill").put("url", url).put("components", List<Text>())
+      expect team.enter("pages/bill", body.finish()).status() == status
+    }
+
+    for (size, status) in [(100, 204), (101, 400)] {
+      expect team.enter_journey("pay", List.filled(size, "bill"[..])).status() == status
+    }
+
+    expect team.enter("components/Menu").status() == 404
   })
 }

@@ -3,7 +3,9 @@ import tasks
 import server/db
 import server/scenarios { Reply, TestClient, wait }
 import server/test_db
-import ./scenes { Team, billing_team, findings_body, new_account, new_team, with_server }
+import ./scenes {
+  FirstRound, Team, team_in, billing_team, findings_body, new_account, new_team, with_server,
+}
 
 with scenarios
 with Keys, KeyChecks = scenes.fake_keys()
@@ -201,6 +203,53 @@ fn with_key(client: TestClient, key: Str) -> TestClient {
 
 fn is_refused_as(reply: Reply, code: Str) -> Bool {
   reply.status() == 409 and reply.text_at("code") == code
+}
+
+test "a repeat of a finding doesn't undo a later one, and its key is good for nothing else" {
+  with_server(() => {
+    team = team_in(FirstRound {})
+    path = "{team.round()}/pages/bill/findings"
+    (failure, other) = (findings_body([("c", "failed")]), findings_body([("d", "failed")]))
+    expect with_key(team.lead, "k").patch(path, failure).status() == 204
+    expect team.lead.patch(path, findings_body([("c", "passed")])).status() == 204
+
+    expect with_key(team.lead, "k").patch(path, failure).status() == 204
+    expect is_refused_as(with_key(team.lead, "k").patch(path, other), "key_reused")
+
+    // A test client leaves an empty header out. HTTP trims a value, so a space arrives as empty.
+    empty = with_key(team.lead, " ").patch(path, other)
+    expect empty.status() == 400 and empty.text_at("code") == "odd_key"
+
+    shown = team.show("pages/bill/findings")
+    expect [0, 1].map(at => shown.text_at("findings.{at}.outcome")) == ["passed", "untested"]
+  })
+}
+
+test "a carry's key is used up only if it's saved, and only for other carries" {
+  with_server(() => {
+    team = billing_team([("c", "passed"), ("d", "passed")])
+    lead = with_key(team.lead, "k")
+    unknown = lead.post("{team.round(2)}/carry", `{"changed":[{"kind":"page","key":"gone"}]}`)
+    expect unknown.status() == 400 and unknown.text_at("code") == "unknown_key"
+    expect lead.post("{team.round(2)}/carry", `{"changed":[]}`).body == `{"carried":2}`
+    expect lead.put("{team.round(2)}/criteria/e", `{"title":"E"}`).status() == 204
+
+    team.next_round(2)
+    expect is_refused_as(lead.post("{team.round(3)}/carry", `{"changed":[]}`), "key_reused")
+    expect team.show("rollup", 3).int_at("carried") == 0
+  })
+}
+
+test "a carry takes an empty key as a real one" {
+  with_server(() => {
+    team = billing_team([("c", "passed")])
+    (lead, path) = (with_key(team.lead, " "), "{team.round(2)}/carry")
+    expect lead.post(path, `{"changed":[]}`).body == `{"carried":1}`
+    expect is_refused_as(
+      lead.post(path, `{"changed":[{"kind":"page","key":"bill"}]}`),
+      "key_reused",
+    )
+  })
 }
 
 test "a finding or a carry that was saved doesn't look refused once the round is closed" {
