@@ -19,6 +19,7 @@ import ./retests
 import ./rounds
 import ./scope
 import ./stored
+import ./turns
 
 // Reading a whole round, computing on it and carrying it are the slow work. Each waits for its
 // turn, so that no number of requests can take all of the database's connections or the cores.
@@ -27,7 +28,7 @@ claim before retests.carry(_, _, _) inside slots.run_when_free { true }
 claim before http.Request.compute(_, _) inside slots.run_when_free { true }
 
 // A carry also waits in its audit's own lines, which are no substitute for a turn.
-claim before retests.carry(_, _, _) inside reports.in_turn { true }
+claim before retests.carry(_, _, _) inside turns.with_turn { true }
 
 fn add_routes(edit router: http.Router<access.Bearer>) {
   accounts.add_routes(edit router)

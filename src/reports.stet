@@ -3,7 +3,6 @@ import error
 import json { Json }
 import server/db { Tx }
 import server/http
-import server/slots
 import server/verbs { Verbs }
 import ./access { Member }
 import ./criteria { Tally }
@@ -14,6 +13,7 @@ import ./round { Journey, Kind, Page, Part }
 import ./scope
 import ./stored { Stored }
 import ./verdicts { Rollup, Verdict }
+import ./turns
 
 pub fn add_routes(edit router: http.Router<access.Bearer>) {
   // The largest round has 120,000 findings. The reports on them are computed off the core, but
@@ -28,16 +28,6 @@ pub fn add_routes(edit router: http.Router<access.Bearer>) {
 
 // ## Taking turns
 
-// These leave most of the 16 connections free, and half of the turns for other accounts.
-const max_running = 4
-const max_running_per_account = 2
-const max_wait = 30s
-
-pub fn in_turn<Report>(make: fn() -> Report fails error.Error) -> Report {
-  slots.run_when_free("reports", () => max_running, max_wait, max_running_per_account, make)
-    else fail error.unavailable("Too many reports are being made.", code: "busy")
-}
-
 // Waits for a turn, reads the rounds that have these numbers, and makes a report from their rows.
 // Only the reading holds one of the database's connections.
 fn make_report<Report: Copy + Owned>(
@@ -46,7 +36,7 @@ fn make_report<Report: Copy + Owned>(
   numbers: [Int],
   make: pure fn([Stored]) -> Report fails error.Error,
 ) -> Report {
-  in_turn(() => {
+  turns.with_turn(() => {
     rows = db.snapshot(tx => {
       admitted = member.admit_again(edit tx)
       numbers.map(number => stored.read(admitted.reader(edit tx, number), edit tx))

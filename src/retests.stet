@@ -13,6 +13,7 @@ import ./reports
 import ./round { Kind, Part }
 import ./scope { Scope }
 import ./writes
+import ./turns
 
 pub fn add_routes(edit router: http.Router<access.Bearer>) {
   // `changed` can name every part many times, and the notes to copy can come to a gigabyte.
@@ -48,7 +49,7 @@ fn carry_in_turn(
   audit: Str,
   changes: Changes,
 ) -> Carried {
-  writes.one_at_a_time("carries {audit}", () => reports.in_turn(() => {
+  writes.one_at_a_time("carries {audit}", () => turns.with_turn(() => {
     writes.in_line(audit, () => carry_once(waiting, key, changes))
   }))
 }
@@ -117,7 +118,7 @@ data Retest is Json { part: Part, criterion: Text, failed_in: Int, note: Text }
 
 // Each page of the list reads all of the audit's findings, so it takes a turn as a report does.
 fn list_retests(member: Member, round: Int, paging: owned.Wanted<100>) -> Page<Retest> {
-  page = reports.in_turn(() => db.snapshot(tx => {
+  page = turns.with_turn(() => db.snapshot(tx => {
     reader = member.admit_again(edit tx).reader(edit tx, round)
     tx.page<Defect>(open_defects(reader), "kind, part_place, criterion_place", paging.page())
   }))
