@@ -225,7 +225,7 @@ Rounds is tables.OfTenant {
   fixed = ["number"]
 }
 
-data InRound { audit: Text, round: Int }
+pub data InRound { audit: Text, round: Int }
 
 // Any member, in one round.
 pub check Reader { audit: owned.Tenant, pub readonly number: Int, pub readonly is_closed: Bool }
@@ -245,23 +245,6 @@ pub Planner is verbs.Caller<Bearer> {
   fn admit(take by: SignedIn<Bearer>, given: InRound, edit tx: Tx) -> Planner {
     admit_member(edit tx, by, given.audit).into_lead().planner(edit tx, given.round)
   }
-}
-
-// A lead, in the open round, whose write has to wait for a turn. They can reach no rows until
-// they're admitted again, in that write's transaction.
-pub check WaitingPlanner { member: Member, number: Int }
-
-pub WaitingPlanner is verbs.Caller<Bearer> {
-  checks = ["token", "member", "auditor", "lead", "open round"]
-  fn admit(take by: SignedIn<Bearer>, given: InRound, edit tx: Tx) -> WaitingPlanner {
-    waiting = WaitingPlanner { member: admit_member(edit tx, by, given.audit), number: given.round }
-    _ = waiting.admit_again(edit tx)
-    waiting
-  }
-}
-
-pub fn WaitingPlanner.admit_again(self, edit tx: Tx) -> Planner {
-  @member.admit_again(edit tx).into_lead().planner(edit tx, @number)
 }
 
 // An auditor or a lead, in the open round.

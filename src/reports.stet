@@ -12,8 +12,8 @@ import ./repairs { Fix, Skipped }
 import ./round { Journey, Kind, Page, Part }
 import ./scope
 import ./stored { Stored }
-import ./verdicts { Rollup, Verdict }
 import ./turns
+import ./verdicts { Rollup, Verdict }
 
 pub fn add_routes(edit router: http.Router<access.Bearer>) {
   // The largest round has 120,000 findings. The reports on them are computed off the core, but
@@ -25,8 +25,6 @@ pub fn add_routes(edit router: http.Router<access.Bearer>) {
     group.read("GET /audits/:audit/progress", show_progress)
   })
 }
-
-// ## Taking turns
 
 // Waits for a turn, reads the rounds that have these numbers, and makes a report from their rows.
 // Only the reading holds one of the database's connections.

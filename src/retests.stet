@@ -5,10 +5,9 @@ import sql { Row }
 import server/db { Page, Tx }
 import server/http
 import server/owned
-import server/repeats
 import server/row
 import server/verbs { Verbs }
-import ./access { Member, Planner, Reader, WaitingPlanner }
+import ./access { Member, Planner, Reader }
 import ./reports
 import ./round { Kind, Part }
 import ./scope { Scope }
@@ -18,7 +17,7 @@ import ./turns
 pub fn add_routes(edit router: http.Router<access.Bearer>) {
   // `changed` can name every part many times, and the notes to copy can come to a gigabyte.
   router.with(http.Options { max_body: 1_000_000, cpu: 2s }, group => {
-    writes.write(edit group, "POST /audits/:audit/rounds/:round/carry", carry_key, carry_in_turn)
+    writes.slow_change(edit group, "POST /audits/:audit/rounds/:round/carry", carry)
   })
 
   router.with(http.Options { time_limit: 60s }, group => {
@@ -32,38 +31,6 @@ pub fn add_routes(edit router: http.Router<access.Bearer>) {
 data Changes is Json { changed: List<Part> }
 data Carried { carried: Int }
 Carried is Json { is_saved = true }
-
-// A body that can't be read was never saved. It's refused once the caller has been admitted.
-fn carry_key(call: http.Call<http.SignedIn<access.Bearer>>) -> repeats.Key? {
-  text = try call.request.header("idempotency-key")
-  changes = call.sent().read<Changes>() catch _ { return none }
-  repeats.key(call.request, call.by.owner(), text, changes)
-}
-
-// A carry is slow work, so it waits for a turn before its transaction begins, and handles a
-// repeated request itself. It first waits for the audit's other carries, or it would hold a turn
-// that another audit could use. It joins the writes' line last, so that they don't wait with it.
-fn carry_in_turn(
-  waiting: WaitingPlanner,
-  key: repeats.Key?,
-  audit: Str,
-  changes: Changes,
-) -> Carried {
-  writes.one_at_a_time("carries {audit}", () => turns.with_turn(() => {
-    writes.in_line(audit, () => carry_once(waiting, key, changes))
-  }))
-}
-
-fn carry_once(waiting: WaitingPlanner, key: repeats.Key?, changes: Changes) -> Carried {
-  db.transaction(tx => {
-    planner = waiting.admit_again(edit tx)
-    match tx.once(key, same => carry(planner, edit same, changes)) {
-      :first(reply) | :repeat(reply) => reply
-      :different => fail error.conflict("That key was for another request.", code: "key_reused")
-      :running => fail repeats.still_running()
-    }
-  })
-}
 
 fn carry(planner: Planner, edit tx: Tx, changes: Changes) -> Carried {
   reader = planner.reader
