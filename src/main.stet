@@ -12,6 +12,7 @@ import server/slots { Slots, SlotTable }
 import ./access { AccountRole }
 import ./accounts
 import ./audits
+import ./carries
 import ./database
 import ./findings
 import ./reports
@@ -24,11 +25,11 @@ import ./turns
 // Reading a whole round, computing on it and carrying it are the slow work. Each waits for its
 // turn, so that no number of requests can take all of the database's connections or the cores.
 claim before stored.read(_, _) inside slots.run_when_free { true }
-claim before retests.carry(_, _, _) inside slots.run_when_free { true }
+claim before carries.carry(_, _, _) inside slots.run_when_free { true }
 claim before http.Request.compute(_, _) inside slots.run_when_free { true }
 
 // A carry also waits in its audit's own lines, which are no substitute for a turn.
-claim before retests.carry(_, _, _) inside turns.with_turn { true }
+claim before carries.carry(_, _, _) inside turns.with_turn { true }
 
 fn add_routes(edit router: http.Router<access.Bearer>) {
   accounts.add_routes(edit router)
@@ -37,6 +38,7 @@ fn add_routes(edit router: http.Router<access.Bearer>) {
   scope.add_routes(edit router)
   findings.add_routes(edit router)
   reports.add_routes(edit router)
+  carries.add_routes(edit router)
   retests.add_routes(edit router)
   router.health("/healthz", () => true)
 }
