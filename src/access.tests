@@ -19,7 +19,7 @@ fn set_up_audit(name: Str) -> Customer {
   unrepaired = findings_body([("2.1.1", "failed")], note: "{name}'s old note")
   _ = team.auditor.patch("{team.round()}/pages/bill/findings", unrepaired)
   for number in 1..=2 {
-    if number > 1 { _ = (team.close(), team.start_round()) }
+    if number > 1 { team.next_round() }
     for path in ["pages/home", "components/{name}-form"] {
       body = findings_body([("1.1.1", "failed")], note: "{name}'s note")
       _ = team.auditor.patch("{team.round(number)}/{path}/findings", body)
@@ -29,12 +29,10 @@ fn set_up_audit(name: Str) -> Customer {
   _ = team.carry([part("home"), part("*{name}-form")])
   _ = team.show("retest", 2)
   _ = team.show("repair-order?skip=component:{name}-form", 2)
-  _ = team.client.get("{team.path}/progress?from=1&to=2")
+  _ = team.progress()
   _ = team.enter_page("spare", [], round: 2)
   for item in ["criteria/spare", "components/spare"] { _ = team.enter(item, round: 2) }
-  for item in ["criteria/spare", "components/spare", "pages/spare"] {
-    _ = team.lead.delete("{team.round(2)}/{item}")
-  }
+  for item in ["criteria/spare", "components/spare", "pages/spare"] { _ = team.delete(item, 2) }
 
   Customer {
     people: [team.lead, team.auditor, team.client],

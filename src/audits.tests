@@ -1,7 +1,7 @@
 import keys { KeyChecks }
 import tasks
 import server/scenarios
-import ./scenes { new_account, new_team, with_server }
+import ./scenes { new_account, new_team, with_key, with_server }
 
 with scenarios
 with Keys, KeyChecks = scenes.fake_keys()
@@ -49,7 +49,7 @@ test "an audit keeps a lead, even if two leave at once" {
 
 test "a retry doesn't start a second audit, even if a reply is lost" {
   with_server(() => {
-    ana = new_account("ana", "consultant").with_header("idempotency-key", "k")
+    ana = with_key(new_account("ana", "consultant"), "k")
     _ = simulate(only: [:lost_reply], () => ana.post("/audits", `{"title":"Bank"}`))
     expect ana.post("/audits", `{"title":"Bank"}`).status() == 201
     expect ana.get("/audits").int_at("items.size") == 1

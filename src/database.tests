@@ -20,7 +20,7 @@ fn set_up_two_rounds() {
 
   // Deleting a journey that has steps would be refused for their sake, whatever its own rule says.
   _ = rows_written("insert into journey select id, 1, 'empty', 'Empty' from audit")
-  _ = (team.close(), team.start_round())
+  team.next_round()
   work_in(team, 2)
 }
 
@@ -28,7 +28,7 @@ fn set_up_two_rounds() {
 fn work_in(team: scenes.Team, round: Int) {
   for _ in 0..2 { _ = team.record("pages/home", [("1.1.1", "failed")], round) }
   _ = team.enter("criteria/gone", round: round)
-  _ = team.lead.delete("{team.round(round)}/criteria/gone")
+  _ = team.delete("criteria/gone", round)
 }
 
 fn rows_written(statement: Statement) -> Int {

@@ -1,15 +1,10 @@
 import keys { KeyChecks }
 import tasks
 import server/scenarios
-import ./scenes { Team, findings_body, planned_team, with_server }
+import ./scenes { findings_body, planned_team, with_server }
 
 with scenarios
 with Keys, KeyChecks = scenes.fake_keys()
-
-fn outcomes(team: Team, part: Str, round: Int = 1) -> List<Text> {
-  shown = team.show("{part}/findings", round)
-  List.filled_by(shown.int_at("findings.size"), at => shown.text_at("findings.{at}.outcome"))
-}
 
 test "a finding is recorded, replaced and withdrawn, and the others are left alone" {
   with_server(() => {
@@ -22,9 +17,9 @@ test "a finding is recorded, replaced and withdrawn, and the others are left alo
     expect shown.text_at("findings.1.recorded_by") == "bank-auditor"
 
     _ = team.record("components/menu", [("1.1.1", "not_applicable")])
-    expect outcomes(team, "components/menu") == ["not_applicable", "failed"]
+    expect team.outcomes("components/menu") == ["not_applicable", "failed"]
     _ = team.record("components/menu", [("1.1.1", "untested"), ("2.1.1", "passed")])
-    expect outcomes(team, "components/menu") == ["untested", "passed"]
+    expect team.outcomes("components/menu") == ["untested", "passed"]
   })
 }
 
@@ -34,8 +29,8 @@ test "a page and a component with the same key have their own findings" {
     _ = team.enter_page("menu", [])
     _ = team.record("components/menu", [("1.1.1", "failed")])
     _ = team.record("pages/menu", [("1.1.1", "passed")])
-    expect outcomes(team, "components/menu") == ["failed", "untested"]
-    expect outcomes(team, "pages/menu") == ["passed", "untested"]
+    expect team.outcomes("components/menu") == ["failed", "untested"]
+    expect team.outcomes("pages/menu") == ["passed", "untested"]
   })
 }
 
@@ -50,7 +45,7 @@ test "a request that's refused records nothing" {
     path = "{team.round()}/pages/home/findings"
     expect team.auditor.patch(path, findings_body([pass], note: "a\0b")).status() == 400
     expect team.client.patch(path, findings_body([pass])).status() == 403
-    expect outcomes(team, "pages/home") == ["untested", "untested"]
+    expect team.outcomes("pages/home") == ["untested", "untested"]
   })
 }
 
@@ -67,11 +62,11 @@ test "a note on an untested check is refused, and an empty one withdraws the fin
     refused = team.auditor.patch(path, body)
     expect refused.status() == 400
     expect refused.text_at("error").contains("untested check can't have a note")
-    expect outcomes(team, "pages/bill") == ["failed", "untested"]
+    expect team.outcomes("pages/bill") == ["failed", "untested"]
     expect team.show("pages/bill/findings").text_at("findings.0.note") == "no label"
 
     expect team.auditor.patch(path, body.replace("needs a login", "")).status() == 204
-    expect outcomes(team, "pages/bill") == ["untested", "passed"]
+    expect team.outcomes("pages/bill") == ["untested", "passed"]
   })
 }
 
@@ -103,7 +98,7 @@ test "what has findings can't be deleted from the scope" {
     team = planned_team()
     _ = team.record("pages/home", [("1.1.1", "failed")])
     for item in ["pages/home", "criteria/1.1.1"] {
-      expect team.lead.delete("{team.round()}/{item}").text_at("code") == "has_findings"
+      expect team.delete(item).text_at("code") == "has_findings"
     }
   })
 }
@@ -112,12 +107,11 @@ test "a new round has no findings, and recording in it leaves the last one's alo
   with_server(() => {
     team = planned_team()
     _ = team.record("pages/home", [("1.1.1", "failed"), ("2.1.1", "passed")])
-    _ = team.close()
-    _ = team.start_round()
+    team.next_round()
     _ = team.record("pages/home", [("1.1.1", "passed")], round: 2)
-    expect outcomes(team, "pages/home", round: 2) == ["passed", "untested"]
+    expect team.outcomes("pages/home", round: 2) == ["passed", "untested"]
     expect team.record("pages/home", [("1.1.1", "passed")]).text_at("code") == "round_closed"
-    expect outcomes(team, "pages/home") == ["failed", "passed"]
+    expect team.outcomes("pages/home") == ["failed", "passed"]
   })
 }
 
@@ -130,7 +124,7 @@ test "of two auditors who record the same checks at once, one's findings are kep
     })
 
     expect statuses == [204, 204]
-    expect outcomes(team, "pages/home") is ["passed", "passed"] | ["failed", "failed"]
+    expect team.outcomes("pages/home") is ["passed", "passed"] | ["failed", "failed"]
   })
 }
 
@@ -143,11 +137,11 @@ test "a finding that races the close is in the round by the time it's closed, or
         () => team.record("pages/home", [("1.1.1", "failed")]).status(),
         () => {
           expect team.close().status() == 204
-          outcomes(team, "pages/home")
+          team.outcomes("pages/home")
         },
       ),
     )
     expect (status, at_close[0][..]) is (204, "failed") | (409, "untested")
-    expect outcomes(team, "pages/home") == at_close
+    expect team.outcomes("pages/home") == at_close
   })
 }

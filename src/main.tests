@@ -262,7 +262,7 @@ fn edit_scope(team: Team, earlier: Model, model: Model, round: Int) {
   dropped = parts.filter(at => at >= 3).map(journey => "journeys/j{journey}")
     + parts.map(part => path_of(part))
     + earlier.criteria.filter(at => not model.criteria.has(at)).map(at => "criteria/c{at}")
-  for item in dropped { replies.push(team.lead.delete("{team.round(round)}/{item}")) }
+  for item in dropped { replies.push(team.delete(item, round)) }
 
   expect replies.all(reply => reply.status() == 204)
 }
@@ -425,7 +425,7 @@ fn check_audit(plans: [Plan]) {
     // Round 0 has nothing in its scope.
     var rounds: List<Model> = [Model { site: plans[0].site, marks: plans[0].marks }]
     for at, plan in plans {
-      if at > 0 { _ = (team.close(at), team.start_round()) }
+      if at > 0 { team.next_round(at) }
       rounds.push(rounds[at].followed_by(plan))
       edit_scope(team, rounds[at], rounds[at + 1], at + 1)
       record_marks(team, rounds[at + 1], at + 1)
@@ -439,8 +439,7 @@ fn check_audit(plans: [Plan]) {
       check_repair_order(team.show("repair-order", to), rounds[to])
       check_retest_list(team.show("retest", to), rounds[..to + 1])
       for from in 1..to {
-        shown = team.client.get("{team.path}/progress?from={from}&to={to}")
-        check_progress(shown, rounds[from], rounds[to])
+        check_progress(team.progress(from, to), rounds[from], rounds[to])
       }
     }
   })

@@ -1,23 +1,19 @@
-import ./samples { part, sample }
-
-fn on_home(criteria: [Str]) -> List<Check> {
-  criteria.map(criterion => Check { part: part("home"), criterion })
-}
+import ./samples { checks_on, part, sample }
 
 test "each pair of outcomes is put in its place" {
   expect compare(sample(["home FFFPPPNNNFPN----"]), sample(["home PFNPFNPFN---PFN-"])) == Progress {
     compared: 9,
-    fixed: on_home(["c0"]),
-    no_longer_applies: on_home(["c2"]),
-    still_failing: on_home(["c1"]),
-    regressed: on_home(["c4", "c7"]),
+    fixed: checks_on("pages/home", ["c0"]),
+    no_longer_applies: checks_on("pages/home", ["c2"]),
+    still_failing: checks_on("pages/home", ["c1"]),
+    regressed: checks_on("pages/home", ["c4", "c7"]),
     still_clear: 4,
     defects_before: 3,
     defects_after: 3,
     only_before: 3,
     only_after: 3,
-    failing_only_before: on_home(["c9"]),
-    failing_only_after: on_home(["c13"]),
+    failing_only_before: checks_on("pages/home", ["c9"]),
+    failing_only_after: checks_on("pages/home", ["c13"]),
   }
 }
 

@@ -1,8 +1,7 @@
 import keys { KeyChecks }
 import tasks
 import server/scenarios { Reply }
-import ./round { Check }
-import ./samples { sample }
+import ./samples { checks_on, sample }
 import ./scenes { Team, billing_team, new_account, new_team, planned_team, with_server }
 
 with scenarios
@@ -116,17 +115,16 @@ test "progress counts a menu's repair once, and leaves out what wasn't tested ag
   with_server(() => {
     team = planned_team()
     _ = team.record("components/menu", [("1.1.1", "failed"), ("2.1.1", "failed")])
-    _ = team.close()
-    _ = team.start_round()
+    team.next_round()
     _ = team.record("components/menu", [("2.1.1", "passed")], round: 2)
 
-    shown = team.client.get("{team.path}/progress?from=1&to=2")
+    shown = team.progress()
     expect shown.json_at("fixed")
       == `[{"part":{"kind":"component","key":"menu"},"criterion":"2.1.1"}]`
     expect shown.int_at("defects_before") == 1 and shown.int_at("only_before") == 1
     expect shown.json_at("failing_only_after") == "[]"
-    expect team.client.get("{team.path}/progress?from=2&to=1").status() == 400
-    expect team.client.get("{team.path}/progress?from=1&to=3").status() == 404
+    expect team.progress(2, 1).status() == 400
+    expect team.progress(1, 3).status() == 404
   })
 }
 
@@ -135,12 +133,12 @@ test "a defect that moves into a new component shows as fixed, and as failing on
     team = new_team()
     _ = (team.enter("criteria/c"), team.enter_page("bill", []))
     _ = team.record("pages/bill", [("c", "failed")])
-    _ = (team.close(), team.start_round())
+    team.next_round()
     _ = (team.enter("components/form", round: 2), team.enter_page("bill", ["form"], round: 2))
     _ = team.record("pages/bill", [("c", "passed")], round: 2)
     _ = team.record("components/form", [("c", "failed")], round: 2)
 
-    shown = team.client.get("{team.path}/progress?from=1&to=2")
+    shown = team.progress()
     expect shown.json_at("fixed") == `[{"part":{"kind":"page","key":"bill"},"criterion":"c"}]`
     expect shown.json_at("failing_only_after")
       == `[{"part":{"kind":"component","key":"form"},"criterion":"c"}]`
@@ -149,31 +147,20 @@ test "a defect that moves into a new component shows as fixed, and as failing on
   })
 }
 
-fn progress_of(team: Team, from: Int, to: Int) -> Reply {
-  team.client.get("{team.path}/progress?from={from}&to={to}")
-}
-
-fn on_bill(criteria: [Str]) -> Text {
-  json.encode(criteria.map(criterion => Check {
-    part: Part { kind: :page, key: "bill" },
-    criterion,
-  }))
-}
-
 test "a defect that's dropped from the scope without a repair is still in the progress" {
   with_server(() => {
     team = billing_team([("c", "passed"), ("d", "failed")])
     _ = team.carry()
-    shown = progress_of(team, 1, 2)
+    shown = team.progress()
     expect ["compared", "defects_before", "only_before"].map(field => shown.int_at(field))
       == [0, 0, 2]
     expect shown.json_at("failing_only_before")
       == `[{"part":{"kind":"page","key":"bill"},"criterion":"d"}]`
 
-    expect team.lead.delete("{team.round(2)}/criteria/d").status() == 204
+    expect team.delete("criteria/d", 2).status() == 204
     expect team.show("rollup", 2).text_at("journeys.0.verdict") == "passed"
     expect team.show("retest", 2).json_at("items") == "[]"
-    expect progress_of(team, 1, 2).body == shown.body
+    expect team.progress().body == shown.body
   })
 }
 
@@ -181,15 +168,16 @@ test "a defect is failing only before unless its check is made again, and a carr
   with_server(() => {
     team = billing_team([("c", "failed"), ("d", "failed")])
     _ = team.record("pages/bill", [("c", "passed")], round: 2)
-    shown = progress_of(team, 1, 2)
-    expect shown.json_at("fixed") == on_bill(["c"])
-    expect shown.json_at("failing_only_before") == on_bill(["d"])
+    shown = team.progress()
+    expect shown.json_at("fixed") == json.encode(checks_on("pages/bill", ["c"]))
+    expect shown.json_at("failing_only_before") == json.encode(checks_on("pages/bill", ["d"]))
     expect shown.int_at("defects_before") == 1 and shown.int_at("only_before") == 1
 
-    _ = (team.close(2), team.start_round())
+    team.next_round(2)
     expect team.carry(round: 3).int_at("carried") == 1
-    (from_first, from_second) = (progress_of(team, 1, 3), progress_of(team, 2, 3))
-    expect from_first.json_at("failing_only_before") == on_bill(["c", "d"])
+    (from_first, from_second) = (team.progress(1, 3), team.progress(2, 3))
+    expect from_first.json_at("failing_only_before")
+      == json.encode(checks_on("pages/bill", ["c", "d"]))
     expect from_first.json_at("fixed") == "[]"
     expect from_second.json_at("failing_only_before") == "[]"
     expect from_second.int_at("only_before") == 1
@@ -288,7 +276,8 @@ test "a journey that a skipped part blocks isn't promised to pass" {
 test "skipping a part that isn't in that round gets `unknown_key`" {
   with_server(() => {
     team = team_with_chat()
-    _ = (team.close(), team.start_round(), team.enter("components/later", round: 2))
+    team.next_round()
+    _ = team.enter("components/later", round: 2)
     expect team.show("repair-order?skip=component:later", 2).body == order_body([], [])
     for skip in ["page:menu", "component:chat,component:gone", "component:later"] {
       refused = team.skipping(skip)

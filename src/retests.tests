@@ -2,11 +2,11 @@ import json
 import keys { KeyChecks }
 import tasks
 import server/scenarios { Reply, becomes_true, wait }
-import ./round { Check, Outcome }
-import ./samples { part }
+import ./round { Outcome }
+import ./samples { checks_on, part }
 import ./scenes {
-  FirstRound, PlannedPage, Team, found_on, team_after, billing_team, findings_body, new_account,
-  new_team, with_server,
+  with_key, FirstRound, PlannedPage, Team, found_on, team_after, billing_team, findings_body,
+  new_account, new_team, with_server,
 }
 
 with scenarios
@@ -56,7 +56,7 @@ fn retesting_team(name: Str = "bank") -> Team {
   }
 
   wait(1m)  // so that round 2's times differ from round 1's
-  _ = (team.close(), team.start_round())
+  team.next_round()
   team
 }
 
@@ -82,23 +82,7 @@ fn enter_item(team: Team, item: Str, round: Int = 2) {
   expect reply.status() == 204
 }
 
-// Each outcome on a part. One that's carried has its `tested_in`, as in "passed in 1".
-fn lines(team: Team, path: Str, round: Int = 2) -> List<Text> {
-  json.parse(team.show("{path}/findings", round).body).at("findings").items().map(line => {
-    outcome = line.at("outcome").text()
-    if line.at("tested_in").opt_int() is some(number) { "{outcome} in {number}" } else { outcome }
-  })
-}
-
-fn progress(team: Team, from: Int = 1, to: Int = 2) -> Reply {
-  team.client.get("{team.path}/progress?from={from}&to={to}")
-}
-
 fn ints(shown: Reply, paths: [Str]) -> List<Int> { paths.map(path => shown.int_at(path)) }
-
-fn one_check(name: Str, criterion: Str) -> Text {
-  json.encode([Check { part: part(name), criterion }])
-}
 
 test "a carry brings what was clear forward as it was recorded, and the rollup counts it" {
   with_server(() => {
@@ -120,7 +104,7 @@ test "a carry brings what was clear forward as it was recorded, and the rollup c
     expect ints(shown, ["pages.0.carried", "pages.1.carried"]) == [3, 2]
     expect ints(shown, ["journeys.0.carried", "journeys.1.carried"]) == [4, 3]
     for at in 0..2 { expect shown.text_at("journeys.{at}.verdict") == "untested" }
-    expect ints(progress(team), ["compared", "only_before", "only_after"]) == [0, 6, 0]
+    expect ints(team.progress(), ["compared", "only_before", "only_after"]) == [0, 6, 0]
   })
 }
 
@@ -139,15 +123,15 @@ test "a journey passes on carried findings, and progress has only the checks tha
     expect order.int_at("fixes.size") == 1 and order.text_at("fixes.0.part.key") == "bill"
     expect order.json_at("fixes.0.unblocks") == `["pay"]`
 
-    shown = progress(team)
+    shown = team.progress()
     expect ints(shown, ["compared", "still_clear", "only_before", "only_after"]) == [2, 0, 4, 0]
-    expect shown.json_at("fixed") == one_check("*menu", "c")
-    expect shown.json_at("still_failing") == one_check("bill", "d")
+    expect shown.json_at("fixed") == json.encode(checks_on("components/menu", ["c"]))
+    expect shown.json_at("still_failing") == json.encode(checks_on("pages/bill", ["d"]))
 
     record(team, "pages/home", "c", "passed")
-    expect lines(team, "pages/home") == ["passed", "not_applicable in 1"]
+    expect team.outcomes("pages/home", 2) == ["passed", "not_applicable in 1"]
     expect team.show("rollup", 2).int_at("journeys.1.carried") == 2
-    expect ints(progress(team), ["compared", "still_clear"]) == [3, 1]
+    expect ints(team.progress(), ["compared", "still_clear"]) == [3, 1]
   })
 }
 
@@ -155,23 +139,24 @@ test "each carry starts afresh, and leaves out the changed parts and what this r
   with_server(() => {
     team = retesting_team()
     record(team, "pages/home", "c", "failed")
-    before = progress(team)
-    expect before.int_at("compared") == 1 and before.json_at("regressed") == one_check("home", "c")
+    before = team.progress()
+    expect before.int_at("compared") == 1
+      and before.json_at("regressed") == json.encode(checks_on("pages/home", ["c"]))
 
     expect carried(team, ["*menu"]) == 2
-    expect lines(team, "pages/home") == ["failed", "not_applicable in 1"]
-    expect lines(team, "pages/bill") == ["passed in 1", "untested"]
-    expect progress(team).body == before.body
+    expect team.outcomes("pages/home", 2) == ["failed", "not_applicable in 1"]
+    expect team.outcomes("pages/bill", 2) == ["passed in 1", "untested"]
+    expect team.progress().body == before.body
 
-    expect carried(team) == 3 and progress(team).body == before.body
+    expect carried(team) == 3 and team.progress().body == before.body
     record(team, "components/menu", "d", "untested")
-    expect lines(team, "components/menu") == ["untested", "untested"]
+    expect team.outcomes("components/menu", 2) == ["untested", "untested"]
 
     expect carried(team, ["home", "bill", "home"]) == 1
-    expect lines(team, "components/menu") == ["untested", "passed in 1"]
-    expect lines(team, "pages/home") == ["failed", "untested"]
-    expect lines(team, "pages/bill") == ["untested", "untested"]
-    expect progress(team).body == before.body
+    expect team.outcomes("components/menu", 2) == ["untested", "passed in 1"]
+    expect team.outcomes("pages/home", 2) == ["failed", "untested"]
+    expect team.outcomes("pages/bill", 2) == ["untested", "untested"]
+    expect team.progress().body == before.body
   })
 }
 
@@ -181,17 +166,18 @@ test "a carried finding is carried again, and still says where it was made" {
     _ = carried(team)
     record(team, "components/menu", "c", "passed")
     record(team, "pages/home", "d", "untested")
-    _ = (team.close(2), team.start_round())
+    team.next_round(2)
     expect carried(team, round: 3) == 4
-    expect lines(team, "components/menu", 3) == ["passed in 2", "passed in 1"]
-    expect lines(team, "pages/home", 3) == ["passed in 1", "untested"]
-    expect lines(team, "pages/bill", 3) == ["passed in 1", "untested"]
+    expect team.outcomes("components/menu", 3) == ["passed in 2", "passed in 1"]
+    expect team.outcomes("pages/home", 3) == ["passed in 1", "untested"]
+    expect team.outcomes("pages/bill", 3) == ["passed in 1", "untested"]
 
     record(team, "pages/home", "c", "failed", 3)
-    expect ints(progress(team, 2, 3), ["compared", "only_before", "only_after"]) == [0, 1, 1]
-    expect progress(team, 2, 3).json_at("failing_only_after") == one_check("home", "c")
-    expect progress(team, 1, 3).int_at("compared") == 1
-    expect progress(team, 1, 3).json_at("regressed") == one_check("home", "c")
+    expect ints(team.progress(2, 3), ["compared", "only_before", "only_after"]) == [0, 1, 1]
+    expect team.progress(2, 3).json_at("failing_only_after")
+      == json.encode(checks_on("pages/home", ["c"]))
+    expect team.progress(1, 3).int_at("compared") == 1
+    expect team.progress(1, 3).json_at("regressed") == json.encode(checks_on("pages/home", ["c"]))
   })
 }
 
@@ -205,7 +191,7 @@ test "a page that changes loses its carried findings, until it's changed back an
     expect carried_in_rollup(team) == 4
 
     put_bill(team, url: url, components: components)
-    expect lines(team, "pages/bill") == ["untested", "passed"]
+    expect team.outcomes("pages/bill", 2) == ["untested", "passed"]
     expect carried_in_rollup(team) == 3 and carried(team) == 3
 
     put_bill(team)
@@ -223,7 +209,7 @@ test "a page with a new address isn't carried, but its defect is still retested 
     expect team.carry().body == `{"carried":0}` and to_retest(team) == ["page bill c 1"]
 
     record(team, "pages/bill", "c", "passed")
-    expect progress(team).json_at("fixed") == one_check("bill", "c")
+    expect team.progress().json_at("fixed") == json.encode(checks_on("pages/bill", ["c"]))
     expect verdict_on_paying(team) == "untested"
   })
 }
@@ -251,13 +237,13 @@ test "a criterion's carried findings go with it, unless one was recorded in this
     team = retesting_team()
     _ = team.enter("criteria/e", round: 2)
     expect carried(team) == 4 and team.show("rollup", 2).int_at("criteria.2.untested") == 3
-    expect team.lead.delete("{team.round(2)}/criteria/d").status() == 204
+    expect team.delete("criteria/d", 2).status() == 204
     expect carried_in_rollup(team) == 2
 
     record(team, "pages/home", "c", "passed")
-    refused = team.lead.delete("{team.round(2)}/criteria/c")
+    refused = team.delete("criteria/c", 2)
     expect refused.status() == 409 and refused.text_at("code") == "has_findings"
-    expect lines(team, "pages/bill") == ["passed in 1", "untested"]
+    expect team.outcomes("pages/bill", 2) == ["passed in 1", "untested"]
   })
 }
 
@@ -267,13 +253,11 @@ test "a part's carried findings go with it, and no others do" {
     _ = carried(team)
     _ = team.enter_page("menu", [], round: 2)
     for item in ["pages/menu", "journeys/pay", "journeys/visit", "pages/home"] {
-      expect team.lead.delete("{team.round(2)}/{item}").status() == 204
+      expect team.delete(item, 2).status() == 204
     }
 
     expect carried_in_rollup(team) == 2
-    for item in ["pages/bill", "components/menu"] {
-      expect team.lead.delete("{team.round(2)}/{item}").status() == 204
-    }
+    for item in ["pages/bill", "components/menu"] { expect team.delete(item, 2).status() == 204 }
 
     expect carried(team) == 0
   })
@@ -286,7 +270,7 @@ test "a carry that races a page's new address leaves nothing carried on that pag
       only: [],
       () => tasks.all(() => carried(team), () => put_bill(team, url: "https://example.ro/new")),
     )
-    expect lines(team, "pages/bill") == ["untested", "untested"]
+    expect team.outcomes("pages/bill", 2) == ["untested", "untested"]
   })
 }
 
@@ -314,7 +298,7 @@ test "a carry that's refused changes nothing" {
 test "a carry that's repeated under its idempotency key is done once" {
   with_server(() => {
     team = retesting_team()
-    (lead, path) = (team.lead.with_header("idempotency-key", "first"), "{team.round(2)}/carry")
+    (lead, path) = (with_key(team.lead, "first"), "{team.round(2)}/carry")
     expect lead.post(path, `{"changed":[]}`).body == `{"carried":4}`
     record(team, "pages/home", "c", "untested")
 
@@ -354,7 +338,7 @@ test "a failure that's recorded during two carries is kept" {
         () => carried(team),
       ),
     )
-    expect lines(team, "pages/home") == ["failed", "not_applicable in 1"]
+    expect team.outcomes("pages/home", 2) == ["failed", "not_applicable in 1"]
     expect carried_in_rollup(team) == 3
   })
 }
@@ -383,13 +367,13 @@ test "a failure that's withdrawn stays untested, in its round and the next" {
     for outcome in ["failed", "untested"] { record(team, "pages/bill", "c", outcome) }
 
     expect carried(team) == 1
-    expect lines(team, "pages/bill") == ["untested", "passed in 1"]
+    expect team.outcomes("pages/bill", 2) == ["untested", "passed in 1"]
     expect verdict_on_paying(team) == "untested" and to_retest(team) == []
-    expect ints(progress(team), ["compared", "only_after"]) == [0, 0]
+    expect ints(team.progress(), ["compared", "only_after"]) == [0, 0]
 
-    _ = (team.close(2), team.start_round())
+    team.next_round(2)
     expect carried(team, round: 3) == 1
-    expect lines(team, "pages/bill", 3) == ["untested", "passed in 1"]
+    expect team.outcomes("pages/bill", 3) == ["untested", "passed in 1"]
   })
 }
 
@@ -398,15 +382,15 @@ test "a check that has failed isn't carried when it's entered again, but can sti
     team = billing_team([("c", "passed"), ("d", "passed")])
     for outcome in ["failed", "passed", "untested"] { record(team, "pages/bill", "c", outcome) }
     for outcome in ["passed", "untested"] { record(team, "pages/bill", "d", outcome) }
-    expect team.lead.delete("{team.round(2)}/criteria/c").status() == 204
+    expect team.delete("criteria/c", 2).status() == 204
     expect team.enter("criteria/c", round: 2).status() == 204
 
     expect carried(team) == 1
-    expect lines(team, "pages/bill") == ["passed in 1", "untested"]  // `c` is now after `d`.
+    expect team.outcomes("pages/bill", 2) == ["passed in 1", "untested"]  // `c` is now after `d`.
     record(team, "pages/bill", "c", "passed")
     expect verdict_on_paying(team) == "passed"
 
-    _ = (team.close(2), team.start_round())
+    team.next_round(2)
     expect carried(team, round: 3) == 2
   })
 }
@@ -436,12 +420,13 @@ test "whatever is recorded, withdrawn or entered again, a carry leaves out just 
       expect team.record(path, criteria.map(key => (key[..], "passed"))).status() == 204
     }
 
-    _ = (team.close(), team.start_round())
+    team.next_round()
     for step in 0..4 {
       outcomes = List.filled_by(criteria.size, at => (criteria[at][..], histories[at][step].name))
       expect team.record(worked_on, outcomes, 2).status() == 204
       _ = carried(team)
-      expect lines(team, worked_on) == histories.map(history => line_after(history[..step + 1]))
+      expect team.outcomes(worked_on, 2)
+        == histories.map(history => line_after(history[..step + 1]))
     }
 
     items: List<Text> = if reenters_criteria {
@@ -451,13 +436,13 @@ test "whatever is recorded, withdrawn or entered again, a carry leaves out just 
     }
 
     for item in items {
-      delete_item(team, item)
+      expect team.delete(item, 2).status() == 204
       enter_item(team, item)
     }
 
     _ = carried(team)
-    expect lines(team, worked_on) == histories.map(history => line_after(history))
-    expect lines(team, other).all(line => line == "passed in 1")
+    expect team.outcomes(worked_on, 2) == histories.map(history => line_after(history))
+    expect team.outcomes(other, 2).all(line => line == "passed in 1")
   })
 }
 
@@ -507,11 +492,10 @@ test "the list is in the order of entry, while the scope and progress sort by ke
       "page bill d 1", "page bill c 1",
     ]
 
-    by_key = ["*form", "*menu", "bill"].flat_map(name => {
-      ["c", "d"].map(criterion => Check { part: part(name), criterion })
-    })
-
-    expect progress(team).json_at("failing_only_before") == json.encode(by_key)
+    by_key = ["components/form", "components/menu", "pages/bill"].flat_map(path => checks_on(path, [
+      "c", "d",
+    ]))
+    expect team.progress().json_at("failing_only_before") == json.encode(by_key)
   })
 }
 
@@ -525,7 +509,7 @@ test "a defect leaves the list when its check is made, and is back if that's wit
     record(team, "components/menu", "c", "untested")
     expect to_retest(team) == ["component menu c 1"]
 
-    _ = (team.close(2), team.start_round())
+    team.next_round(2)
     expect to_retest(team, 3) == ["component menu c 1", "page bill d 2"]
     expect team.show("retest", 3).text_at("items.1.note") == ""
   })
@@ -537,7 +521,8 @@ test "a defect stays on the list round after round, and a closed round's list st
     _ = carried(team)
     record(team, "components/menu", "c", "passed")
     record(team, "pages/home", "d", "untested")
-    _ = (team.close(2), team.start_round(), carried(team, round: 3))
+    team.next_round(2)
+    _ = carried(team, round: 3)
     expect to_retest(team, 3) == ["page bill d 1"]
     record(team, "pages/bill", "d", "passed", 3)
     expect to_retest(team, 3) == [] and to_retest(team, 2) == ["page bill d 1"]
@@ -548,10 +533,11 @@ test "a defect is off the list while its check is out of the scope" {
   with_server(() => {
     team = retesting_team()
     _ = (team.enter("criteria/e", round: 2), carried(team))
-    expect team.lead.delete("{team.round(2)}/criteria/d").status() == 204
+    expect team.delete("criteria/d", 2).status() == 204
     expect to_retest(team) == ["component menu c 1"]
 
-    _ = (team.close(2), team.start_round(), team.enter("criteria/d", round: 3))
+    team.next_round(2)
+    _ = team.enter("criteria/d", round: 3)
     expect to_retest(team, 3) == ["component menu c 1", "page bill d 1"]
   })
 }
@@ -565,7 +551,7 @@ test "the list's pages have each defect once, in order, even if each page is ret
     for key in criteria { _ = team.enter("criteria/{key}") }
     _ = team.enter_page("home", [])
     _ = team.record("pages/home", criteria.map(key => (key[..], "failed")))
-    _ = (team.close(), team.start_round())
+    team.next_round()
 
     first = team.show("retest", 2)
     expect entries(first) == criteria[..100].map(key => "page home {key} 1")
@@ -586,13 +572,9 @@ test "deleting what was already listed doesn't make the next page skip a defect"
     team = retesting_team()
     first = team.show("retest?limit=1", 2)
     for page in ["home", "bill"] { _ = team.enter_page(page, [], 2) }
-    expect team.lead.delete("{team.round(2)}/{item}").status() == 204
+    expect team.delete(item, 2).status() == 204
     expect entries(team.show("retest?after={first.text_at("next")}", 2)) == ["page bill d 1"]
   })
-}
-
-fn delete_item(team: Team, item: Str) {
-  expect team.lead.delete("{team.round(2)}/{item}").status() == 204
 }
 
 // The page that follows `shown`.
@@ -609,7 +591,7 @@ fn team_with_failing(parts: [Str]) -> Team {
     for criterion in ["c", "d"] { record(team, path, criterion, "failed", 1) }
   }
 
-  _ = (team.close(), team.start_round())
+  team.next_round()
   team
 }
 
@@ -617,12 +599,12 @@ test "the list goes on after a part that was entered again is listed and deleted
   with_server(() => {
     components = ["components/a", "components/b"]
     team = team_with_failing(components)
-    for item in components { delete_item(team, item) }
+    for item in components { expect team.delete(item, 2).status() == 204 }
     for item in components { enter_item(team, item) }
 
     first = team.show("retest?limit=2", 2)
     expect entries(first) == ["component a c 1", "component a d 1"]
-    delete_item(team, "components/a")
+    expect team.delete("components/a", 2).status() == 204
     expect entries(next_page(team, first, 2)) == ["component b c 1", "component b d 1"]
   })
 }
@@ -630,12 +612,12 @@ test "the list goes on after a part that was entered again is listed and deleted
 test "the list goes on after a new criterion is deleted from before those that were entered again" {
   with_server(() => {
     team = billing_team([("a", "failed"), ("b", "failed"), ("c", "failed")])
-    for key in ["b", "c"] { delete_item(team, "criteria/{key}") }
+    for key in ["b", "c"] { expect team.delete("criteria/{key}", 2).status() == 204 }
     for key in ["x", "b", "c"] { enter_item(team, "criteria/{key}") }
 
     first = team.show("retest?limit=2", 2)
     expect entries(first) == ["page bill a 1", "page bill b 1"]
-    delete_item(team, "criteria/x")
+    expect team.delete("criteria/x", 2).status() == 204
     expect entries(next_page(team, first, 2)) == ["page bill c 1"]
   })
 }
@@ -659,7 +641,7 @@ type Edits = List<Edit> where it.size <= 2
 // An edit may be refused, as when its item is missing or has findings.
 fn try_edit(team: Team, step: Edit) {
   match step {
-    :delete(item) => _ = team.lead.delete("{team.round(2)}/{item.path}")
+    :delete(item) => _ = team.delete(item.path, 2)
     :enter(item) => enter_item(team, item.path)
     :record(item, criterion, outcome) =>
       _ = team.record(item.path, [(criterion.name, outcome.name)], 2)
@@ -720,7 +702,7 @@ data Made { place: Place, criterion: Criterion, outcome: Outcome, round: Int }
 fn check_against(team: Team, history: [Made], round: Int) {
   var defects = List<Text>()
   for place in Place.all {
-    shown = lines(team, place.path, round)
+    shown = team.outcomes(place.path, round)
     for criterion in Criterion.all {
       line = shown[Int(criterion)]
       last = history.last_where(made => made.place == place and made.criterion == criterion)
@@ -763,9 +745,9 @@ test "no order of work carries a stale finding, changes progress or loses a defe
           if outcome is not :untested { history.push(Made { place, criterion, outcome, round }) }
         }
         :carry(changed) => {
-          before = progress(team, round - 1, round).body
+          before = team.progress(round - 1, round).body
           _ = carried(team, if changed is some(place) { [place.name_in_carry] } else { [] }, round)
-          expect progress(team, round - 1, round).body == before
+          expect team.progress(round - 1, round).body == before
         }
         :move_bill(is_back) => put_bill(
           team,
@@ -773,7 +755,7 @@ test "no order of work carries a stale finding, changes progress or loses a defe
           round: round,
         )
         :next_round => {
-          _ = (team.close(round), team.start_round())
+          team.next_round(round)
           round += 1
         }
       }

@@ -28,7 +28,7 @@ test "an audit begins in round 1, and the next waits until that's closed" {
 test "closing a round leaves the dates of the earlier ones alone" {
   with_server(() => {
     team = new_team()
-    _ = (team.close(), team.start_round())
+    team.next_round()
     first = team.client.get("{team.path}/rounds").json_at("items.0")
     wait(1m)
     expect team.close(2).status() == 204
@@ -65,9 +65,11 @@ test "the rounds are listed in pages of 1 to 100, and none is compared with itse
     expect last.int_at("items.size") == 1 and last.int_at("items.0.number") == 3
     expect json.parse(last.body).at("next").opt_text() is none
 
-    for path in ["rounds?limit=0", "rounds?limit=101", "progress?from=2&to=2"] {
-      expect team.lead.get("{team.path}/{path}").status() == 400
+    for limit in [0, 101] {
+      expect team.lead.get("{team.path}/rounds?limit={limit}").status() == 400
     }
+
+    expect team.progress(2, 2).status() == 400
   })
 }
 
@@ -85,14 +87,13 @@ test "a new round begins with the last one's scope, and editing it leaves that a
     team = planned_team()
     _ = team.enter_journey("pay", ["home", "bill"])
     first = team.show("scope").body
-    _ = team.close()
-    _ = team.start_round()
+    team.next_round()
     expect team.show("scope", round: 2).body == first
 
     expect team.enter_page("home", [], round: 2).status() == 204
     expect team.enter_journey("pay", ["home"], round: 2).status() == 204
     for item in ["pages/bill", "components/menu", "criteria/1.1.1", "journeys/pay"] {
-      expect team.lead.delete("{team.round(2)}/{item}").status() == 204
+      expect team.delete(item, 2).status() == 204
     }
 
     expect team.show("scope").body == first

@@ -7,6 +7,16 @@ pub fn part(name: Str) -> Part {
   Part { kind: :page, key: name }
 }
 
+// The part at a path such as "pages/home" or "components/menu", as the routes spell it.
+pub fn part_from(path: Str) -> Part {
+  if path.strip_prefix("components/") is some(key) { return Part { kind: :component, key } }
+  Part { kind: :page, key: path.strip_prefix("pages/") else panic("that isn't a part's path") }
+}
+
+pub fn checks_on(path: Str, criteria: [Str]) -> List<Check> {
+  criteria.map(criterion => Check { part: part_from(path), criterion })
+}
+
 // - Each of `results` is a part and its outcomes, as in "home PFN-", for the criteria c0, c1 and so
 //   on. Those are passed, failed, not applicable and untested. A small p or n is carried.
 // - Each of `pages` is a page and the components that it shows, as in "home *menu".

@@ -22,6 +22,10 @@ pub fn with_token(name: Str, token: Str) -> TestClient {
   as_user(name).with_header("authorization", "Bearer {token}")
 }
 
+pub fn with_key(client: TestClient, key: Str) -> TestClient {
+  client.with_header("idempotency-key", key)
+}
+
 pub fn admin() -> TestClient { with_token("admin", admin_token) }
 
 pub fn new_account(name: Str, role: Str) -> TestClient {
@@ -78,8 +82,24 @@ pub fn Team.enter_journey(self, key: Str, pages: [Str], round: Int = 1) -> Reply
   @enter("journeys/{key}", body, round)
 }
 
+pub fn Team.delete(self, item: Str, round: Int = 1) -> Reply {
+  @lead.delete("{@round(round)}/{item}")
+}
+
 // What the client sees at a path such as "scope".
 pub fn Team.show(self, path: Str, round: Int = 1) -> Reply { @client.get("{@round(round)}/{path}") }
+
+pub fn Team.progress(self, from: Int = 1, to: Int = 2) -> Reply {
+  @client.get("{@path}/progress?from={from}&to={to}")
+}
+
+// Each outcome on a part such as "pages/home". One that's carried reads as "passed in 1".
+pub fn Team.outcomes(self, part: Str, round: Int = 1) -> List<Text> {
+  json.parse(@show("{part}/findings", round).body).at("findings").items().map(line => {
+    outcome = line.at("outcome").text()
+    if line.at("tested_in").opt_int() is some(number) { "{outcome} in {number}" } else { outcome }
+  })
+}
 
 // A team whose first round has two criteria, and a menu that both of its pages show.
 pub fn planned_team(name: Str = "bank") -> Team {
@@ -147,7 +167,7 @@ pub fn billing_team(outcomes: [(Str, Str)]) -> Team {
   for (criterion, _) in outcomes { expect team.enter("criteria/{criterion}").status() == 204 }
   _ = (team.enter_page("bill", []), team.enter_journey("pay", ["bill"]))
   expect team.record("pages/bill", outcomes).status() == 204
-  _ = (team.close(), team.start_round())
+  team.next_round()
   team
 }
 

@@ -34,10 +34,10 @@ test "a page shows only components that were entered, and each of them once" {
 test "a component can't be deleted while a page shows it" {
   with_server(() => {
     team = planned_team()
-    expect team.lead.delete("{team.round()}/components/menu").text_at("code") == "in_use"
+    expect team.delete("components/menu").text_at("code") == "in_use"
     for item in ["pages/home", "pages/bill", "components/menu", "criteria/1.1.1"] {
-      expect team.lead.delete("{team.round()}/{item}").status() == 204
-      expect team.lead.delete("{team.round()}/{item}").status() == 404
+      expect team.delete(item).status() == 204
+      expect team.delete(item).status() == 404
     }
   })
 }
@@ -57,9 +57,9 @@ test "a page can't be deleted while a journey goes through it" {
   with_server(() => {
     team = planned_team()
     _ = team.enter_journey("pay", ["home", "bill"])
-    expect team.lead.delete("{team.round()}/pages/bill").text_at("code") == "in_use"
-    expect team.lead.delete("{team.round()}/journeys/pay").status() == 204
-    expect team.lead.delete("{team.round()}/pages/bill").status() == 204
+    expect team.delete("pages/bill").text_at("code") == "in_use"
+    expect team.delete("journeys/pay").status() == 204
+    expect team.delete("pages/bill").status() == 204
   })
 }
 
@@ -69,7 +69,7 @@ test "only a lead edits the scope, and only while the round is open" {
     expect team.auditor.put("{team.round()}/criteria/new", `{"title":"New"}`).status() == 403
     _ = team.close()
     expect team.enter("criteria/new").text_at("code") == "round_closed"
-    expect team.lead.delete("{team.round()}/pages/home").text_at("code") == "round_closed"
+    expect team.delete("pages/home").text_at("code") == "round_closed"
   })
 }
 

@@ -4,7 +4,8 @@ import server/db
 import server/scenarios { Reply, TestClient, wait }
 import server/test_db
 import ./scenes {
-  FirstRound, Team, team_in, billing_team, findings_body, new_account, new_team, with_server,
+  with_key, FirstRound, Team, team_in, billing_team, findings_body, new_account, new_team,
+  with_server,
 }
 
 with scenarios
@@ -197,10 +198,6 @@ test "findings that are slow to arrive don't hold up the audit's other writes" {
 
 // ## Repeated writes
 
-fn with_key(client: TestClient, key: Str) -> TestClient {
-  client.with_header("idempotency-key", key)
-}
-
 fn is_refused_as(reply: Reply, code: Str) -> Bool {
   reply.status() == 409 and reply.text_at("code") == code
 }
@@ -220,8 +217,7 @@ test "a repeat of a finding doesn't undo a later one, and its key is good for no
     empty = with_key(team.lead, " ").patch(path, other)
     expect empty.status() == 400 and empty.text_at("code") == "odd_key"
 
-    shown = team.show("pages/bill/findings")
-    expect [0, 1].map(at => shown.text_at("findings.{at}.outcome")) == ["passed", "untested"]
+    expect team.outcomes("pages/bill") == ["passed", "untested"]
   })
 }
 
