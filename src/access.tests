@@ -3,7 +3,6 @@ import tasks
 import server/access_test { Customer }
 import server/scenarios { Reply, TestClient, wait }
 import server/two_worlds
-import ./samples { part }
 import ./scenes { admin, findings_body, new_account, planned_team, with_server, with_token }
 
 with scenarios
@@ -26,7 +25,7 @@ fn set_up_audit(name: Str) -> Customer {
     }
   }
 
-  _ = team.carry([part("home"), part("*{name}-form")])
+  _ = team.carry(["pages/home", "components/{name}-form"])
   _ = team.show("retest", 2)
   _ = team.show("repair-order?skip=component:{name}-form", 2)
   _ = team.progress()

@@ -3,7 +3,6 @@
 import json
 import keys { KeyChecks }
 import server/scenarios { Reply }
-import ./round { Part }
 import ./scenes { Team, new_team, with_server }
 
 with scenarios
@@ -281,11 +280,8 @@ fn record_marks(team: Team, model: Model, round: Int) {
 }
 
 fn carry(team: Team, plan: Plan, model: Model, round: Int) {
-  changed = plan.changed()
-    .filter(part => model.parts.has(part))
-    .map(part => Part { kind: if part < 3 { :component } else { :page }, key: part_keys[part] })
-
-  expect team.carry(changed, round).int_at("carried") == model.carried.size
+  changed = plan.changed().filter(part => model.parts.has(part)).map(part => path_of(part))
+  expect team.carry(changed.map(path => path[..]), round).int_at("carried") == model.carried.size
 }
 
 // ## The comparison

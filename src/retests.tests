@@ -1,68 +1,39 @@
 import json
 import keys { KeyChecks }
 import tasks
-import server/scenarios { Reply, becomes_true, wait }
+import server/scenarios { Reply, becomes_true }
 import ./round { Outcome }
-import ./samples { checks_on, part }
+import ./samples { checks_on, part_from }
 import ./scenes {
-  with_key, FirstRound, PlannedPage, Team, found_on, team_after, billing_team, findings_body,
+  with_key, Found, FirstRound, PlannedPage, Team, found_on, team_after, billing_team, findings_body,
   new_account, new_team, with_server,
 }
 
 with scenarios
 with Keys, KeyChecks = scenes.fake_keys()
 
-const bill_url: Str = "https://example.ro/bill"
+const bill = PlannedPage { key: "bill", components: ["menu"], url: "https://example.ro/bill" }
+const moved_bill = PlannedPage { ..bill, url: "https://example.ro/new" }
 
-fn put_bill(
-  team: Team,
-  title: Str = "Bill",
-  url: Str = bill_url,
-  components: [Str] = ["menu"],
-  round: Int = 2,
-) {
-  body = json.object().put("title", title).put("url", url).put("components", components).finish()
-  expect team.enter("pages/bill", body, round).status() == 204
-}
-
-// In the order of the retest list.
-table Place | path: Str         | words: Str       | name_in_carry: Str {
-  menu      | "components/menu" | "component menu" | "*menu"
-  home      | "pages/home"      | "page home"      | "home"
-  bill      | "pages/bill"      | "page bill"      | "bill"
+// The defects are the menu's `c` and the bill's `d`.
+const two_defects = FirstRound {
+  components: ["menu"],
+  pages: [PlannedPage { key: "home", components: ["menu"] }, bill],
+  journeys: [("pay", ["home", "bill"]), ("visit", ["home"])],
+  findings: [
+    Found { part: "components/menu", criterion: "c", outcome: "failed", note: "no focus" },
+    Found { part: "components/menu", criterion: "d", outcome: "passed" },
+    Found { part: "pages/home", criterion: "c", outcome: "passed" },
+    Found { part: "pages/home", criterion: "d", outcome: "not_applicable" },
+    Found { part: "pages/bill", criterion: "c", outcome: "passed", note: "by keyboard" },
+    Found { part: "pages/bill", criterion: "d", outcome: "failed", note: "no label" },
+  ],
 }
 
 type Criterion = c | d
 
-const first_findings: List<(Place, Criterion, Outcome, Text)> = [
-  (:menu, :c, :failed, "no focus"),
-  (:menu, :d, :passed, ""),
-  (:home, :c, :passed, ""),
-  (:home, :d, :not_applicable, ""),
-  (:bill, :c, :passed, "by keyboard"),
-  (:bill, :d, :failed, "no label"),
-]
-
-// Round 1 is closed with two defects, on the menu's `c` and the bill's `d`, and round 2 is open.
-fn retesting_team(name: Str = "bank") -> Team {
-  team = new_team(name)
-  for item in ["criteria/c", "criteria/d", "components/menu"] { _ = team.enter(item) }
-  _ = team.enter_page("home", ["menu"])
-  put_bill(team, round: 1)
-  _ = (team.enter_journey("pay", ["home", "bill"]), team.enter_journey("visit", ["home"]))
-  for (place, criterion, outcome, note) in first_findings {
-    body = findings_body([(criterion.name, outcome.name)], note)
-    expect team.auditor.patch("{team.round()}/{place.path}/findings", body).status() == 204
-  }
-
-  wait(1m)  // so that round 2's times differ from round 1's
-  team.next_round()
-  team
-}
-
-// A name that begins with "*" is a component's.
 fn carried(team: Team, changed: [Str] = [], round: Int = 2) -> Int {
-  team.carry(changed.map(name => part(name)), round).int_at("carried")
+  team.carry(changed, round).int_at("carried")
 }
 
 fn carried_in_rollup(team: Team) -> Int { team.show("rollup", 2).int_at("carried") }
@@ -86,7 +57,7 @@ fn ints(shown: Reply, paths: [Str]) -> List<Int> { paths.map(path => shown.int_a
 
 test "a carry brings what was clear forward as it was recorded, and the rollup counts it" {
   with_server(() => {
-    team = retesting_team()
+    team = team_after(two_defects)
     expect carried_in_rollup(team) == 0
     expect team.carry().body == `{"carried":4}`
 
@@ -110,7 +81,7 @@ test "a carry brings what was clear forward as it was recorded, and the rollup c
 
 test "a journey passes on carried findings, and progress has only the checks that were retested" {
   with_server(() => {
-    team = retesting_team()
+    team = team_after(two_defects)
     _ = carried(team)
     record(team, "components/menu", "c", "passed")
     record(team, "pages/bill", "d", "failed")
@@ -137,13 +108,13 @@ test "a journey passes on carried findings, and progress has only the checks tha
 
 test "each carry starts afresh, and leaves out the changed parts and what this round recorded" {
   with_server(() => {
-    team = retesting_team()
+    team = team_after(two_defects)
     record(team, "pages/home", "c", "failed")
     before = team.progress()
     expect before.int_at("compared") == 1
       and before.json_at("regressed") == json.encode(checks_on("pages/home", ["c"]))
 
-    expect carried(team, ["*menu"]) == 2
+    expect carried(team, ["components/menu"]) == 2
     expect team.outcomes("pages/home", 2) == ["failed", "not_applicable in 1"]
     expect team.outcomes("pages/bill", 2) == ["passed in 1", "untested"]
     expect team.progress().body == before.body
@@ -152,7 +123,7 @@ test "each carry starts afresh, and leaves out the changed parts and what this r
     record(team, "components/menu", "d", "untested")
     expect team.outcomes("components/menu", 2) == ["untested", "untested"]
 
-    expect carried(team, ["home", "bill", "home"]) == 1
+    expect carried(team, ["pages/home", "pages/bill", "pages/home"]) == 1
     expect team.outcomes("components/menu", 2) == ["untested", "passed in 1"]
     expect team.outcomes("pages/home", 2) == ["failed", "untested"]
     expect team.outcomes("pages/bill", 2) == ["untested", "untested"]
@@ -162,7 +133,7 @@ test "each carry starts afresh, and leaves out the changed parts and what this r
 
 test "a carried finding is carried again, and still says where it was made" {
   with_server(() => {
-    team = retesting_team()
+    team = team_after(two_defects)
     _ = carried(team)
     record(team, "components/menu", "c", "passed")
     record(team, "pages/home", "d", "untested")
@@ -182,19 +153,19 @@ test "a carried finding is carried again, and still says where it was made" {
 }
 
 test "a page that changes loses its carried findings, until it's changed back and carried again" {
-  (url, components): (Str, List<Str>) = each((bill_url, []), ("https://example.ro/new", ["menu"]))
+  changed = each(PlannedPage { ..bill, components: [] }, moved_bill)
   with_server(() => {
-    team = retesting_team()
+    team = team_after(two_defects)
     _ = carried(team)
     record(team, "pages/bill", "d", "passed")
-    put_bill(team, title: "Factură", components: ["menu", "menu"])
+    team.put_page(PlannedPage { ..bill, components: ["menu", "menu"] }, 2, title: "Factură")
     expect carried_in_rollup(team) == 4
 
-    put_bill(team, url: url, components: components)
+    team.put_page(changed, 2)
     expect team.outcomes("pages/bill", 2) == ["untested", "passed"]
     expect carried_in_rollup(team) == 3 and carried(team) == 3
 
-    put_bill(team)
+    team.put_page(bill, 2)
     expect carried_in_rollup(team) == 3 and carried(team) == 4
   })
 }
@@ -206,7 +177,7 @@ test "a page with a new address isn't carried, but its defect is still retested 
     findings = found_on("pages/bill", [("c", "failed"), ("d", "passed")])
     team = team_after(FirstRound { pages: [old_bill], findings })
     team.put_page(PlannedPage { key: "bill", url: "https://example.ro/new" }, 2)
-    expect team.carry().body == `{"carried":0}` and to_retest(team) == ["page bill c 1"]
+    expect team.carry().body == `{"carried":0}` and to_retest(team) == ["pages/bill c 1"]
 
     record(team, "pages/bill", "c", "passed")
     expect team.progress().json_at("fixed") == json.encode(checks_on("pages/bill", ["c"]))
@@ -234,7 +205,7 @@ test "an address that's left out is removed, and one is compared as it's spelled
 
 test "a criterion's carried findings go with it, unless one was recorded in this round" {
   with_server(() => {
-    team = retesting_team()
+    team = team_after(two_defects)
     _ = team.enter("criteria/e", round: 2)
     expect carried(team) == 4 and team.show("rollup", 2).int_at("criteria.2.untested") == 3
     expect team.delete("criteria/d", 2).status() == 204
@@ -249,7 +220,7 @@ test "a criterion's carried findings go with it, unless one was recorded in this
 
 test "a part's carried findings go with it, and no others do" {
   with_server(() => {
-    team = retesting_team()
+    team = team_after(two_defects)
     _ = carried(team)
     _ = team.enter_page("menu", [], round: 2)
     for item in ["pages/menu", "journeys/pay", "journeys/visit", "pages/home"] {
@@ -265,25 +236,22 @@ test "a part's carried findings go with it, and no others do" {
 
 test "a carry that races a page's new address leaves nothing carried on that page" {
   with_server(() => {
-    team = retesting_team()
-    _ = simulate(
-      only: [],
-      () => tasks.all(() => carried(team), () => put_bill(team, url: "https://example.ro/new")),
-    )
+    team = team_after(two_defects)
+    _ = simulate(only: [], () => tasks.all(() => carried(team), () => team.put_page(moved_bill, 2)))
     expect team.outcomes("pages/bill", 2) == ["untested", "untested"]
   })
 }
 
 test "a carry that's refused changes nothing" {
   with_server(() => {
-    team = retesting_team()
+    team = team_after(two_defects)
     _ = carried(team)
     (path, body) = ("{team.round(2)}/carry", `{"changed":[{"kind":"page","key":"home"}]}`)
     for member in [team.auditor, team.client] { expect member.post(path, body).status() == 403 }
     expect new_account("dan", "consultant").post(path, body).status() == 404
     expect team.lead.post(path, "\{}").status() == 400
 
-    unknown = team.carry([part("home"), part("menu")])
+    unknown = team.carry(["pages/home", "pages/menu"])
     expect unknown.status() == 400 and unknown.text_at("code") == "unknown_key"
     expect unknown.text_at("field") == "changed[1]"
     closed = team.carry(round: 1)
@@ -297,7 +265,7 @@ test "a carry that's refused changes nothing" {
 
 test "a carry that's repeated under its idempotency key is done once" {
   with_server(() => {
-    team = retesting_team()
+    team = team_after(two_defects)
     (lead, path) = (with_key(team.lead, "first"), "{team.round(2)}/carry")
     expect lead.post(path, `{"changed":[]}`).body == `{"carried":4}`
     record(team, "pages/home", "c", "untested")
@@ -311,7 +279,7 @@ test "a carry that's repeated under its idempotency key is done once" {
 
 test "a carry that races the close is in the round by the time it's closed, or is refused" {
   with_server(() => {
-    team = retesting_team()
+    team = team_after(two_defects)
     ends = simulate(
       only: [],
       () => tasks.all(
@@ -329,7 +297,7 @@ test "a carry that races the close is in the round by the time it's closed, or i
 
 test "a failure that's recorded during two carries is kept" {
   with_server(() => {
-    team = retesting_team()
+    team = team_after(two_defects)
     _ = simulate(
       only: [],
       () => tasks.all(
@@ -346,9 +314,9 @@ test "a failure that's recorded during two carries is kept" {
 test "a carry replaces the last one whole, or not at all, whatever fails on the way" {
   set_time_limit(120s)
   with_server(() => {
-    team = retesting_team()
-    expect carried(team, ["*menu"]) == 3
-    reply = simulate(() => team.carry([part("home")]))
+    team = team_after(two_defects)
+    expect carried(team, ["components/menu"]) == 3
+    reply = simulate(() => team.carry(["pages/home"]))
 
     expect becomes_true(1m, () => team.show("rollup", 2).end is :status(200))
     count = carried_in_rollup(team)
@@ -448,11 +416,12 @@ test "whatever is recorded, withdrawn or entered again, a carry leaves out just 
 
 // ## The retest list
 
-// Each entry on a page of the list, as in "page bill d 1".
+// Each entry on a page of the list, as in "pages/bill d 1".
 fn entries(shown: Reply) -> List<Text> {
   List.filled_by(shown.int_at("items.size"), at => {
-    words = ["part.kind", "part.key", "criterion"].map(path => shown.text_at("items.{at}.{path}"))
-    "{words.join(" ")} {shown.int_at("items.{at}.failed_in")}"
+    item = "items.{at}"
+    path = "{shown.text_at("{item}.part.kind")}s/{shown.text_at("{item}.part.key")}"
+    "{path} {shown.text_at("{item}.criterion")} {shown.int_at("{item}.failed_in")}"
   })
 }
 
@@ -460,7 +429,7 @@ fn to_retest(team: Team, round: Int = 2) -> List<Text> { entries(team.show("rete
 
 test "any member sees the defects to retest, whether or not anything was carried" {
   with_server(() => {
-    team = retesting_team()
+    team = team_after(two_defects)
     if each(false, true) { _ = carried(team) }
     for member in [team.lead, team.auditor, team.client] {
       expect member.get("{team.round(2)}/retest").json_at("items")
@@ -485,11 +454,16 @@ test "the list is in the order of entry, while the scope and progress sort by ke
     })
 
     expect team.show("scope").json_at("pages.0.components") == `["form","menu"]`
-    expect team.show("rollup").json_at("pages.0.failed")
-      == json.encode(["bill", "*form", "*menu"].map(name => part(name)))
+    expect team.show("rollup").json_at("pages.0.failed") == json.encode(
+      ["pages/bill", "components/form", "components/menu"].map(path => part_from(path))
+    )
     expect to_retest(team) == [
-      "component menu d 1", "component menu c 1", "component form d 1", "component form c 1",
-      "page bill d 1", "page bill c 1",
+      "components/menu d 1",
+      "components/menu c 1",
+      "components/form d 1",
+      "components/form c 1",
+      "pages/bill d 1",
+      "pages/bill c 1",
     ]
 
     by_key = ["components/form", "components/menu", "pages/bill"].flat_map(path => checks_on(path, [
@@ -501,44 +475,44 @@ test "the list is in the order of entry, while the scope and progress sort by ke
 
 test "a defect leaves the list when its check is made, and is back if that's withdrawn" {
   with_server(() => {
-    team = retesting_team()
+    team = team_after(two_defects)
     _ = carried(team)
     record(team, "components/menu", "c", "passed")
     record(team, "pages/bill", "d", "failed")
     expect to_retest(team) == []
     record(team, "components/menu", "c", "untested")
-    expect to_retest(team) == ["component menu c 1"]
+    expect to_retest(team) == ["components/menu c 1"]
 
     team.next_round(2)
-    expect to_retest(team, 3) == ["component menu c 1", "page bill d 2"]
+    expect to_retest(team, 3) == ["components/menu c 1", "pages/bill d 2"]
     expect team.show("retest", 3).text_at("items.1.note") == ""
   })
 }
 
 test "a defect stays on the list round after round, and a closed round's list stays as it was" {
   with_server(() => {
-    team = retesting_team()
+    team = team_after(two_defects)
     _ = carried(team)
     record(team, "components/menu", "c", "passed")
     record(team, "pages/home", "d", "untested")
     team.next_round(2)
     _ = carried(team, round: 3)
-    expect to_retest(team, 3) == ["page bill d 1"]
+    expect to_retest(team, 3) == ["pages/bill d 1"]
     record(team, "pages/bill", "d", "passed", 3)
-    expect to_retest(team, 3) == [] and to_retest(team, 2) == ["page bill d 1"]
+    expect to_retest(team, 3) == [] and to_retest(team, 2) == ["pages/bill d 1"]
   })
 }
 
 test "a defect is off the list while its check is out of the scope" {
   with_server(() => {
-    team = retesting_team()
+    team = team_after(two_defects)
     _ = (team.enter("criteria/e", round: 2), carried(team))
     expect team.delete("criteria/d", 2).status() == 204
-    expect to_retest(team) == ["component menu c 1"]
+    expect to_retest(team) == ["components/menu c 1"]
 
     team.next_round(2)
     _ = team.enter("criteria/d", round: 3)
-    expect to_retest(team, 3) == ["component menu c 1", "page bill d 1"]
+    expect to_retest(team, 3) == ["components/menu c 1", "pages/bill d 1"]
   })
 }
 
@@ -554,14 +528,14 @@ test "the list's pages have each defect once, in order, even if each page is ret
     team.next_round()
 
     first = team.show("retest", 2)
-    expect entries(first) == criteria[..100].map(key => "page home {key} 1")
+    expect entries(first) == criteria[..100].map(key => "pages/home {key} 1")
     if is_retested {
       expect team.record("pages/home", criteria[..100].map(key => (key[..], "passed")), 2).status()
         == 204
     }
 
     second = team.show("retest?after={first.text_at("next")}", 2)
-    expect entries(second) == criteria[100..].map(key => "page home {key} 1")
+    expect entries(second) == criteria[100..].map(key => "pages/home {key} 1")
     expect json.parse(second.body).at("next").opt_text() is none
   })
 }
@@ -569,11 +543,11 @@ test "the list's pages have each defect once, in order, even if each page is ret
 test "deleting what was already listed doesn't make the next page skip a defect" {
   item = each("criteria/c", "components/menu")
   with_server(() => {
-    team = retesting_team()
+    team = team_after(two_defects)
     first = team.show("retest?limit=1", 2)
     for page in ["home", "bill"] { _ = team.enter_page(page, [], 2) }
     expect team.delete(item, 2).status() == 204
-    expect entries(team.show("retest?after={first.text_at("next")}", 2)) == ["page bill d 1"]
+    expect entries(team.show("retest?after={first.text_at("next")}", 2)) == ["pages/bill d 1"]
   })
 }
 
@@ -582,30 +556,28 @@ fn next_page(team: Team, shown: Reply, limit: Int) -> Reply {
   team.show("retest?limit={limit}&after={shown.text_at("next")}", 2)
 }
 
-// Each of these parts failed `c` and `d` in round 1, and round 2 is open.
-fn team_with_failing(parts: [Str]) -> Team {
-  team = new_team()
-  for item in ["criteria/c", "criteria/d"] { enter_item(team, item, 1) }
-  for path in parts {
-    enter_item(team, path, 1)
-    for criterion in ["c", "d"] { record(team, path, criterion, "failed", 1) }
+// A round with no journeys, in which each of these components and pages fails `c` and `d`.
+fn all_failing(components: [Text], pages: [Text] = []) -> FirstRound {
+  paths = components.map(key => "components/{key}") + pages.map(key => "pages/{key}")
+  FirstRound {
+    components,
+    pages: pages.map(key => PlannedPage { key }),
+    journeys: [],
+    findings: paths.flat_map(path => found_on(path, [("c", "failed"), ("d", "failed")])),
   }
-
-  team.next_round()
-  team
 }
 
 test "the list goes on after a part that was entered again is listed and deleted" {
   with_server(() => {
     components = ["components/a", "components/b"]
-    team = team_with_failing(components)
+    team = team_after(all_failing(["a", "b"]))
     for item in components { expect team.delete(item, 2).status() == 204 }
     for item in components { enter_item(team, item) }
 
     first = team.show("retest?limit=2", 2)
-    expect entries(first) == ["component a c 1", "component a d 1"]
+    expect entries(first) == ["components/a c 1", "components/a d 1"]
     expect team.delete("components/a", 2).status() == 204
-    expect entries(next_page(team, first, 2)) == ["component b c 1", "component b d 1"]
+    expect entries(next_page(team, first, 2)) == ["components/b c 1", "components/b d 1"]
   })
 }
 
@@ -616,9 +588,9 @@ test "the list goes on after a new criterion is deleted from before those that w
     for key in ["x", "b", "c"] { enter_item(team, "criteria/{key}") }
 
     first = team.show("retest?limit=2", 2)
-    expect entries(first) == ["page bill a 1", "page bill b 1"]
+    expect entries(first) == ["pages/bill a 1", "pages/bill b 1"]
     expect team.delete("criteria/x", 2).status() == 204
-    expect entries(next_page(team, first, 2)) == ["page bill c 1"]
+    expect entries(next_page(team, first, 2)) == ["pages/bill c 1"]
   })
 }
 
@@ -655,7 +627,7 @@ test "following `next` gives each defect that stays on the list once, whatever i
 ) {
   set_time_limit(240s)
   with_server(() => {
-    team = team_with_failing(["components/a", "components/b", "pages/p", "pages/q"])
+    team = team_after(all_failing(["a", "b"], ["p", "q"]))
     for item in Item.all
         .filter(it => ranks[Int(it)] is not none)
         .sorted_by(it => ranks[Int(it)] else 0) {
@@ -686,34 +658,46 @@ test "following `next` gives each defect that stays on the list once, whatever i
 
 test "a page's `next` doesn't tell how much other audits have entered" {
   with_server(() => {
-    (first, second) = (retesting_team(), retesting_team("shop"))
+    (first, second) = (team_after(two_defects), team_after(two_defects, "shop"))
     expect first.show("retest?limit=1", 2).body == second.show("retest?limit=1", 2).body
   })
 }
 
 // ## Any order of work
 
-type Action = record(Place, Criterion, Outcome) | carry(Place?) | move_bill(Bool) | next_round
+// The parts of `two_defects`, in the order of the retest list.
+table SitePart | path: Str {
+  menu         | "components/menu"
+  home         | "pages/home"
+  bill         | "pages/bill"
+}
+
+type Action = record(SitePart, Criterion, Outcome) | carry(SitePart?) | move_bill(Bool) | next_round
 type Actions = List<Action> where it.size <= 12
 
-// What the auditor really found, oldest first. It knows nothing of carrying.
-data Made { place: Place, criterion: Criterion, outcome: Outcome, round: Int }
+// What the auditor really found, and in which round. It knows nothing of carrying.
+data Made { found: Found, round: Int }
 
+fn Made.is_of(self, part: SitePart, criterion: Criterion) -> Bool {
+  @found.part == part.path and @found.criterion == criterion.name
+}
+
+// `history` has the oldest first.
 fn check_against(team: Team, history: [Made], round: Int) {
   var defects = List<Text>()
-  for place in Place.all {
-    shown = team.outcomes(place.path, round)
+  for part in SitePart.all {
+    shown = team.outcomes(part.path, round)
     for criterion in Criterion.all {
       line = shown[Int(criterion)]
-      last = history.last_where(made => made.place == place and made.criterion == criterion)
+      last = history.last_where(made => made.is_of(part, criterion))
         else panic("round 1 made every check")
       if last.round == round {
-        expect line == last.outcome.name
-      } else if last.outcome is :failed {
+        expect line == last.found.outcome
+      } else if last.found.outcome == "failed" {
         expect line == "untested"
-        defects.push("{place.words} {criterion.name} {last.round}")
+        defects.push("{part.path} {criterion.name} {last.round}")
       } else {
-        expect line == "untested" or line == "{last.outcome.name} in {last.round}"
+        expect line == "untested" or line == "{last.found.outcome} in {last.round}"
       }
     }
   }
@@ -726,34 +710,22 @@ test "no order of work carries a stale finding, changes progress or loses a defe
 ) {
   set_time_limit(240s)
   with_server(() => {
-    team = retesting_team()
-    var round = 2
-    var history = first_findings.map(((place, criterion, outcome, _)) => Made {
-      place,
-      criterion,
-      outcome,
-      round: 1,
-    })
-
+    team = team_after(two_defects)
+    var round = 2, history = two_defects.findings.map(found => Made { found, round: 1 })
     for action in actions {
       match action {
-        :record(place, criterion, outcome) => {
-          record(team, place.path, criterion.name, outcome.name, round)
-          history.retain(
-            made => (made.place, made.criterion, made.round) != (place, criterion, round)
-          )
-          if outcome is not :untested { history.push(Made { place, criterion, outcome, round }) }
+        :record(part, criterion, outcome) => {
+          record(team, part.path, criterion.name, outcome.name, round)
+          history.retain(made => not (made.is_of(part, criterion) and made.round == round))
+          found = Found { part: part.path, criterion: criterion.name, outcome: outcome.name }
+          if outcome is not :untested { history.push(Made { found, round }) }
         }
         :carry(changed) => {
           before = team.progress(round - 1, round).body
-          _ = carried(team, if changed is some(place) { [place.name_in_carry] } else { [] }, round)
+          _ = carried(team, if changed is some(part) { [part.path] } else { [] }, round)
           expect team.progress(round - 1, round).body == before
         }
-        :move_bill(is_back) => put_bill(
-          team,
-          url: if is_back { bill_url } else { "https://example.ro/new" },
-          round: round,
-        )
+        :move_bill(is_back) => team.put_page(if is_back { bill } else { moved_bill }, round)
         :next_round => {
           team.next_round(round)
           round += 1

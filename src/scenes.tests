@@ -7,7 +7,7 @@ import server/scenarios { Reply, TestClient, as_user, served_routes, wait }
 import server/test_db
 import ./database
 import ./main as server
-import ./round { Part }
+import ./samples { part_from }
 
 const admin_token: Str = "the admin's token for tests"
 
@@ -163,12 +163,8 @@ pub fn team_after(first: FirstRound, name: Str = "bank") -> Team {
 // A team whose one journey, `pay`, has one page, `bill`. Round 1 found each (criterion, outcome) on
 // it, and round 2 is open.
 pub fn billing_team(outcomes: [(Str, Str)]) -> Team {
-  team = new_team()
-  for (criterion, _) in outcomes { expect team.enter("criteria/{criterion}").status() == 204 }
-  _ = (team.enter_page("bill", []), team.enter_journey("pay", ["bill"]))
-  expect team.record("pages/bill", outcomes).status() == 204
-  team.next_round()
-  team
+  criteria = outcomes.map(((criterion, _)) => "{criterion}")
+  team_after(FirstRound { criteria, findings: found_on("pages/bill", outcomes) })
 }
 
 // The body that records each (criterion, outcome).
@@ -185,8 +181,10 @@ pub fn Team.record(self, part: Str, outcomes: [(Str, Str)], round: Int = 1) -> R
   @auditor.patch("{@round(round)}/{part}/findings", findings_body(outcomes))
 }
 
-pub fn Team.carry(self, changed: [Part] = [], round: Int = 2) -> Reply {
-  @lead.post("{@round(round)}/carry", json.object().put("changed", changed).finish())
+// `changed` has paths such as "pages/home".
+pub fn Team.carry(self, changed: [Str] = [], round: Int = 2) -> Reply {
+  body = json.object().put("changed", changed.map(path => part_from(path))).finish()
+  @lead.post("{@round(round)}/carry", body)
 }
 
 // The method and a path of each route whose pattern begins with `prefix`, including any route
