@@ -2,7 +2,7 @@ import json
 import keys { KeyChecks }
 import tasks
 import server/scenarios
-import ./scenes { FirstRound, findings_body, team_in, new_team, planned_team, with_server }
+import ./scenes { FirstRound, findings_body, new_team, planned_team, team_in, with_server }
 
 with scenarios
 with Keys, KeyChecks = scenes.fake_keys()

@@ -4,7 +4,7 @@ import server/db
 import server/scenarios { Reply, TestClient, wait }
 import server/test_db
 import ./scenes {
-  with_key, FirstRound, Team, team_in, billing_team, findings_body, new_account, new_team,
+  FirstRound, Team, billing_team, findings_body, new_account, new_team, team_in, with_key,
   with_server,
 }
 
