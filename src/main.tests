@@ -17,16 +17,21 @@ table Mark  | outcome: Str {
   fail_a    | "failed"
   fail_b    | "failed"
   exempt    | "not_applicable"
-  skipped   | "untested"
+  untested  | "untested"
   withdrawn | "untested"
 }
 
-// The first three parts are components, and the others are pages. One of each is called "search".
+// A part is known by its index here. The components come first, and then the pages. One of each is
+// called "search".
 const part_keys: List<Text> = ["menu", "form", "search", "home", "bill", "search"]
+const first_page = 3
 type Marks = [[Mark; 2]; 6]  // for each part, on each of two criteria
 
+fn is_component(part: Int) -> Bool { part < first_page }
+fn is_page(part: Int) -> Bool { part >= first_page }
+
 fn kind_of(part: Int) -> Str {
-  if part < 3 { "component" } else { "page" }
+  if is_component(part) { "component" } else { "page" }
 }
 
 fn path_of(part: Int) -> Text { "{kind_of(part)}s/{part_keys[part]}" }
@@ -34,6 +39,12 @@ fn path_of(part: Int) -> Text { "{kind_of(part)}s/{part_keys[part]}" }
 // `shows` has each page's components, and `visits` each journey's pages. Journey n always has page
 // n, and is in a round's scope when that page is.
 data Site { shows: [[Bool; 3]; 3], visits: [[Bool; 3]; 3] }
+
+fn Site.page_shows(self, page: Int, component: Int) -> Bool { @shows[page - first_page][component] }
+
+fn Site.journey_visits(self, journey: Int, page: Int) -> Bool {
+  @visits[journey - first_page][page - first_page]
+}
 
 // Which criteria and parts a round has. Most are in it, or two rounds would have little in common.
 type Choice = in_a | in_b | in_c | left_out
@@ -91,11 +102,11 @@ fn Model.followed_by(self, plan: Plan) -> Model {
 
   if plan.fates is none { return next }
   for part in copy next.parts {
-    if not plan.is_recorded(part) { next.marks[part] = [:skipped; 2] }
+    if not plan.is_recorded(part) { next.marks[part] = [:untested; 2] }
     if plan.changed().has(part) { continue }
-    if part >= 3 and next.components_of(part) != @components_of(part) { continue }
+    if is_page(part) and next.components_of(part) != @components_of(part) { continue }
     for criterion in copy next.criteria {
-      if next.marks[part][criterion] is not :skipped { continue }
+      if next.marks[part][criterion] is not :untested { continue }
       match @outcome(part, criterion) {
         "passed" => next.carried[(part, criterion)] = :pass_a
         "not_applicable" => next.carried[(part, criterion)] = :exempt
@@ -112,15 +123,15 @@ fn kept_then_added(earlier: [Int], choices: [Choice]) -> List<Int> {
   earlier.filter(at => chosen.has(at)) + chosen.filter(at => not earlier.has(at))
 }
 
-fn Model.pages(self) -> List<Int> { @parts.filter(part => part >= 3) }
+fn Model.pages(self) -> List<Int> { @parts.filter(part => is_page(part)) }
 
 fn Model.components_of(self, page: Int) -> List<Int> {
-  where_true(3, part => @parts.has(part) and @site.shows[page - 3][part])
+  where_true(first_page, part => @parts.has(part) and @site.page_shows(page, part))
 }
 
 // A journey has the number of its own page.
 fn Model.pages_of(self, journey: Int) -> List<Int> {
-  @pages().sorted().filter(page => page == journey or @site.visits[journey - 3][page - 3])
+  @pages().sorted().filter(page => page == journey or @site.journey_visits(journey, page))
 }
 
 fn Model.parts_on(self, pages: [Int]) -> List<Int> {
@@ -194,8 +205,7 @@ fn Model.by_usefulness(self, weighs_nearness: Bool) -> List<Int> {
     nearness = if weighs_nearness { @nearness(part) } else { (0, 0) }
     blocked = cleared + @moved_to("failed", part).size
     (pages, criteria) = (@pages_affected(part), @failed_criteria(part).size)
-    is_page = part >= 3
-    (-unblocked, -cleared, nearness, -blocked, -pages, -criteria, is_page)
+    (-unblocked, -cleared, nearness, -blocked, -pages, -criteria, is_page(part))
   })
 }
 
@@ -216,7 +226,7 @@ fn moves(first: Model, second: Model, before: [Str], after: [Str]) -> List<Text>
 fn to_retest(rounds: [Model]) -> List<Text> {
   now = rounds[rounds.size - 1]
   var listed = List<Text>()
-  for part in now.parts.sorted_by(part => part >= 3) {
+  for part in now.parts.sorted_by(part => is_page(part)) {
     for criterion in now.criteria.filter(criterion => now.outcome(part, criterion) == "untested") {
       made_in =
         rounds.find_last_where(round => round.recorded(part, criterion) != "untested") else continue
@@ -240,7 +250,7 @@ fn edit_scope(team: Team, earlier: Model, model: Model, round: Int) {
     replies.push(team.enter("criteria/c{criterion}", round: round))
   }
 
-  for part in model.parts.filter(at => at < 3 and not earlier.parts.has(at)) {
+  for part in model.parts.filter(at => is_component(at) and not earlier.parts.has(at)) {
     replies.push(team.enter(path_of(part), round: round))
   }
 
@@ -258,7 +268,7 @@ fn edit_scope(team: Team, earlier: Model, model: Model, round: Int) {
 
   // Journeys go before their pages, and pages before their components.
   parts = earlier.parts.filter(at => not model.parts.has(at)).sorted().reversed()
-  dropped = parts.filter(at => at >= 3).map(journey => "journeys/j{journey}")
+  dropped = parts.filter(at => is_page(at)).map(journey => "journeys/j{journey}")
     + parts.map(part => path_of(part))
     + earlier.criteria.filter(at => not model.criteria.has(at)).map(at => "criteria/c{at}")
   for item in dropped { replies.push(team.delete(item, round)) }
@@ -281,7 +291,7 @@ fn record_marks(team: Team, model: Model, round: Int) {
 
 fn carry(team: Team, plan: Plan, model: Model, round: Int) {
   changed = plan.changed().filter(part => model.parts.has(part)).map(part => path_of(part))
-  expect team.carry(changed.map(path => path[..]), round).int_at("carried") == model.carried.size
+  expect team.carry(changed, round).int_at("carried") == model.carried.size
 }
 
 // ## The comparison
@@ -348,9 +358,9 @@ fn check_ranking(shown: Reply, model: Model) {
     check_fix(shown, "components.{at}", model)
   })
 
-  expect ranked.sorted() == model.broken_parts().filter(part => part < 3)
+  expect ranked.sorted() == model.broken_parts().filter(part => is_component(part))
   expect ranked.map(part => -model.moved_to("passed", part).size).is_sorted()
-  expect ranked == model.by_usefulness(weighs_nearness: false).filter(part => part < 3)
+  expect ranked == model.by_usefulness(weighs_nearness: false).filter(part => is_component(part))
 }
 
 fn check_repair_order(shown: Reply, take model: Model) {
@@ -378,7 +388,7 @@ fn check_skipping(team: Team, plan: Plan, model: Model, round: Int) {
 
   listed = model.parts
     .filter(part => skip.has(part) and model.broken_parts().has(part))
-    .sorted_by(part => part >= 3)
+    .sorted_by(part => is_page(part))
   expect shown.int_at("skipped.size") == listed.size
   for at, part in listed {
     expect part_at(shown, "skipped.{at}.part") == part
