@@ -342,7 +342,7 @@ Steps is tables.OfTenant {
   mentions = ["journey", "page"]
 }
 
-// The positions of the criteria and parts that were deleted.
+// entry_order.stet says what these are for.
 pub type Vacancies {}
 
 Vacancies is tables.OfTenant {

@@ -195,7 +195,7 @@ pub Migrations is db.Schema {
     db_rules.on_update("past_failure_edited_while_open", "past_failure", both_are_open),
     db_rules.on_delete("past_failure_deleted_while_open", "past_failure", old_is_open),
 
-    // Where each criterion or part stood that was deleted in that round.
+    // entry_order.stet says what these are for.
     db.step(
       "create_vacancy",
       """

@@ -6,6 +6,7 @@ import server/http
 import server/owned
 import server/verbs { Verbs }
 import ./access { Member, Reader }
+import ./entry_order
 import ./round { Kind, Part }
 import ./turns
 
@@ -35,6 +36,7 @@ fn list_retests(member: Member, round: Int, paging: owned.Wanted<100>) -> Page<R
   }
 }
 
+// A page's `next` depends on the names of the columns that it's sorted by.
 data Defect is Row {
   kind: Kind,
   part: Text,
@@ -45,44 +47,36 @@ data Defect is Row {
   criterion_place: Int,
 }
 
-// The checks in the round's scope whose latest finding is a failure from an earlier round. A
-// carried finding repeats the last one that was made, so it needs no case of its own.
-// - A page's `next` shows its places. They're ranks, since a `position` would tell how much other
-//   audits have entered. Earlier rounds and vacancies count too, and a new item comes last, so an
-//   item's rank never changes during a round.
-// - The places are looked up in JSON objects, and not joined. Postgres has no statistics on a new
-//   round, so it would plan a join as a loop over every pair of rows.
+// The unretested failures whose checks are in the round's scope, which are those that have places.
+// The places and the note are looked up, and not joined. Postgres has no statistics on a new round,
+// so it would plan a join as a loop over every pair of rows.
 fn open_defects(reader: Reader) -> sql.Rows<Defect> {
+  placed: sql.Rows<Defect> = """
+    select kind, part, criterion, failed_in,
+      ((select by_name from {entry_order.part_places(reader)}) -> (kind || '/' || part))::bigint
+        as part_place,
+      ((select by_name from {entry_order.criterion_places(reader)}) -> criterion)::bigint
+        as criterion_place,
+      (
+        select note from {reader.findings_so_far()}
+        where (finding.round, finding.kind, finding.part, finding.criterion)
+          = (failure.failed_in, failure.kind, failure.part, failure.criterion)
+      ) as note
+    from (select * from {unretested_failures(reader)}) failure
+    """
+
+  placed.where("part_place is not null and criterion_place is not null")
+}
+
+data Failure is Row { kind: Kind, part: Text, criterion: Text, failed_in: Int }
+
+// The checks whose latest finding is a failure from an earlier round. A carried finding repeats the
+// last one that was made, so it needs no case of its own.
+fn unretested_failures(reader: Reader) -> sql.Rows<Failure> {
   """
-    select kind, part, criterion, failed_in, part_place, criterion_place, (
-      select note from {reader.findings_so_far()}
-      where (finding.round, finding.kind, finding.part, finding.criterion)
-        = (defect.failed_in, defect.kind, defect.part, defect.criterion)
-    ) as note
-    from (
-      select kind, part, criterion, max(round) as failed_in,
-        ((
-          select jsonb_object_agg(kind || '/' || key, place) from (
-            select round, kind, key, dense_rank() over (order by position) as place
-            from (
-              select round, kind, key, position from {reader.parts_so_far()}
-              union all select null, null, null, position from {reader.vacancies()} where list = 'part'
-            ) entered
-          ) ranked where round = {reader.number}
-        ) -> (kind || '/' || part))::bigint as part_place,
-        ((
-          select jsonb_object_agg(key, place) from (
-            select round, key, dense_rank() over (order by position) as place
-            from (
-              select round, key, position from {reader.criteria_so_far()}
-              union all select null, null, position from {reader.vacancies()} where list = 'criterion'
-            ) entered
-          ) ranked where round = {reader.number}
-        ) -> criterion)::bigint as criterion_place
-      from {reader.findings_so_far()}
-      group by kind, part, criterion
-      having max(round) < {reader.number} and max(round) = max(round) filter (where outcome = 'failed')
-    ) defect
-    where part_place is not null and criterion_place is not null
+    select kind, part, criterion, max(round) as failed_in
+    from {reader.findings_so_far()}
+    group by kind, part, criterion
+    having max(round) < {reader.number} and max(round) = max(round) filter (where outcome = 'failed')
     """
 }

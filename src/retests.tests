@@ -207,17 +207,17 @@ fn try_edit(team: Team, step: Edit) {
   }
 }
 
-// Round 2 begins by entering items afresh, in the order of their `ranks`.
+// Round 2 begins by entering afresh the items that have a number in `order`, lowest first.
 test "following `next` gives each defect that stays on the list once, whatever is done between pages" (
-  ranks: [u8?; 9],
+  order: [u8?; 9],
   between_pages: [Edits; 4],
 ) {
   set_time_limit(240s)
   with_server(() => {
     team = team_after(all_failing(["a", "b"], ["p", "q"]))
     for item in Item.all
-        .filter(it => ranks[Int(it)] is not none)
-        .sorted_by(it => ranks[Int(it)] else 0) {
+        .filter(it => order[Int(it)] is not none)
+        .sorted_by(it => order[Int(it)] else 0) {
       for step in [Edit.delete(item), Edit.enter(item)] { try_edit(team, step) }
     }
 

@@ -1,6 +1,5 @@
 // What a round is to test. A lead enters each item under a key, and a PUT to a key that's in use
-// replaces that item where it stands in its list. A criterion or a part that's deleted leaves a
-// vacancy there, so that the retest list's `next` stays good.
+// replaces that item where it stands in its list.
 import error
 import json { Json }
 import sql { Row }
@@ -9,6 +8,7 @@ import server/http
 import server/row
 import server/verbs { Verbs }
 import ./access { Findings, Planner, Reader }
+import ./entry_order
 import ./names { Address, Slug, Title }
 import ./round { Kind, Part }
 import ./writes
@@ -98,10 +98,7 @@ fn put_criterion(planner: Planner, edit tx: Tx, key: Slug, new: Titled) {
 fn delete_criterion(planner: Planner, edit tx: Tx, key: Slug) {
   check_no_findings(edit tx, planner.reader.findings().where("finding.criterion = {key}"))
   tx.execute("delete from {planner.carried_findings()} where finding.criterion = {key}")
-  tx.execute("""
-    insert into {planner.vacancies()} (round, list, position)
-    select round, 'criterion', position from {planner.criteria()} where key = {key}
-    """)
+  entry_order.leave_vacancy(planner, edit tx, :criterion, planner.criteria().where("key = {key}"))
   tx.must_change("delete from {planner.criteria()} where key = {key}")
 }
 
@@ -178,10 +175,12 @@ fn delete_part(planner: Planner, edit tx: Tx, part: Part) {
     planner.reader.findings().where("kind = {part.kind} and finding.part = {part.key}"),
   )
   drop_carried(planner, edit tx, part)
-  tx.execute("""
-    insert into {planner.vacancies()} (round, list, position)
-    select round, 'part', position from {planner.parts()} where kind = {part.kind} and key = {part.key}
-    """)
+  entry_order.leave_vacancy(
+    planner,
+    edit tx,
+    :part,
+    planner.parts().where("kind = {part.kind} and key = {part.key}"),
+  )
   tx.must_change("delete from {planner.parts()} where kind = {part.kind} and key = {part.key}")
 }
 
