@@ -1,6 +1,10 @@
 // Works out what each repair would do for the journeys. One repair mends all the defects of one
 // part.
-part proofs/repairs, proofs/nearness
+//
+// This file has the code that runs. The terms that its claims use are in proofs/repair_terms.stet,
+// and what follows from those claims is in proofs/repair_theorems.stet. The other two parts have
+// the lemmas.
+part proofs/repair_terms, proofs/repair_theorems, proofs/hurdles, proofs/nearness
 
 import json { Json }
 import ./round { Journey, Part, Round }
@@ -14,79 +18,6 @@ pub data Fix is Json {
   unblocks: List<Text>,         // These would then pass.
   leaves_untested: List<Text>,  // These would have no known defect, but aren't fully tested.
   still_blocked: List<Text>,    // These need another repair too.
-}
-
-// ## Terms for claims
-
-// Whether the part has a defect that's in the journey's way, once the fixes in `done` are made.
-pub spec fn blocks(round: Round, done: [Fix], part: Part, journey: Journey) -> Bool {
-  round.has_defect(part)
-    and (any page in journey.pages { page.parts.has(part) })
-    and every fix in done { fix.part != part }
-}
-
-// Whether repairing the part, after `done`, takes the journey from failing to passing.
-pub spec fn unblocks(round: Round, done: [Fix], part: Part, journey: Journey) -> Bool {
-  blocks(round, done, part, journey) and every page in journey.pages {
-    every other in page.parts {
-      round.is_tested(other) and (other == part or not blocks(round, done, other, journey))
-    }
-  }
-}
-
-// The keys of the journeys that it unblocks.
-pub spec fn would_pass(round: Round, done: [Fix], part: Part, journeys: [Journey]) -> [Text] {
-  journeys.filter(journey => unblocks(round, done, part, journey)).map(journey => journey.key)
-}
-
-// Whether the journey has a defect in some other part too, after `done`.
-pub spec fn needs_more(round: Round, done: [Fix], part: Part, journey: Journey) -> Bool {
-  any page in journey.pages {
-    any other in page.parts { other != part and blocks(round, done, other, journey) }
-  }
-}
-
-// The keys of the journeys that it takes from failing to untested.
-pub spec fn would_be_untested(
-  round: Round,
-  done: [Fix],
-  part: Part,
-  journeys: [Journey],
-) -> [Text] {
-  journeys
-    .filter(journey => {
-      blocks(round, done, part, journey)
-        and not needs_more(round, done, part, journey)
-        and not unblocks(round, done, part, journey)
-    })
-    .map(journey => journey.key)
-}
-
-// The keys of the journeys that it blocks, and that would fail even so.
-pub spec fn would_still_fail(round: Round, done: [Fix], part: Part, journeys: [Journey]) -> [Text] {
-  journeys
-    .filter(
-      journey => blocks(round, done, part, journey) and needs_more(round, done, part, journey)
-    )
-    .map(journey => journey.key)
-}
-
-// Whether the fix is honest about what's to be repaired, and about the journeys that it doesn't
-// unblock after `done`.
-pub spec fn has_true_details(round: Round, done: [Fix], fix: Fix) -> Bool {
-  opaque
-  fix.criteria == failed_criteria(round, fix.part)
-    and fix.pages_affected == pages_showing(round, fix.part)
-    and fix.leaves_untested == would_be_untested(round, done, fix.part, round.journeys)
-    and fix.still_blocked == would_still_fail(round, done, fix.part, round.journeys)
-}
-
-pub spec fn failed_criteria(round: Round, part: Part) -> [Text] {
-  round.criteria.filter(criterion => round.outcome(part, criterion) == :failed)
-}
-
-pub spec fn pages_showing(round: Round, part: Part) -> Int {
-  round.pages.count(page => page.parts.has(part))
 }
 
 // ## The ranking
@@ -152,38 +83,6 @@ fn ranked_components(rollup: Rollup, hurdles: [Hurdles]) -> List<Candidate> {
 }
 
 // ## The repair order
-
-// Whether `fix` is honest about the journeys that it unblocks after `done`, and no other repair
-// that isn't skipped would unblock more.
-pub spec fn is_best_next(round: Round, skip: [Part], done: [Fix], fix: Fix) -> Bool {
-  fix.unblocks == would_pass(round, done, fix.part, round.journeys) and every part in round.parts {
-    skip.has(part) or would_pass(round, done, part, round.journeys).size <= fix.unblocks.size
-  }
-}
-
-pub spec fn repairs_left(round: Round, done: [Fix], journey: Journey) -> Int {
-  round.parts.count(part => blocks(round, done, part, journey))
-}
-
-// Whether the journey has a defect in a skipped part, so that it fails whatever else is repaired.
-pub spec fn is_stuck(round: Round, skip: [Part], journey: Journey) -> Bool {
-  any part in skip { blocks(round, [], part, journey) }
-}
-
-// Whether no journey that still has a defect after `done` needs fewer repairs than one that the
-// part blocks. Neither of the two may be stuck.
-pub spec fn helps_nearest(round: Round, skip: [Part], done: [Fix], part: Part) -> Bool {
-  opaque
-  every journey in round.journeys {
-    repairs_left(round, done, journey) == 0
-      or is_stuck(round, skip, journey)
-      or any near in round.journeys {
-        blocks(round, done, part, near)
-          and not is_stuck(round, skip, near)
-          and repairs_left(round, done, near) <= repairs_left(round, done, journey)
-      }
-  }
-}
 
 // Every broken part that isn't in `skip`, with each chosen as the most useful once those before it
 // are repaired. A skipped part stays broken, so it goes on blocking its journeys.
@@ -313,100 +212,9 @@ fn remove_blocker(edit hurdles: List<Hurdles>, part: Part) {
   for edit each in hurdles { each.blockers.retain(blocker => blocker != part) }
 }
 
-spec fn Hurdles.is_without(self, part: Part, before: Hurdles) -> Bool {
-  @journey == before.journey and @is_tested == before.is_tested and every other: Part {
-    @blockers.has(other) == (before.blockers.has(other) and other != part)
-  }
-}
-
-// What a client is promised comes true. Suppose that `after` is `before` with the repairs made, so
-// that their failed checks pass and nothing else has changed. Then a journey that the last repair
-// unblocks was failing, and now passes.
-pub proof fn promise_is_kept(
-  before: Round,
-  after: Rollup,
-  done: [Fix],
-  last: Part,
-  journey: Journey,
-) {
-  require unblocks(before, done, last, journey)
-  require after.round.criteria == before.criteria
-  require every part: Part {
-    every criterion in before.criteria {
-      is_repaired = part == last or any fix in done { fix.part == part }
-      was = before.outcome(part, criterion)
-      after.round.outcome(part, criterion)
-        == if is_repaired and was == :failed { :passed } else { was }
-    }
-  }
-
-  claim any page in journey.pages { before.page_fails(page) }
-  claim after.journey_verdict(journey) == :passed
-}
-
-// Skipping a defect doesn't hide it. No fix promises that a journey on which it stands will pass or
-// have no known defect, and each of that journey's fixes says that it needs another repair.
-pub proof fn skipped_part_still_blocks(rollup: Rollup, skip: [Part], at: Size, journey: Journey) {
-  spec round = rollup.round
-  spec order = repair_order(rollup, skip)
-
-  require at < order.size and is_stuck(round, skip, journey)
-
-  claim not unblocks(round, order[..at], order[at].part, journey)
-  claim needs_more(round, order[..at], order[at].part, journey)
-}
-
-// No other order would have a journey lose its last defect sooner. Suppose that a client makes the
-// first `at` fixes, and that making `others` next, none of them skipped, would clear a journey.
-// Then going on in order clears one too, in no more repairs.
-pub proof fn no_order_is_sooner(
-  rollup: Rollup,
-  skip: [Part],
-  at: Size,
-  others: [Fix],
-  journey: Journey,
-) {
-  spec round = rollup.round
-  spec order = repair_order(rollup, skip)
-
-  require round.lists_all_parts() and round.journeys.has(journey) and at <= order.size
-  require every fix in others { not skip.has(fix.part) }
-  require clears(round, order[..at], order[..at] + others, journey)
-
-  claim clears_within(round, order, at, others.size)
-
-  each_mends_one(round, order[..at], others, journey)
-  nearest_is_cleared(round, skip, order, at, others.size, journey)
-}
-
-// Whether the journey has a defect after `done`, and none after `later`.
-pub spec fn clears(round: Round, done: [Fix], later: [Fix], journey: Journey) -> Bool {
-  repairs_left(round, done, journey) > 0 and repairs_left(round, later, journey) == 0
-}
-
-// Whether, after its first `at` fixes, the order clears a journey in at most `most` more.
-pub spec fn clears_within(round: Round, order: [Fix], at: Int, most: Int) -> Bool {
-  0 <= at <= order.size and most >= 0 and any journey in round.journeys {
-    clears(round, order[..at], order[..min(at + most, order.size)], journey)
-  }
-}
-
 // ## What stands in each journey's way
 
 data Hurdles { journey: Text, is_tested: Bool, blockers: List<Part> }
-
-spec fn Hurdles.describes(self, round: Round, done: [Fix], journey: Journey) -> Bool {
-  @journey == journey.key
-    and @is_tested == (every page in journey.pages {
-      every part in page.parts { round.is_tested(part) }
-    })
-    and every part: Part { @blockers.has(part) == blocks(round, done, part, journey) }
-}
-
-spec fn describe_all(hurdles: [Hurdles], round: Round, done: [Fix], journeys: [Journey]) -> Bool {
-  hurdles.size == journeys.size
-    and every at in 0..hurdles.size { hurdles[at].describes(round, done, journeys[at]) }
-}
 
 fn all_hurdles(rollup: Rollup) -> List<Hurdles> {
   claim describe_all(result, rollup.round, [], rollup.round.journeys)
@@ -441,26 +249,6 @@ fn Hurdles.is_cleared_by(self, part: Part) -> Bool {
 
 fn Hurdles.is_unblocked_by(self, part: Part) -> Bool { @is_tested and @is_cleared_by(part) }
 
-spec fn unblocked(hurdles: [Hurdles], part: Part) -> [Text] {
-  hurdles.filter(each => each.is_unblocked_by(part)).map(each => each.journey)
-}
-
-spec fn left_untested(hurdles: [Hurdles], part: Part) -> [Text] {
-  hurdles.filter(each => not each.is_tested and each.is_cleared_by(part)).map(each => each.journey)
-}
-
-spec fn left_blocked(hurdles: [Hurdles], part: Part) -> [Text] {
-  hurdles
-    .filter(each => each.blockers.has(part) and not each.is_cleared_by(part))
-    .map(each => each.journey)
-}
-
-spec fn Fix.follows_from(self, hurdles: [Hurdles]) -> Bool {
-  @unblocks == unblocked(hurdles, @part)
-    and @leaves_untested == left_untested(hurdles, @part)
-    and @still_blocked == left_blocked(hurdles, @part)
-}
-
 // ## Weighing a repair
 
 // A broken part, with what doesn't change as other parts are repaired.
@@ -469,43 +257,6 @@ data Candidate {
   criteria: List<Text>,
   pages_affected: Size,
   journeys: List<Int>,  // the positions of those that it blocks
-}
-
-spec fn Candidate.describes(self, round: Round) -> Bool {
-  @criteria == failed_criteria(round, @part) and @pages_affected == pages_showing(round, @part)
-}
-
-spec fn Candidate.is_placed_in(self, hurdles: [Hurdles]) -> Bool {
-  (every at in @journeys { 0 <= at < hurdles.size })
-    and every at in 0..hurdles.size { @journeys.has(at) == hurdles[at].blockers.has(@part) }
-}
-
-// Whether, for each journey that `other` blocks, `part` blocks one that has no more blockers.
-// Neither of the two may be stuck.
-spec fn is_as_near(hurdles: [Hurdles], stuck: [Bool], part: Part, other: Part) -> Bool {
-  stuck.size == hurdles.size and every far in 0..hurdles.size {
-    stuck[far] or not hurdles[far].blockers.has(other) or any near in 0..hurdles.size {
-      not stuck[near]
-        and hurdles[near].blockers.has(part)
-        and hurdles[near].blockers.size <= hurdles[far].blockers.size
-    }
-  }
-}
-
-spec fn clears_no_stuck(hurdles: [Hurdles], stuck: [Bool], part: Part) -> Bool {
-  stuck.size == hurdles.size
-    and every at in 0..hurdles.size { not (stuck[at] and hurdles[at].is_cleared_by(part)) }
-}
-
-spec fn marks_stuck(stuck: [Bool], round: Round, skip: [Part]) -> Bool {
-  stuck.size == round.journeys.size
-    and every at in 0..stuck.size { stuck[at] == is_stuck(round, skip, round.journeys[at]) }
-}
-
-spec fn Fix.is_for(self, candidate: Candidate) -> Bool {
-  @part == candidate.part
-    and @criteria == candidate.criteria
-    and @pages_affected == candidate.pages_affected
 }
 
 fn all_candidates(rollup: Rollup, hurdles: [Hurdles]) -> List<Candidate> {

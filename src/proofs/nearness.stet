@@ -1,6 +1,30 @@
 // The lemmas that show that the repair order clears a journey as soon as any order could.
 part of repairs
 
+// ## Terms
+
+// Whether, for each journey that `other` blocks, `part` blocks one that has no more blockers.
+// Neither of the two may be stuck.
+spec fn is_as_near(hurdles: [Hurdles], stuck: [Bool], part: Part, other: Part) -> Bool {
+  stuck.size == hurdles.size and every far in 0..hurdles.size {
+    stuck[far] or not hurdles[far].blockers.has(other) or any near in 0..hurdles.size {
+      not stuck[near]
+        and hurdles[near].blockers.has(part)
+        and hurdles[near].blockers.size <= hurdles[far].blockers.size
+    }
+  }
+}
+
+spec fn clears_no_stuck(hurdles: [Hurdles], stuck: [Bool], part: Part) -> Bool {
+  stuck.size == hurdles.size
+    and every at in 0..hurdles.size { not (stuck[at] and hurdles[at].is_cleared_by(part)) }
+}
+
+spec fn marks_stuck(stuck: [Bool], round: Round, skip: [Part]) -> Bool {
+  stuck.size == round.journeys.size
+    and every at in 0..stuck.size { stuck[at] == is_stuck(round, skip, round.journeys[at]) }
+}
+
 // ## One step
 
 proof fn lower_is_nearer(hurdles: [Hurdles], stuck: [Bool], best: Candidate, other: Candidate) {

@@ -1,6 +1,64 @@
 // The lemmas that tie what the code keeps about each journey to the findings.
 part of repairs
 
+// ## Terms
+
+spec fn Hurdles.describes(self, round: Round, done: [Fix], journey: Journey) -> Bool {
+  @journey == journey.key
+    and @is_tested == (every page in journey.pages {
+      every part in page.parts { round.is_tested(part) }
+    })
+    and every part: Part { @blockers.has(part) == blocks(round, done, part, journey) }
+}
+
+spec fn describe_all(hurdles: [Hurdles], round: Round, done: [Fix], journeys: [Journey]) -> Bool {
+  hurdles.size == journeys.size
+    and every at in 0..hurdles.size { hurdles[at].describes(round, done, journeys[at]) }
+}
+
+spec fn Hurdles.is_without(self, part: Part, before: Hurdles) -> Bool {
+  @journey == before.journey and @is_tested == before.is_tested and every other: Part {
+    @blockers.has(other) == (before.blockers.has(other) and other != part)
+  }
+}
+
+spec fn unblocked(hurdles: [Hurdles], part: Part) -> [Text] {
+  hurdles.filter(each => each.is_unblocked_by(part)).map(each => each.journey)
+}
+
+spec fn left_untested(hurdles: [Hurdles], part: Part) -> [Text] {
+  hurdles.filter(each => not each.is_tested and each.is_cleared_by(part)).map(each => each.journey)
+}
+
+spec fn left_blocked(hurdles: [Hurdles], part: Part) -> [Text] {
+  hurdles
+    .filter(each => each.blockers.has(part) and not each.is_cleared_by(part))
+    .map(each => each.journey)
+}
+
+spec fn Fix.follows_from(self, hurdles: [Hurdles]) -> Bool {
+  @unblocks == unblocked(hurdles, @part)
+    and @leaves_untested == left_untested(hurdles, @part)
+    and @still_blocked == left_blocked(hurdles, @part)
+}
+
+spec fn Candidate.describes(self, round: Round) -> Bool {
+  @criteria == failed_criteria(round, @part) and @pages_affected == pages_showing(round, @part)
+}
+
+spec fn Candidate.is_placed_in(self, hurdles: [Hurdles]) -> Bool {
+  (every at in @journeys { 0 <= at < hurdles.size })
+    and every at in 0..hurdles.size { @journeys.has(at) == hurdles[at].blockers.has(@part) }
+}
+
+spec fn Fix.is_for(self, candidate: Candidate) -> Bool {
+  @part == candidate.part
+    and @criteria == candidate.criteria
+    and @pages_affected == candidate.pages_affected
+}
+
+// ## Lemmas
+
 proof fn same_journeys(
   hurdles: [Hurdles],
   round: Round,
