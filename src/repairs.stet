@@ -38,7 +38,7 @@ pub fn ranking(rollup: Rollup) -> List<Fix> {
 
   claim every at in 1..result.size { result[at - 1].unblocks.size >= result[at].unblocks.size }
 
-  hurdles = all_hurdles(rollup)
+  hurdles = all_hurdles(rollup, skip: [])
   fixes = ranked_components(rollup, hurdles).map(candidate => fix_for(hurdles, candidate))
   prove every fix in fixes {
     fix.unblocks == would_pass(rollup.round, [], fix.part, rollup.round.journeys)
@@ -101,16 +101,14 @@ pub fn repair_order(rollup: Rollup, skip: [Part] = []) -> List<Fix> {
   }
 
   spec round = rollup.round
-  var hurdles = all_hurdles(rollup), order = List<Fix>()
+  var hurdles = all_hurdles(rollup, skip), order = List<Fix>()
   var waiting = all_candidates(rollup, hurdles)
   proof one_for_each_broken_part(waiting, round)
   waiting.retain(candidate => not skip.has(candidate.part))
-
-  // For each journey, whether a skipped part blocks it.
-  stuck = hurdles.map(each => skip.any(part => each.blockers.has(part)))
   while not waiting.is_empty() {
     // The prover can find most of these. They're kept to say what holds at each step.
     invariant describe_all(hurdles, round, order, round.journeys)
+    invariant marks_stuck(hurdles, round, skip)
     invariant every part in round.parts {
       order.count(fix => fix.part == part) + waiting.count(candidate => candidate.part == part)
         == if round.has_defect(part) and not skip.has(part) { 1 } else { 0 }
@@ -131,9 +129,9 @@ pub fn repair_order(rollup: Rollup, skip: [Part] = []) -> List<Fix> {
     }
 
     spec candidates = waiting
-    proof stay_stuck(hurdles, stuck, round, skip, order, candidates)
-    fix = take_best(edit waiting, hurdles, stuck)
-    proof is_nearest(hurdles, stuck, round, skip, order, candidates, fix.part)
+    proof stay_stuck(hurdles, round, skip, order, candidates)
+    fix = take_best(edit waiting, hurdles)
+    proof is_nearest(hurdles, round, skip, order, candidates, fix.part)
     proof is_best(hurdles, round, skip, order, fix)
     proof details_are_true(hurdles, round, order, fix)
 
@@ -161,18 +159,15 @@ pub fn skipped(rollup: Rollup, skip: [Part]) -> List<Skipped> {
   round = rollup.round
   round.parts
     .filter(part => skip.has(part) and rollup.standing(part).has_defect)
-    .map(part => Skipped {
-      part,
-      criteria: round.criteria.filter(criterion => round.outcome(part, criterion) is :failed),
-    })
+    .map(part => Skipped { part, criteria: criteria_to_repair(round, part) })
 }
 
 // Of those that tie, this takes the first.
-fn take_best(edit waiting: List<Candidate>, hurdles: [Hurdles], stuck: [Bool]) -> Fix {
-  require not waiting.is_empty() and stuck.size == hurdles.size
+fn take_best(edit waiting: List<Candidate>, hurdles: [Hurdles]) -> Fix {
+  require not waiting.is_empty()
   proved require every each in hurdles { each.blockers.all_distinct(part => part) }
   proved require every candidate in waiting { candidate.is_placed_in(hurdles) }
-  proved require every candidate in waiting { clears_no_stuck(hurdles, stuck, candidate.part) }
+  proved require every candidate in waiting { clears_no_stuck(hurdles, candidate.part) }
 
   claim any candidate in old waiting { result.is_for(candidate) }
   claim result.follows_from(hurdles)
@@ -181,20 +176,18 @@ fn take_best(edit waiting: List<Candidate>, hurdles: [Hurdles], stuck: [Bool]) -
     unblocked(hurdles, candidate.part).size <= result.unblocks.size
   }
 
-  claim every candidate in old waiting { is_as_near(hurdles, stuck, result.part, candidate.part) }
+  claim every candidate in old waiting { is_as_near(hurdles, result.part, candidate.part) }
   claim every part: Part {
     waiting.count(candidate => candidate.part == part) + Int(result.part == part)
       == (old waiting).count(candidate => candidate.part == part)
   }
 
   best = waiting.find_min_by(candidate => {
-    (gain(hurdles, candidate), distance(hurdles, stuck, candidate), reach(candidate))
+    (gain(hurdles, candidate), distance(hurdles, candidate), reach(candidate))
   }) else panic("one is waiting")
 
-  prove every candidate in waiting {
-    is_as_near(hurdles, stuck, waiting[best].part, candidate.part)
-  } by {
-    lower_is_nearer(hurdles, stuck, waiting[best], candidate)
+  prove every candidate in waiting { is_as_near(hurdles, waiting[best].part, candidate.part) } by {
+    lower_is_nearer(hurdles, waiting[best], candidate)
   }
 
   fix_for(hurdles, waiting.remove(best))
@@ -214,17 +207,24 @@ fn remove_blocker(edit hurdles: List<Hurdles>, part: Part) {
 
 // ## What stands in each journey's way
 
-data Hurdles { journey: Text, is_tested: Bool, blockers: List<Part> }
-
-fn all_hurdles(rollup: Rollup) -> List<Hurdles> {
-  claim describe_all(result, rollup.round, [], rollup.round.journeys)
-  claim every each in result { each.blockers.all_distinct(part => part) }
-
-  rollup.round.journeys.map(journey => hurdles_of(rollup, journey))
+data Hurdles {
+  journey: Text,
+  is_tested: Bool,
+  is_stuck: Bool,        // A skipped part blocks it, so it fails whatever else is repaired.
+  blockers: List<Part>,  // its broken parts that aren't yet repaired
 }
 
-fn hurdles_of(rollup: Rollup, journey: Journey) -> Hurdles {
+fn all_hurdles(rollup: Rollup, skip: [Part]) -> List<Hurdles> {
+  claim describe_all(result, rollup.round, [], rollup.round.journeys)
+  claim marks_stuck(result, rollup.round, skip)
+  claim every each in result { each.blockers.all_distinct(part => part) }
+
+  rollup.round.journeys.map(journey => hurdles_of(rollup, skip, journey))
+}
+
+fn hurdles_of(rollup: Rollup, skip: [Part], journey: Journey) -> Hurdles {
   claim result.describes(rollup.round, [], journey)
+  claim result.is_stuck == is_stuck(rollup.round, skip, journey)
   claim result.blockers.all_distinct(part => part)
 
   var parts = Set<Part>()
@@ -236,10 +236,12 @@ fn hurdles_of(rollup: Rollup, journey: Journey) -> Hurdles {
     parts.extend(page.parts)
   }
 
+  blockers = parts.keys().filter(part => rollup.standing(part).has_defect)
   Hurdles {
     journey: journey.key,
     is_tested: parts.all(part => rollup.standing(part).is_tested),
-    blockers: parts.keys().filter(part => rollup.standing(part).has_defect),
+    is_stuck: skip.any(part => blockers.has(part)),
+    blockers,
   }
 }
 
@@ -268,14 +270,22 @@ fn all_candidates(rollup: Rollup, hurdles: [Hurdles]) -> List<Candidate> {
   round = rollup.round
   round.parts.filter(part => rollup.standing(part).has_defect).map(part => Candidate {
     part,
-    criteria: round.criteria.filter(criterion => round.outcome(part, criterion) is :failed),
+    criteria: criteria_to_repair(round, part),
     pages_affected: round.pages.count(page => page.parts.has(part)),
     journeys: List.filled_by(hurdles.size, at => at).filter(at => hurdles[at].blockers.has(part)),
   })
 }
 
-// Repairs are sorted by these three, and lower is more useful in each. The last two break ties,
-// which are the rule while each journey has several blockers.
+fn criteria_to_repair(round: Round, part: Part) -> List<Text> {
+  claim result == failed_criteria(round, part)
+
+  round.criteria.filter(criterion => round.outcome(part, criterion) is :failed)
+}
+
+// The repair order sorts by `gain`, `distance` and `reach`, and the ranking by `gain` and `reach`.
+// Lower is more useful in each. Ties on `gain` are common while each journey has several blockers.
+
+// The journeys that the repair unblocks, and then all those that it leaves with no known defect.
 fn gain(hurdles: [Hurdles], candidate: Candidate) -> (Int, Int) {
   claim result.0 == -unblocked(hurdles, candidate.part).size
 
@@ -287,21 +297,26 @@ fn gain(hurdles: [Hurdles], candidate: Candidate) -> (Int, Int) {
 
 // The fewest repairs that any journey it blocks still needs. A part that blocks none comes last.
 // A stuck journey is never cleared, however near it seems, so it only counts to break a tie.
-fn distance(hurdles: [Hurdles], stuck: [Bool], candidate: Candidate) -> (Int, Int) {
-  claim every at in candidate.journeys { stuck[at] or result.0 <= hurdles[at].blockers.size }
-  claim result.0 == Int.max_value()
-    or any at in candidate.journeys { not stuck[at] and result.0 == hurdles[at].blockers.size }
+fn distance(hurdles: [Hurdles], candidate: Candidate) -> (Int, Int) {
+  claim every at in candidate.journeys {
+    hurdles[at].is_stuck or result.0 <= hurdles[at].blockers.size
+  }
+
+  claim result.0 == Int.max_value() or any at in candidate.journeys {
+    not hurdles[at].is_stuck and result.0 == hurdles[at].blockers.size
+  }
 
   var to_clear = Int.max_value(), to_any = Int.max_value()
   for at in candidate.journeys {
     repairs = hurdles[at].blockers.size
-    if not stuck[at] { to_clear = min(to_clear, repairs) }
+    if not hurdles[at].is_stuck { to_clear = min(to_clear, repairs) }
     to_any = min(to_any, repairs)
   }
 
   (to_clear, to_any)
 }
 
+// The journeys that the part blocks, the pages that show it and the criteria that it fails.
 fn reach(candidate: Candidate) -> (Int, Int, Int) {
   (-candidate.journeys.size, -candidate.pages_affected, -candidate.criteria.size)
 }

@@ -17,9 +17,12 @@ spec fn describe_all(hurdles: [Hurdles], round: Round, done: [Fix], journeys: [J
 }
 
 spec fn Hurdles.is_without(self, part: Part, before: Hurdles) -> Bool {
-  @journey == before.journey and @is_tested == before.is_tested and every other: Part {
-    @blockers.has(other) == (before.blockers.has(other) and other != part)
-  }
+  @journey == before.journey
+    and @is_tested == before.is_tested
+    and @is_stuck == before.is_stuck
+    and every other: Part {
+      @blockers.has(other) == (before.blockers.has(other) and other != part)
+    }
 }
 
 spec fn unblocked(hurdles: [Hurdles], part: Part) -> [Text] {

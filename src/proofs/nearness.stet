@@ -5,36 +5,35 @@ part of repairs
 
 // Whether, for each journey that `other` blocks, `part` blocks one that has no more blockers.
 // Neither of the two may be stuck.
-spec fn is_as_near(hurdles: [Hurdles], stuck: [Bool], part: Part, other: Part) -> Bool {
-  stuck.size == hurdles.size and every far in 0..hurdles.size {
-    stuck[far] or not hurdles[far].blockers.has(other) or any near in 0..hurdles.size {
-      not stuck[near]
+spec fn is_as_near(hurdles: [Hurdles], part: Part, other: Part) -> Bool {
+  every far in 0..hurdles.size {
+    hurdles[far].is_stuck or not hurdles[far].blockers.has(other) or any near in 0..hurdles.size {
+      not hurdles[near].is_stuck
         and hurdles[near].blockers.has(part)
         and hurdles[near].blockers.size <= hurdles[far].blockers.size
     }
   }
 }
 
-spec fn clears_no_stuck(hurdles: [Hurdles], stuck: [Bool], part: Part) -> Bool {
-  stuck.size == hurdles.size
-    and every at in 0..hurdles.size { not (stuck[at] and hurdles[at].is_cleared_by(part)) }
+spec fn clears_no_stuck(hurdles: [Hurdles], part: Part) -> Bool {
+  every each in hurdles { not (each.is_stuck and each.is_cleared_by(part)) }
 }
 
-spec fn marks_stuck(stuck: [Bool], round: Round, skip: [Part]) -> Bool {
-  stuck.size == round.journeys.size
-    and every at in 0..stuck.size { stuck[at] == is_stuck(round, skip, round.journeys[at]) }
+spec fn marks_stuck(hurdles: [Hurdles], round: Round, skip: [Part]) -> Bool {
+  hurdles.size == round.journeys.size
+    and every at, each in hurdles { each.is_stuck == is_stuck(round, skip, round.journeys[at]) }
 }
 
 // ## One step
 
-proof fn lower_is_nearer(hurdles: [Hurdles], stuck: [Bool], best: Candidate, other: Candidate) {
+proof fn lower_is_nearer(hurdles: [Hurdles], best: Candidate, other: Candidate) {
   require every each in hurdles { each.blockers.all_distinct(part => part) }
-  require clears_no_stuck(hurdles, stuck, best.part)
+  require clears_no_stuck(hurdles, best.part)
   require best.is_placed_in(hurdles) and other.is_placed_in(hurdles)
-  require (gain(hurdles, best), distance(hurdles, stuck, best))
-    <= (gain(hurdles, other), distance(hurdles, stuck, other))
+  require (gain(hurdles, best), distance(hurdles, best))
+    <= (gain(hurdles, other), distance(hurdles, other))
 
-  claim is_as_near(hurdles, stuck, best.part, other.part)
+  claim is_as_near(hurdles, best.part, other.part)
 
   // A journey that one repair clears is as near as any can be.
   prove every each in hurdles { not each.is_cleared_by(best.part) or each.blockers.size == 1 }
@@ -42,17 +41,16 @@ proof fn lower_is_nearer(hurdles: [Hurdles], stuck: [Bool], best: Candidate, oth
 
 proof fn stay_stuck(
   hurdles: [Hurdles],
-  stuck: [Bool],
   round: Round,
   skip: [Part],
   done: [Fix],
   waiting: [Candidate],
 ) {
-  require describe_all(hurdles, round, done, round.journeys) and marks_stuck(stuck, round, skip)
+  require describe_all(hurdles, round, done, round.journeys) and marks_stuck(hurdles, round, skip)
   require every fix in done { not skip.has(fix.part) }
   require every candidate in waiting { not skip.has(candidate.part) }
 
-  claim every candidate in waiting { clears_no_stuck(hurdles, stuck, candidate.part) }
+  claim every candidate in waiting { clears_no_stuck(hurdles, candidate.part) }
 }
 
 proof fn stay_placed(waiting: [Candidate], before: [Hurdles], after: [Hurdles], repaired: Part) {
@@ -79,7 +77,6 @@ proof fn counts_repairs_left(hurdles: Hurdles, round: Round, done: [Fix], journe
 
 proof fn is_nearest(
   hurdles: [Hurdles],
-  stuck: [Bool],
   round: Round,
   skip: [Part],
   done: [Fix],
@@ -87,9 +84,9 @@ proof fn is_nearest(
   part: Part,
 ) {
   require describe_all(hurdles, round, done, round.journeys)
-  require marks_stuck(stuck, round, skip)
+  require marks_stuck(hurdles, round, skip)
   require every each in hurdles { each.blockers.all_distinct(blocker => blocker) }
-  require every candidate in waiting { is_as_near(hurdles, stuck, part, candidate.part) }
+  require every candidate in waiting { is_as_near(hurdles, part, candidate.part) }
   require every other in round.parts {
     done.count(fix => fix.part == other) + waiting.count(candidate => candidate.part == other)
       == if round.has_defect(other) and not skip.has(other) { 1 } else { 0 }
