@@ -7,8 +7,8 @@ import server/db { Tx }
 import server/http
 import server/row
 import server/verbs { Verbs }
-import ./access { Findings, Planner, Reader }
-import ./entry_order
+import ./access { Findings, Parts, Planner, Reader }
+import ./entry_order { ItemList }
 import ./names { Address, Slug, Title }
 import ./round { Kind, Part }
 import ./writes
@@ -66,12 +66,7 @@ pub fn show_scope(reader: Reader, edit tx: Tx) -> Scope {
     components: tx.all<Item>(
       "select key, title from {reader.parts()} where kind = 'component' order by position"
     ),
-    pages: tx.all<PageItem>("""
-      select key, title, url, array(
-        select component from {reader.placements()} where page = part.key order by component
-      ) as components
-      from {reader.parts()} where kind = 'page' order by position
-      """),
+    pages: read_pages(reader, edit tx, reader.parts()),
     journeys: tx.all<JourneyItem>("""
       select key, title, array(
         select page from {reader.steps()} where step.journey = journey.key order by step.position
@@ -81,13 +76,22 @@ pub fn show_scope(reader: Reader, edit tx: Tx) -> Scope {
   }
 }
 
+// The pages that are among `parts`, in the order of entry.
+fn read_pages(reader: Reader, edit tx: Tx, parts: sql.Rows<Parts>) -> List<PageItem> {
+  tx.all<PageItem>("""
+    select key, title, url, array(
+      select component from {reader.placements()} where page = part.key order by component
+    ) as components
+    from {parts} where kind = 'page' order by position
+    """)
+}
+
 // ## Criteria
 
 data Titled is Json { title: Title }
 
 fn put_criterion(planner: Planner, edit tx: Tx, key: Slug, new: Titled) {
-  others = tx.one<Int>("select count(*) from {planner.criteria()} where key <> {key}")
-  check_room(row.required(others), max_criteria)
+  check_room(edit tx, planner.criteria().where("key <> {key}"), max_criteria)
   tx.execute("""
     insert into {planner.criteria()} (round, key, title)
     values ({planner.reader.number}, {key}, {new.title})
@@ -96,10 +100,8 @@ fn put_criterion(planner: Planner, edit tx: Tx, key: Slug, new: Titled) {
 }
 
 fn delete_criterion(planner: Planner, edit tx: Tx, key: Slug) {
-  check_no_findings(edit tx, planner.reader.findings().where("finding.criterion = {key}"))
-  tx.execute("delete from {planner.carried_findings()} where finding.criterion = {key}")
-  entry_order.leave_vacancy(planner, edit tx, :criterion, planner.criteria().where("key = {key}"))
-  tx.must_change("delete from {planner.criteria()} where key = {key}")
+  criterion = planner.criteria().where("key = {key}")
+  delete_item(planner, edit tx, :criterion, criterion, "finding.criterion = {key}")
 }
 
 // ## Components and pages
@@ -123,9 +125,9 @@ data NewPage is Json { title: Title, url: Address? = none, components: List<Slug
 fn put_page(planner: Planner, edit tx: Tx, key: Slug, new: NewPage) {
   check_known<Text>("components", new.components, part_keys(planner, edit tx, :component))
   part = Part { kind: :page, key }
-  if find_page(planner, edit tx, key) is some(page)
-      and not page.is_unchanged_by(new.url, new.components) {
-    drop_carried(planner, edit tx, part)
+  entered = read_pages(planner.reader, edit tx, planner.reader.parts().where("key = {key}"))
+  if entered.first() is some(page) and not page.is_unchanged_by(new.url, new.components) {
+    drop_carried(planner, edit tx, on_part(part))
   }
 
   put_part(planner, edit tx, part, new.title, new.url)
@@ -139,14 +141,6 @@ fn put_page(planner: Planner, edit tx: Tx, key: Slug, new: NewPage) {
 
 data Placement is Row { round: Int, page: Text, component: Text }
 
-fn find_page(planner: Planner, edit tx: Tx, key: Str) -> PageItem? {
-  tx.one<PageItem>("""
-    select key, title, url,
-      array(select component from {planner.placements()} where page = {key}) as components
-    from {planner.parts()} where kind = 'page' and key = {key}
-    """)
-}
-
 fn delete_page(planner: Planner, edit tx: Tx, key: Slug) {
   if tx.one<Int>("select 1 from {planner.steps()} where page = {key} limit 1") is not none {
     fail error.conflict("A journey still goes through that page.", code: "in_use")
@@ -156,8 +150,8 @@ fn delete_page(planner: Planner, edit tx: Tx, key: Slug) {
 }
 
 fn put_part(planner: Planner, edit tx: Tx, part: Part, title: Str, url: Str?) {
-  others = part_keys(planner, edit tx, part.kind).count(key => key != part.key)
-  check_room(others, match part.kind {
+  others = planner.parts().where("kind = {part.kind} and key <> {part.key}")
+  check_room(edit tx, others, match part.kind {
     :page => max_pages
     :component => max_components
   })
@@ -170,28 +164,39 @@ fn put_part(planner: Planner, edit tx: Tx, part: Part, title: Str, url: Str?) {
 }
 
 fn delete_part(planner: Planner, edit tx: Tx, part: Part) {
-  check_no_findings(
-    edit tx,
-    planner.reader.findings().where("kind = {part.kind} and finding.part = {part.key}"),
-  )
-  drop_carried(planner, edit tx, part)
-  entry_order.leave_vacancy(
-    planner,
-    edit tx,
-    :part,
-    planner.parts().where("kind = {part.kind} and key = {part.key}"),
-  )
-  tx.must_change("delete from {planner.parts()} where kind = {part.kind} and key = {part.key}")
+  item = planner.parts().where("kind = {part.kind} and key = {part.key}")
+  delete_item(planner, edit tx, :part, item, on_part(part))
 }
 
-fn drop_carried(planner: Planner, edit tx: Tx, part: Part) {
-  tx.execute("""
-    delete from {planner.carried_findings()} where kind = {part.kind} and finding.part = {part.key}
-    """)
-}
+fn on_part(part: Part) -> sql.Where<Findings> { "kind = {part.kind} and finding.part = {part.key}" }
 
 fn part_keys(planner: Planner, edit tx: Tx, kind: Kind) -> List<Text> {
   tx.all<Text>("select key from {planner.parts()} where kind = {kind}")
+}
+
+// ## Deleting a criterion or a part
+
+// `on_item` picks out the item's findings. An edit to the scope never discards an auditor's work,
+// but a carried finding is only a copy.
+fn delete_item<Table: sql.Named>(
+  planner: Planner,
+  edit tx: Tx,
+  list: ItemList,
+  item: sql.Writable<Table>,
+  on_item: sql.Where<Findings>,
+) {
+  findings = planner.reader.findings().where(on_item)
+  if tx.one<Int>("select 1 from {findings} where tested_in is null limit 1") is not none {
+    fail error.conflict("That has findings. Set them to untested first.", code: "has_findings")
+  }
+
+  drop_carried(planner, edit tx, on_item)
+  entry_order.leave_vacancy(planner, edit tx, list, item)
+  tx.must_change("delete from {item}")
+}
+
+fn drop_carried(planner: Planner, edit tx: Tx, on_item: sql.Where<Findings>) {
+  tx.execute("delete from {planner.carried_findings().where(on_item)}")
 }
 
 // ## Journeys
@@ -203,8 +208,7 @@ data Step is Row { round: Int, journey: Text, position: Int, page: Text }
 
 fn put_journey(planner: Planner, edit tx: Tx, key: Slug, new: NewJourney) {
   check_known<Text>("pages", new.pages, part_keys(planner, edit tx, :page))
-  others = tx.one<Int>("select count(*) from {planner.journeys()} where key <> {key}")
-  check_room(row.required(others), max_journeys)
+  check_room(edit tx, planner.journeys().where("key <> {key}"), max_journeys)
 
   number = planner.reader.number
   tx.execute("""
@@ -251,16 +255,10 @@ pub fn copy_scope(from: Reader, to: Planner, edit tx: Tx) {
 
 // ## Refusals
 
-fn check_room(others: Int, limit: Int) {
-  if others >= limit {
+// `others` leaves out the item that's being entered, so a full list's items can still be replaced.
+fn check_room<Table: sql.Named>(edit tx: Tx, others: sql.Writable<Table>, limit: Int) {
+  if row.required(tx.one<Int>("select count(*) from {others}")) >= limit {
     fail error.conflict("A round can have at most {limit} of these.", code: "full")
-  }
-}
-
-// An edit to the scope never discards an auditor's work. A carried finding is only a copy.
-fn check_no_findings(edit tx: Tx, findings: sql.Rows<Findings>) {
-  if tx.one<Int>("select 1 from {findings} where tested_in is null limit 1") is not none {
-    fail error.conflict("That has findings. Set them to untested first.", code: "has_findings")
   }
 }
 
