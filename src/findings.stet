@@ -74,9 +74,9 @@ data NewFinding is Json { criterion: Slug, outcome: Outcome, note: Note = "" }
   where outcome is not :untested or note.is_empty(), "an untested check can't have a note"
 
 type NewFindings = List<NewFinding> where it.size <= scope.max_criteria
-data Changes is Json { findings: NewFindings }
+data RecordRequest is Json { findings: NewFindings }
 
-data Finding is Row {
+data Recorded is Row {
   round: Int,
   kind: Kind,
   part: Text,
@@ -88,12 +88,12 @@ data Finding is Row {
 
 data Replaced is Row { criterion: Text, outcome: Outcome }
 
-fn record_page(recorder: Recorder, edit tx: Tx, key: Slug, changes: Changes) {
-  record(recorder, edit tx, Part { kind: :page, key }, changes.findings)
+fn record_page(recorder: Recorder, edit tx: Tx, key: Slug, request: RecordRequest) {
+  record(recorder, edit tx, Part { kind: :page, key }, request.findings)
 }
 
-fn record_component(recorder: Recorder, edit tx: Tx, key: Slug, changes: Changes) {
-  record(recorder, edit tx, Part { kind: :component, key }, changes.findings)
+fn record_component(recorder: Recorder, edit tx: Tx, key: Slug, request: RecordRequest) {
+  record(recorder, edit tx, Part { kind: :component, key }, request.findings)
 }
 
 // Replaces the findings on the criteria that are named. An untested check has no row, so recording
@@ -123,7 +123,7 @@ fn record(recorder: Recorder, edit tx: Tx, part: Part, findings: [NewFinding]) {
       """)
   }
 
-  rows = findings.filter(new => new.outcome is not :untested).map(new => Finding {
+  rows = findings.filter(new => new.outcome is not :untested).map(new => Recorded {
     round: reader.number,
     kind: part.kind,
     part: part.key,

@@ -130,7 +130,7 @@ pub fn compare(before: Round, after: Round) -> Progress {
 }
 
 // No defect of the later round is hidden from the client, or shown twice.
-pub proof fn shows_each_defect_once(before: Round, after: Round, check: Check) {
+pub proof fn shows_each_later_defect_once(before: Round, after: Round, check: Check) {
   spec shown = compare(before, after)
   claim shown.still_failing.count(listed => listed == check)
       + shown.regressed.count(listed => listed == check)
@@ -181,8 +181,8 @@ pub proof fn ignores_carried(before: Round, after: Round, new_before: Round, new
   same_common(before, after, new_before, new_after)
   same_failures_only_in(before, after, new_before, new_after)
   same_failures_only_in(after, before, new_after, new_before)
-  picks_from_made(before, after)
-  picks_from_made(new_before, new_after)
+  spell_out_compare(before, after)
+  spell_out_compare(new_before, new_after)
   same_changes(made_in_both(before, after), before, after, new_before, new_after)
 }
 

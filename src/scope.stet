@@ -202,8 +202,8 @@ fn drop_carried(planner: Planner, edit tx: Tx, on_item: sql.Where<Findings>) {
 // ## Journeys
 
 // A journey may come back to a page.
-type Route = List<Slug> where 1 <= it.size <= max_steps
-data NewJourney is Json { title: Title, pages: Route }
+type JourneyPages = List<Slug> where 1 <= it.size <= max_steps
+data NewJourney is Json { title: Title, pages: JourneyPages }
 data Step is Row { round: Int, journey: Text, position: Int, page: Text }
 
 fn put_journey(planner: Planner, edit tx: Tx, key: Slug, new: NewJourney) {

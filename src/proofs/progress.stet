@@ -64,7 +64,9 @@ proof fn same_outcomes(round: Round, other: Round) {
   claim every check: Check { round.fresh_outcome(check) == other.fresh_outcome(check) }
 }
 
-proof fn picked_from_made(checks: [Check], round: Round, other: Round) {
+// Picking the checks to compare, or the failures to list apart, gives the same if the checks that
+// weren't made are dropped first.
+proof fn unmade_checks_are_ignored(checks: [Check], round: Round, other: Round) {
   spec made = checks.filter(check => was_made(round, check))
   claim checks.filter(check => was_made(round, check) and was_made(other, check))
     == made.filter(check => was_made(other, check))
@@ -75,7 +77,9 @@ proof fn picked_from_made(checks: [Check], round: Round, other: Round) {
       check => round.fresh_outcome(check) == :failed and other.fresh_outcome(check) == :untested
     )
 
-  if checks.size > 0 { picked_from_made(checks[..checks.size - 1], round, other) }
+  if checks.size > 0 {
+    unmade_checks_are_ignored(checks[..checks.size - 1], round, other)
+  }
 }
 
 proof fn same_common(before: Round, after: Round, new_before: Round, new_after: Round) {
@@ -84,8 +88,8 @@ proof fn same_common(before: Round, after: Round, new_before: Round, new_after: 
   claim made_in_both(before, after) == made_in_both(new_before, new_after)
 
   same_outcomes(after, new_after)
-  picked_from_made(before.findings.keys(), before, after)
-  picked_from_made(new_before.findings.keys(), new_before, new_after)
+  unmade_checks_are_ignored(before.findings.keys(), before, after)
+  unmade_checks_are_ignored(new_before.findings.keys(), new_before, new_after)
 }
 
 proof fn same_failures_only_in(round: Round, other: Round, new_round: Round, new_other: Round) {
@@ -95,15 +99,16 @@ proof fn same_failures_only_in(round: Round, other: Round, new_round: Round, new
 
   same_outcomes(other, new_other)
   same_outcomes(round, new_round)
-  picked_from_made(round.findings.keys(), round, other)
-  picked_from_made(new_round.findings.keys(), new_round, new_other)
+  unmade_checks_are_ignored(round.findings.keys(), round, other)
+  unmade_checks_are_ignored(new_round.findings.keys(), new_round, new_other)
 }
 
 spec fn with_change(checks: [Check], before: Round, after: Round, kind: Change) -> [Check] {
   checks.filter(check => change_of(check, before, after) == kind)
 }
 
-proof fn picks_from_made(before: Round, after: Round) {
+// The lists and the leftover counts of `compare`, in terms of the checks that were made.
+proof fn spell_out_compare(before: Round, after: Round) {
   spec shown = compare(before, after)
   spec common = made_in_both(before, after)
   claim shown.fixed == with_change(common, before, after, :fixed)
