@@ -248,7 +248,7 @@ The database refuses to commit a write that would break one of these, whichever 
 - That writes that wait for a carry hold up no other audit. Every route that writes is sent many times at
   once, in each role, behind a carry that's made to last. (15)
 - The largest round, on the built server, and that one client's many reports on it don't hold up another
-  audit. `slow/two_largest_rounds.sh` adds a second round, compares the two, and carries the second into a
+  audit. `slow/largest_compare_and_carry.sh` adds a second round, compares the two, and carries the second into a
   third while other writes wait, which `stet test` doesn't.
 
 The tests of every route or table find those for themselves, so they cover any that's added later.

@@ -26,7 +26,9 @@ fn set_up_two_rounds() {
 
 // Leaves a finding, a past failure and a vacancy, which a new round doesn't copy.
 fn work_in(team: scenes.Team, round: Int) {
+  // A failure only becomes a past one when it's replaced, so this is recorded twice.
   for _ in 0..2 { _ = team.record("pages/home", [("1.1.1", "failed")], round) }
+
   _ = team.enter("criteria/gone", round: round)
   _ = team.delete("criteria/gone", round)
 }
@@ -163,6 +165,13 @@ test "a carried finding can't be a failure, or have been made in its own round" 
   })
 }
 
+// The migrations that come before the one that has this text. A step's name can't be read.
+fn migrations_before(text: Str) -> List<db.Step> {
+  at = Migrations.steps.find_where(step => step.statement().with_placeholders().contains(text))
+    else panic("no migration has that text")
+  Migrations.steps[..at]
+}
+
 // An audit whose open round 1 has one pass.
 const old_rows: Sql = """
   insert into st_seat (tenant, who, role) values ('tenant:old', 'admin', 'lead');
@@ -174,7 +183,7 @@ const old_rows: Sql = """
   """
 
 test "a finding that was saved before there was carrying can be carried" {
-  steps = Migrations.steps[..30]  // all those before "add_finding_tested_in"
+  steps = migrations_before("add column tested_in")
   test_db.run(server.main, steps, inserts: [old_rows], () => {
     rounds = "/audits/tenant:old/rounds"
     expect admin().get("{rounds}/1/rollup").int_at("carried") == 0
@@ -184,7 +193,7 @@ test "a finding that was saved before there was carrying can be carried" {
 }
 
 test "a failure that was saved before there were past failures still stops a carry" {
-  steps = Migrations.steps[..31]  // all those before "create_past_failure"
+  steps = migrations_before("create table past_failure")
   second_round: Sql = """
     update round set closed_at = now();
     insert into round values ('tenant:old', 2);

@@ -1,8 +1,11 @@
 #!/usr/bin/env python3
 """Enters the largest round that the limits allow into the built server, and reads its reports.
 
-slow/two_largest_rounds.sh sets TWO_ROUNDS, which adds a second such round, compares the two, and
-carries the second into a third.
+Round 1 is left empty, so that each of round 2's failures is a new one. In round 2 every check
+fails, and round 3 begins with them all on its retest list.
+
+slow/largest_compare_and_carry.sh sets COMPARE_AND_CARRY, which goes on from there. Every check
+passes in round 3, which is compared with round 2 and then carried into round 4.
 """
 import http.client
 import json
@@ -237,7 +240,6 @@ def main():
         wait_until_up()
         audit = "/audits/" + call("POST", "/audits", {"title": TITLE}, 201)["id"]
 
-        # Round 1 is left empty, so that each of round 2's failures is a new one.
         call("POST", f"{audit}/rounds/1/close")
         call("POST", f"{audit}/rounds", status=201)
         enter_scope(f"{audit}/rounds/2")
@@ -252,7 +254,7 @@ def main():
         check_retest_list(f"{audit}/rounds/3")
         assert len(timed("GET", f"{audit}/progress?from=2&to=3")["failing_only_before"]) == CHECKS
 
-        if "TWO_ROUNDS" in os.environ:
+        if "COMPARE_AND_CARRY" in os.environ:
             record_everything(f"{audit}/rounds/3", "passed")
             check_all_passed(audit)
             call("POST", f"{audit}/rounds/3/close")
