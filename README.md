@@ -1,26 +1,43 @@
 # Accessibility Audit Rollups
 
-An HTTP service, on Postgres, for website accessibility audits. Leads enter a checklist, pages,
-shared components and journeys. Auditors record what passes, fails or doesn't apply. The service
-rolls that up by criterion and journey, compares rounds, and tells a client what to repair first.
-NOTES.md has the rules, and the choices made where SPEC.md is silent.
+This service keeps the results of a website's accessibility audit, and tells the client what to repair first.
+One broken menu can put barriers on hundreds of pages. The service counts that defect once, works out which
+tasks it stops a disabled user from finishing, and orders the repairs by how many of those tasks they would
+unblock. After the repairs, it shows what has been fixed. It's an HTTP API that keeps its data in Postgres.
 
-## Running it
-Build it with `stet release`. It needs `DATABASE_URL`, for Postgres 14 or later, and `ADMIN_TOKEN`,
-a secret of 16 bytes or more. It listens on `HOST`:`PORT`, which is 127.0.0.1:8080 by default.
-Behind a proxy, list its public names in `HOSTS`.
+## The words it uses
+- An *audit* is of one site. Its *leads* plan it, its *auditors* record what they find, and its *clients* read
+  the reports.
+- An audit goes in *rounds*, such as a first test and a retest. A round's *scope* is its criteria, components,
+  pages and journeys.
+- A *criterion* is one line of the checklist, such as "works by keyboard".
+- A *component* is something that several pages show, such as a menu. A *part* is a component, or a page's own
+  content apart from its components.
+- A *journey* is the pages that a user goes through for one task, such as paying a bill.
+- A *check* is one criterion on one part. A *finding* says that a check passed, failed or doesn't apply, and a
+  check that has none is *untested*.
+- A *defect* is a check that failed, and a part that has one is *broken*. A *fix* repairs all the defects of one
+  part, and it *unblocks* a journey if that journey would then pass.
+- To *carry* is to copy the last round's passes into a new one, so that only the rest needs testing again.
 
-`ADMIN_TOKEN` signs in to the account `admin`. Whoever holds it can get into any audit, by issuing a
-token for one of its members. Other admins can't, but they see the first token of each account that they
-add. So a new user should replace their first token, by `POST /accounts/:name/token`.
-
-With the server running and `ADMIN_TOKEN` in your shell, this audits one page that has a broken menu:
+## Trying it
+You need Stet, Postgres 14 or later, Python 3, and curl 7.82 or later. Start the server from this folder. It
+starts a database of its own, and keeps its data from one run to the next.
 
 ```sh
-api() { curl -sS -X "$1" "127.0.0.1:8080$2" -H "Authorization: Bearer $TOKEN" ${3:+--json "$3"}; }
+ADMIN_TOKEN=only-for-trying-it-out stet run
+```
+
+### A first audit
+Once the server is listening, run this in a second terminal. It adds an account for Ana, who audits one page
+that has a broken menu, and then asks what to repair. To run it again, choose another name than `ana`.
+
+```sh
+# `awk 1` ends each reply with a newline.
+api() { curl -sS -X "$1" "127.0.0.1:8080$2" -H "Authorization: Bearer $TOKEN" ${3:+--json "$3"} | awk 1; }
 field() { python3 -c "import json, sys; print(json.load(sys.stdin)['$1'])"; }
 
-TOKEN=$ADMIN_TOKEN
+TOKEN=only-for-trying-it-out
 TOKEN=$(api POST /accounts '{"name": "ana", "role": "consultant"}' | field token)
 audit=/audits/$(api POST /audits '{"title": "Electrica"}' | field id)
 round=$audit/rounds/1
@@ -33,13 +50,16 @@ api PATCH $round/pages/bill/findings '{"findings": [{"criterion": "2.1.1", "outc
 api PATCH $round/components/menu/findings '{"findings": [{"criterion": "2.1.1", "outcome": "failed"}]}'
 api GET $round/repair-order
 ```
+
+The reply says that repairing the menu would unblock paying the bill.
+
 ```json
 {"fixes":[{"part":{"kind":"component","key":"menu"},"criteria":["2.1.1"],"pages_affected":1,"unblocks":["pay"],"leaves_untested":[],"still_blocked":[]}]}
 ```
 
 ### A retest
-Once the client has repaired the menu, the lead opens round 2 and carries the page's pass forward.
-`changed` names any parts that need testing afresh, as in `[{"kind": "page", "key": "bill"}]`.
+Once the client has repaired the menu, Ana opens round 2, carries the page's pass forward, and asks which
+defects to retest.
 
 ```sh
 api POST $round/close
@@ -68,12 +88,29 @@ api POST $round/close
 1
 ```
 
-The retest list has only the defects. What wasn't carried because it changed, or is new, is `untested`
-in the rollup.
+## Running it in production
+`stet release` builds the server as `out/main`. It reads these settings from its environment.
+
+| Setting | What it is |
+|-|-|
+| `DATABASE_URL` | The address of a database on Postgres 14 or later. Several copies of the server may share it |
+| `ADMIN_TOKEN` | A secret of 16 bytes or more, which signs in to the account `admin` |
+| `HOST` and `PORT` | Where it listens, which is 127.0.0.1:8080 by default |
+| `HOSTS` | Its public names, if it's behind a proxy |
+
+### Tokens
+Whoever holds `ADMIN_TOKEN` can get into any audit, by issuing a token for one of its members. Other admins
+can't, but they see the first token of each account that they add. So a new user should replace their first
+token, by `POST /accounts/:name/token`.
+
+### Upgrading
+Stop the older release first. One that had no carrying would count carried findings as made, and one that kept
+no record of withdrawn failures would carry passes over them. So neither will start again on this database. A
+failure that was replaced or withdrawn before that record was kept doesn't stop a carry.
 
 ## Routes
-`A` stands for `/audits/:audit`, and `R` for `A/rounds/:round`. A *part* is a shared component or a
-page's own content, and a *check* is one criterion on one part. A *fix* repairs all the defects of one part.
+`A` stands for `/audits/:audit`, and `R` for `A/rounds/:round`. A request sends its token as
+`Authorization: Bearer TOKEN`. NOTES.md has the finer rules, such as how ties between repairs are broken.
 
 | Route | Who | Body, or what it does |
 |-|-|-|
@@ -99,6 +136,10 @@ page's own content, and a *check* is one criterion on one part. A *fix* repairs 
 | `GET A/progress?from=1&to=2` | member | What was fixed, still fails or has regressed, and each round's failures that weren't checked in the other |
 | `GET /healthz` | anyone | 200 when the server is ready |
 
+The lists of audits, members, rounds and retests come in pages of 100, or fewer if you ask with `?limit=`. To get
+the following page, pass a reply's `next` as `?after=`.
+
+### Skipping repairs
 To leave out parts that you can't repair, ask for `R/repair-order?skip=component:chat,page:news`. `skip` has
 up to 50 entries, with commas between them, and each is `component:` or `page:` and then a key. Any other form
 gets 400, and a part that isn't in the round gets 400 `unknown_key`. Skipping a page skips only its own
@@ -112,29 +153,38 @@ of those parts that has a defect, with components first:
 A skipped part is still broken. So a journey that it blocks stays in `still_blocked`, and doesn't draw repairs
 ahead of a journey that you can clear. That can put the other fixes in a new order.
 
-Progress matches checks by their keys, so a page is the same page whatever its `url`. Keep an item's key to
-compare it, and never reuse one for something else. A check that failed in the later round and wasn't made in
-the earlier is in `failing_only_after`. It's counted in `only_after`, and not in `defects_after`. A defect that
-moves to another part, as when a page's form is entered as a component, shows both in `fixed` and in
-that list.
+### Progress between rounds
+Progress compares the checks that were made in both rounds. It matches them by their keys, so a page is the
+same page whatever its `url`. Keep an item's key to compare it, and never reuse one for something else.
+
+A check that failed in the later round and wasn't made in the earlier is in `failing_only_after`. It's counted
+in `only_after`, and not in `defects_after`. So a defect that moves to another part, as when a page's form is
+entered as a component, shows both in `fixed` and in that list.
 
 A check that failed in the earlier round and wasn't made in the later is in `failing_only_before`, whether or
 not it's still in the scope. It's counted in `only_before`, and not in `defects_before`. This list doesn't
 tell whether those defects were repaired, only that the later round didn't check them.
 
+### Carrying
 A carry gives each check that has no finding the one from the round just before, if that was `passed` or
-`not_applicable`. It leaves out the parts in `changed`, and any page whose `url` or set of `components`
-differs from that round's. Naming a component doesn't change the pages that show it. Each carry replaces
-the round's last one, and recording on a check replaces its carried finding. Progress treats a carried
-finding as untested, and the other reports treat it like any other.
+`not_applicable`. It leaves out the parts that `changed` names, as in `[{"kind": "page", "key": "bill"}]`, and
+any page whose `url` or set of `components` differs from that round's. Naming a component doesn't change the
+pages that show it. The retest list has only the defects, so look in the rollup for what's `untested` because
+it changed or is new.
+
+Each carry replaces the round's last one, and recording on a check replaces its carried finding. Progress treats
+a carried finding as untested, and the other reports treat it like any other.
 
 Once a check has been recorded as failed, no carry in that round gives it a finding. That holds even if the
 failure is withdrawn, or its part or criterion is deleted and entered again. To pass, it has to be tested.
 
-The lists of audits, members, rounds and retests come in pages: pass a reply's `next` as `?after=`. A write
-to an audit that's repeated with the same `Idempotency-Key` header is done once. If it was saved, the repeat
-gets the first reply or 409 `already_done`, even once the round is closed or its sender has lost their role.
+### Repeating a write
+If a reply is lost, it's safe to send a write to an audit again with the same `Idempotency-Key` header, and it's
+done once. If it was saved, the repeat gets the first reply or 409 `already_done`, even once the round is closed
+or its sender has lost their role. Another request with that key gets 409 `key_reused`.
 
+## Limits
+### Sizes and waits
 A round holds up to 200 criteria, 100 components, 500 pages, and 200 journeys of up to 100 pages. At
 that size a report takes one to five seconds. A carry takes about 10, or 40 if every note is as long as
 it can be. A server makes four reports, carries or pages of a retest list at a time, and at most two for
@@ -146,11 +196,7 @@ with the same `Idempotency-Key`. It can get that 503 sooner if the server is out
 which takes about 1,500 of them on a server with 512 MiB. If the carry is on another copy of the server,
 the writes that wait for it share one of this copy's 16 connections, and at most one of its four turns.
 
-When you upgrade, stop the older release first. One that had no carrying would count carried findings as
-made, and one that kept no record of withdrawn failures would carry passes over them. So neither will start
-again on this database. A failure that was replaced or withdrawn before the upgrade doesn't stop a carry.
-
-## Known limits
+### Known shortcomings
 - A carry takes an empty `Idempotency-Key` as a real key, where an audit's other writes get 400 `odd_key`.
 - A second carry forgets the first one's `changed`. Name every changed part each time, or its old passes
   come back.
@@ -160,10 +206,11 @@ again on this database. A failure that was replaced or withdrawn before the upgr
 - At the largest scope, a retest list of 12,000 defects can take two minutes to read.
 
 ## What's proved
-These hold for any rows that were read for a round. The numbers are those of the rules in NOTES.md.
+The compiler proves the statements below, for any rows that were read for a round. Here and in the next two
+sections, a number in brackets is that of a rule in NOTES.md.
 Except in progress, a carried finding counts as tested, so a pass may rest on an earlier round's work.
 
-Verdicts and the rollup:
+### Verdicts and the rollup
 - The reports are worked out from all of those rows, and nothing else. Each page has its own content
   and every component entered for it, and each journey has all of its pages. (1, 2)
 - A journey passes exactly when it has pages and each of them passes. A page passes exactly when
@@ -174,7 +221,7 @@ Verdicts and the rollup:
   is listed once under its criterion and counted once in the total, whichever pages show it. (3)
 - Each `carried` in the rollup is exact, and counts a check once however many of the pages show it.
 
-The ranking and the repair order:
+### The ranking and the repair order
 - The ranking has each broken component once, and nothing else, in order of how many journeys each
   would unblock.
 - The repair order has each broken part once, and nothing else. A part that you skip is in `skipped`, with
@@ -187,7 +234,7 @@ The ranking and the repair order:
 - A fix's `criteria`, `pages_affected`, `unblocks`, `leaves_untested` and `still_blocked` are exact,
   in the ranking and in the repair order. (4)
 
-Progress:
+### Progress
 - It compares exactly the checks that were made in both rounds, and its numbers add up. (5)
 - `only_before` and `only_after` count the checks that were made in just one of the rounds.
   `failing_only_before` and `failing_only_after` list exactly the failures among them. (5)
@@ -198,7 +245,8 @@ Progress:
 - It's the same whatever is carried into either round, so long as the recorded findings are the
   same. That a carry leaves those alone is only tested. (11)
 
-It's also proved that a carry, and each of the reports above, waits for a turn before its slow work. The proof
+### Waiting
+It's proved that a carry, and each of the reports above, waits for a turn before its slow work. The proof
 doesn't cover the retest list, or the limit of four turns at a time. Nor does it say that one audit can't hold
 up another.
 
@@ -223,32 +271,27 @@ The database refuses to commit a write that would break one of these, whichever 
 - A carried finding is never a failure, and its `tested_in` is an earlier round. (10)
 
 ## What's only tested
-- All that's outside the proofs, from a request to its report. The server's reports are compared with
-  a slow model, on generated audits whose criteria, components and pages come and go between rounds.
-- How ties between repairs are broken, beyond what rule 4 needs. The model checks that too.
-- Reading `skip`, refusing a bad one, and that skipping changes no later reply. The model skips parts
-  too. (14)
-- Which findings are carried or dropped, and what's on the retest list. The model checks carries and the
-  list too. On generated orders of recording, carrying and closing, a carried finding is always the last
-  one made, progress and recorded findings are left alone, and no defect leaves the list early. (10 to 12)
-- That following the retest list's `next` misses no defect that stays on it, with generated edits between pages.
-- That a carry leaves out a check that has failed in this round. Every order of three outcomes and a
-  withdrawal is tried, with its part or criterion entered again, and the model withdraws failures too. (10)
-- That a finding is read back with its note, or else is refused.
-- That every route that writes to a round refuses a closed one, and that a write that races the closing
-  is in the round or refused. The database's rules are tried on every table of a round's rows. (6)
-- Who may see and change what. Every route of an audit is tried in each role, from another audit, and
-  as an admin who isn't a member. Every route of the accounts is tried as a non-admin. One lead's
-  replies are compared with and without another lead's audit, to catch a leak. (7)
-- That only `admin` replaces another's token or makes an admin. Every route is tried as a client, a
-  consultant and another admin, and the stored accounts are compared after each request. (9)
-- That every route refuses a token that was ended while the request was on its way. (7)
-- That a repeat of a saved write is told so and changes nothing, on every route of an audit: after the close,
-  after its sender is demoted or removed, and during a carry.
-- That writes that wait for a carry hold up no other audit. Every route that writes is sent many times at
-  once, in each role, behind a carry that's made to last. (15)
-- The largest round, on the built server, and that one client's many reports on it don't hold up another
-  audit. `slow/largest_compare_and_carry.sh` adds a second round, compares the two, and carries the second into a
-  third while other writes wait, which `stet test` doesn't.
+Everything else is tested, and not proved. `stet prove --thorough` checks the proofs, and
+`stet test --thorough --scripts` runs the tests.
 
-The tests of every route or table find those for themselves, so they cover any that's added later.
+**The way from a request to its report.** The tests enter generated audits into the real server, and compare
+its reports with those of a slow, plain model. That covers saving and reading the rows, and how ties between
+repairs are broken. It's also tested that a bad `skip` is refused, and that skipping changes no later reply. (14)
+
+**Carrying and the retest list.** Which findings are carried, and which defects are left to retest, is decided in
+SQL, where the proofs can't see. The tests record, withdraw, carry and close in many orders, and edit the scope
+while the list is being read. They look for a stale pass, a changed finding or a defect that goes missing.
+(10 to 12)
+
+**Who may see and change what.** Every route is tried by people who shouldn't be able to use it: those in other
+roles, members of other audits, admins, and someone whose token has just been ended. (7, 9)
+
+**Writes that are late, repeated or sent together.** A write to a closed round is refused, and one that races
+the close is either in the round or refused (6). A repeat of a saved write changes nothing. Writes that wait for a
+carry hold up no other audit (15).
+
+**Size.** The built server is given the largest round that the limits allow. Comparing two such rounds and
+carrying one takes longer, so that's left to `slow/largest_compare_and_carry.sh`, which is run by hand.
+
+The tests that try every route, or every table of a round's rows, find those for themselves. So they cover any
+that's added later.
